@@ -1,0 +1,40 @@
+// The true country: which landmarks there are, and where they stand.
+import random
+import ./landmark { Landmark }
+import ./spot { Spot }
+
+// Landmarks stand within `reach` meters of the middle, and over `gap` meters apart. Eight circles
+// of the gap's radius can't cover one of the reach's, so there is always room for a ninth.
+const reach = 850
+const gap = 360
+
+pub const plain_count = 99_999
+pub type PlainNumber = Int where 1 <= it <= plain_count
+
+pub table Level | label: Str  | landmarks: Size | seconds: Int {
+  scout         | "Scout"     | 5               | 7
+  guide         | "Guide"     | 7               | 9
+  navigator     | "Navigator" | 9               | 10
+}
+
+pub data Plain { number: PlainNumber, level: Level, sites: Map<Landmark, Spot> }
+
+// The same number and level always give the same plain.
+pub fn Plain.new(number: PlainNumber, level: Level) -> Plain {
+  var rng = random.stream(number, Int(level))
+  var sites = Map<Landmark, Spot>()
+  chosen = rng.sample(Landmark.all, level.landmarks)
+  for landmark in Landmark.all {
+    if chosen.has(landmark) { sites[landmark] = free_spot(edit rng, sites.values()) }
+  }
+
+  Plain { number, level, sites }
+}
+
+fn free_spot(edit rng: random.Rng, taken: [Spot]) -> Spot {
+  loop {
+    found = Spot { x: rng.between(-reach, reach), y: rng.between(-reach, reach) }
+    is_crowded = taken.any(other => found.is_within(gap, other))
+    if found.is_within(reach, Spot {}) and not is_crowded { return found }
+  }
+}

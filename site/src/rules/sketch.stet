@@ -1,0 +1,48 @@
+// The map that the player draws from memory.
+import ./landmark { Landmark }
+import ./plain { Plain }
+import ./spot { Spot }
+
+// A landmark is a key here, so it can't be on the map twice.
+pub data Sketch { spots: Map<Landmark, Spot> = Map() }
+
+// One landmark of a finished map: where it really stands, and where the player drew it.
+pub data Pin { landmark: Landmark, truth: Spot, drawn: Spot }
+
+// Placing a landmark that is already on the map moves it.
+pub fn Sketch.place(edit self, landmark: Landmark, spot: Spot) {
+  claim @spots.get(landmark) == spot
+  claim every other: Landmark {
+    other == landmark or @spots.get(other) == (old @spots).get(other)
+  }
+
+  @spots[landmark] = spot
+}
+
+pub fn Sketch.missing(self, plain: Plain) -> List<Landmark> {
+  claim every landmark: Landmark {
+    result.has(landmark) == (plain.sites.has(landmark) and not @spots.has(landmark))
+  }
+
+  plain.sites.keys().filter(landmark => not @spots.has(landmark))
+}
+
+// Pairs the map with the truth for scoring, or returns none while a landmark is still to be placed.
+pub fn Sketch.pins(self, plain: Plain) -> List<Pin>? {
+  claim (result is not none) == every landmark, _ in plain.sites { @spots.has(landmark) }
+  claim if result is some(pins) { has_each_once(pins, plain, self) }
+
+  var pins = List<Pin>()
+  for landmark, truth in plain.sites {
+    pins.push(Pin { landmark, truth, drawn: try @spots.get(landmark) })
+  }
+
+  pins
+}
+
+// There is one pin for each landmark of the plain, which has its true place and the player's.
+pub spec fn has_each_once(pins: [Pin], plain: Plain, sketch: Sketch) -> Bool {
+  pins.map(pin => pin.landmark) == plain.sites.keys() and every pin in pins {
+    plain.sites.get(pin.landmark) == pin.truth and sketch.spots.get(pin.landmark) == pin.drawn
+  }
+}

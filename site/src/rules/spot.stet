@@ -1,0 +1,16 @@
+// The plain is a circle, and this is its radius in meters.
+pub const plain_radius = 1000
+
+pub type Coordinate = Int where -plain_radius <= it <= plain_radius
+
+// A place in whole meters east (x) and north (y) of the middle of the plain. Whole numbers let the
+// marks be worked out exactly.
+pub data Spot { x: Coordinate = 0, y: Coordinate = 0 }
+
+pub fn Spot.is_within(self, meters: Int, other: Spot) -> Bool {
+  (east, north) = (@x - other.x, @y - other.y)
+  east * east + north * north <= meters * meters
+}
+
+expect Spot { x: 3, y: 4 }.is_within(5, Spot {})
+expect not Spot { x: 3, y: 5 }.is_within(5, Spot {})
