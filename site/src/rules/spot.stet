@@ -14,3 +14,6 @@ pub fn Spot.is_within(self, meters: Int, other: Spot) -> Bool {
 
 expect Spot { x: 3, y: 4 }.is_within(5, Spot {})
 expect not Spot { x: 3, y: 5 }.is_within(5, Spot {})
+
+pub fn Spot.dot(self, other: Spot) -> Int { @x * other.x + @y * other.y }
+pub fn Spot.cross(self, other: Spot) -> Int { @x * other.y - @y * other.x }

@@ -1,0 +1,143 @@
+// Finds the slide, turn and scaling that leave the least sum of squared distances between a map and
+// the truth, and marks the map's shape by what is left. All of it is exact, in whole numbers.
+import ./sketch { Pin }
+
+part proofs/fit
+
+pub const full_marks = 100
+pub type Marks = Int where 0 <= it <= full_marks
+
+// All that the fit needs to know of the pins. The first four are sums of coordinates. The others
+// are sums of products of positions, each measured from the middle of its own map, and multiplied
+// by the number of pins to keep them whole.
+pub data Sums {
+  drawn_x: Int,
+  drawn_y: Int,
+  true_x: Int,
+  true_y: Int,
+  drawn_spread: Int,
+  true_spread: Int,
+  dot: Int,
+  cross: Int,
+}
+
+pub fn Sums.new(pins: [Pin]) -> Sums {
+  count = Int(pins.size)
+  (x, y) = (pins.sum(pin => pin.drawn.x), pins.sum(pin => pin.drawn.y))
+  (true_x, true_y) = (pins.sum(pin => pin.truth.x), pins.sum(pin => pin.truth.y))
+  Sums {
+    drawn_x: x,
+    drawn_y: y,
+    true_x,
+    true_y,
+    drawn_spread: count * pins.sum(pin => pin.drawn.dot(pin.drawn)) - (x * x + y * y),
+    true_spread: count * pins.sum(pin => pin.truth.dot(pin.truth))
+      - (true_x * true_x + true_y * true_y),
+    dot: count * pins.sum(pin => pin.drawn.dot(pin.truth)) - (x * true_x + y * true_y),
+    cross: count * pins.sum(pin => pin.drawn.cross(pin.truth)) - (x * true_y - y * true_x),
+  }
+}
+
+// A slide, turn and scaling. It takes (x, y) to (cos x - sin y + east, sin x + cos y + north), all
+// divided by `unit`.
+pub data Fit { cos: Int, sin: Int, east: Int, north: Int, unit: Int }
+
+pub fn best_fit(pins: [Pin]) -> Fit {
+  (count, sums) = (Int(pins.size), Sums(pins))
+
+  // If everything is drawn on one spot, turning and scaling do nothing, so it's only slid.
+  (cos, sin, unit) = if sums.drawn_spread > 0 {
+    (sums.dot, sums.cross, sums.drawn_spread)
+  } else {
+    (1, 0, 1)
+  }
+
+  Fit {
+    cos: count * cos,
+    sin: count * sin,
+    east: unit * sums.true_x - (cos * sums.drawn_x - sin * sums.drawn_y),
+    north: unit * sums.true_y - (sin * sums.drawn_x + cos * sums.drawn_y),
+    unit: count * unit,
+  }
+}
+
+// A mark is lost for each whole percent that the error left by the best fit is of the true
+// landmarks' distance from their middle, taking the root mean square of each.
+pub fn shape_marks(pins: [Pin]) -> Marks { Sums(pins).marks() }
+
+fn Sums.marks(self) -> Marks {
+  // A map with everything on one spot has no shape at all.
+  if @drawn_spread <= 0 or @true_spread <= 0 { return 0 }
+  whole = i128(@drawn_spread) * @true_spread
+  unexplained = whole - i128(@dot) * @dot - i128(@cross) * @cross
+  full_marks - Int(10_000 * unexplained / whole).isqrt()
+}
+
+// A Fit whose numbers have no limit. With a large unit, they come as near as you like to any slide,
+// turn and scaling.
+pub spec data Move { cos: Int, sin: Int, east: Int, north: Int, unit: Int }
+
+pub spec fn as_move(fit: Fit) -> Move {
+  Move { cos: fit.cos, sin: fit.sin, east: fit.east, north: fit.north, unit: fit.unit }
+}
+
+// The square of how far a pin lands from the truth, times the square of the move's unit.
+pub spec fn squared_miss(pin: Pin, move: Move) -> Int {
+  x = move.cos * pin.drawn.x - move.sin * pin.drawn.y + move.east - move.unit * pin.truth.x
+  y = move.sin * pin.drawn.x + move.cos * pin.drawn.y + move.north - move.unit * pin.truth.y
+  square(x) + square(y)
+}
+
+pub spec fn square(n: Int) -> Int {
+  claim result >= 0
+
+  n * n
+}
+
+pub spec fn total_miss(pins: [Pin], move: Move) -> Int { pins.sum(pin => squared_miss(pin, move)) }
+
+// No slide, turn and scaling matches the map to the truth better than the one that is found.
+pub proof fn no_move_beats_the_best_fit(pins: [Pin], rival: Move) {
+  require 1 <= pins.size <= 9
+
+  spec best = as_move(best_fit(pins))
+  claim best.unit > 0
+  claim total_miss(pins, best) * rival.unit * rival.unit
+    <= total_miss(pins, rival) * best.unit * best.unit
+
+  spec sums = Sums(pins)
+  miss_by_sums(pins, best)
+  miss_by_sums(pins, rival)
+  sums_are_consistent(pins)
+  prove slide_miss(sums, pins.size, best) == 0
+  best_turn_misses_least(sums, pins.size, best, rival)
+  compare_totals(
+    pins.size,
+    total_miss(pins, best),
+    total_miss(pins, rival),
+    centered_miss(sums, rival.cos, rival.sin, rival.unit),
+    best.unit,
+    rival.unit,
+  )
+}
+
+// If some move brings every pin to within two meters of the truth, the map has full marks. The two
+// meters allow for rounding, since a turned map seldom lands on whole numbers.
+pub proof fn a_moved_map_keeps_full_marks(pins: [Pin], move: Move) {
+  require 1 <= pins.size <= 9, is_spread_out(pins), move.unit > 0
+  require every pin in pins { squared_miss(pin, move) <= 4 * move.unit * move.unit }
+
+  claim shape_marks(pins) == full_marks
+
+  total_is_at_most(pins, move, 4 * move.unit * move.unit)
+  miss_by_sums(pins, move)
+  sums_are_consistent(pins)
+  mul_monotonic(total_miss(pins, move), pins.size * 4 * move.unit * move.unit, pins.size)
+  small_miss_has_full_marks(Sums(pins), pins.size, move)
+}
+
+// The true landmarks are over 200 meters from their middle, by root mean square, as they are on
+// every plain.
+pub fn is_spread_out(pins: [Pin]) -> Bool {
+  Sums(pins).true_spread > 200 * 200 * Int(pins.size) * pins.size
+}

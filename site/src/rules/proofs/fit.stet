@@ -1,0 +1,180 @@
+// The algebra of least squares, which the claims in fit.stet rest on.
+part of fit
+
+// What a turn and scaling miss by when they come with their best slide, times the number of pins.
+spec fn centered_miss(sums: Sums, cos: Int, sin: Int, unit: Int) -> Int {
+  (cos * cos + sin * sin) * sums.drawn_spread
+    + unit * unit * sums.true_spread
+    - 2 * unit * (cos * sums.dot + sin * sums.cross)
+}
+
+// What a move adds to that by leaving the middles of the two maps apart.
+spec fn slide_miss(sums: Sums, count: Int, move: Move) -> Int {
+  claim result >= 0
+
+  x = move.cos * sums.drawn_x
+    - move.sin * sums.drawn_y
+    + count * move.east
+    - move.unit * sums.true_x
+  y = move.sin * sums.drawn_x
+    + move.cos * sums.drawn_y
+    + count * move.north
+    - move.unit * sums.true_y
+  square(x) + square(y)
+}
+
+spec fn unexplained_part(sums: Sums) -> Int {
+  sums.drawn_spread * sums.true_spread - sums.dot * sums.dot - sums.cross * sums.cross
+}
+
+proof fn miss_multiplied_out(pins: [Pin], move: Move) {
+  spec x = pins.sum(pin => pin.drawn.x)
+  spec y = pins.sum(pin => pin.drawn.y)
+  claim total_miss(pins, move)
+    == (move.cos * move.cos + move.sin * move.sin) * pins.sum(pin => pin.drawn.dot(pin.drawn))
+      + move.unit * move.unit * pins.sum(pin => pin.truth.dot(pin.truth))
+      - 2 * move.unit * move.cos * pins.sum(pin => pin.drawn.dot(pin.truth))
+      - 2 * move.unit * move.sin * pins.sum(pin => pin.drawn.cross(pin.truth))
+      + 2 * move.east * (move.cos * x - move.sin * y - move.unit * pins.sum(pin => pin.truth.x))
+      + 2 * move.north * (move.sin * x + move.cos * y - move.unit * pins.sum(pin => pin.truth.y))
+      + pins.size * (move.east * move.east + move.north * move.north)
+
+  if pins.size > 0 { miss_multiplied_out(pins[..pins.size - 1], move) }
+}
+
+proof fn miss_by_sums(pins: [Pin], move: Move) {
+  require pins.size <= 9
+
+  claim pins.size * total_miss(pins, move)
+    == centered_miss(Sums(pins), move.cos, move.sin, move.unit)
+      + slide_miss(Sums(pins), pins.size, move)
+
+  miss_multiplied_out(pins, move)
+}
+
+proof fn total_is_at_most(pins: [Pin], move: Move, most: Int) {
+  require every pin in pins { squared_miss(pin, move) <= most }
+
+  claim total_miss(pins, move) <= pins.size * most
+
+  if pins.size > 0 { total_is_at_most(pins[..pins.size - 1], move, most) }
+}
+
+proof fn total_is_not_negative(pins: [Pin], move: Move) {
+  claim total_miss(pins, move) >= 0
+
+  if pins.size > 0 { total_is_not_negative(pins[..pins.size - 1], move) }
+}
+
+proof fn centered_miss_is_not_negative(pins: [Pin], cos: Int, sin: Int, unit: Int) {
+  require 1 <= pins.size <= 9
+
+  claim centered_miss(Sums(pins), cos, sin, unit) >= 0
+
+  spec sums = Sums(pins)
+  spec move = Move {
+    cos: pins.size * cos,
+    sin: pins.size * sin,
+    east: unit * sums.true_x - (cos * sums.drawn_x - sin * sums.drawn_y),
+    north: unit * sums.true_y - (sin * sums.drawn_x + cos * sums.drawn_y),
+    unit: pins.size * unit,
+  }
+
+  miss_by_sums(pins, move)
+  total_is_not_negative(pins, move)
+  prove slide_miss(sums, pins.size, move) == 0
+  prove pins.size * total_miss(pins, move)
+    == pins.size * pins.size * centered_miss(sums, cos, sin, unit)
+}
+
+// This holds for the sums of any pins. Its second part is the Cauchy-Schwarz inequality.
+spec fn is_consistent(sums: Sums) -> Bool {
+  sums.drawn_spread >= 0
+    and unexplained_part(sums) >= 0
+    and (sums.drawn_spread > 0 or (sums.dot == 0 and sums.cross == 0))
+}
+
+proof fn sums_are_consistent(pins: [Pin]) {
+  require 1 <= pins.size <= 9
+
+  claim is_consistent(Sums(pins))
+
+  spec sums = Sums(pins)
+  spec large = sums.true_spread + 1
+  centered_miss_is_not_negative(pins, 1, 0, 0)
+  centered_miss_is_not_negative(pins, 0, 0, 1)
+  centered_miss_is_not_negative(pins, sums.dot, sums.cross, sums.drawn_spread)
+  centered_miss_is_not_negative(pins, large * sums.dot, large * sums.cross, 1)
+  prove sums.drawn_spread * unexplained_part(sums) >= 0
+  prove if sums.drawn_spread == 0 { 2 * large * (square(sums.dot) + square(sums.cross)) < large }
+}
+
+// Completing the square shows the least that any turn and scaling can miss by.
+proof fn least_centered_miss(sums: Sums, cos: Int, sin: Int, unit: Int) {
+  claim sums.drawn_spread * centered_miss(sums, cos, sin, unit)
+    >= unit * unit * unexplained_part(sums)
+
+  prove sums.drawn_spread * centered_miss(sums, cos, sin, unit)
+    == unit * unit * unexplained_part(sums)
+      + square(cos * sums.drawn_spread - unit * sums.dot)
+      + square(sin * sums.drawn_spread - unit * sums.cross)
+}
+
+proof fn small_miss_has_full_marks(sums: Sums, count: Int, move: Move) {
+  require is_consistent(sums), count > 0, move.unit > 0, sums.true_spread > 40_000 * count * count
+  require centered_miss(sums, move.cos, move.sin, move.unit)
+    <= 4 * move.unit * move.unit * count * count
+
+  claim sums.marks() == full_marks
+
+  least_centered_miss(sums, move.cos, move.sin, move.unit)
+  prove sums.drawn_spread > 0
+  mul_monotonic(
+    centered_miss(sums, move.cos, move.sin, move.unit),
+    4 * move.unit * move.unit * count * count,
+    sums.drawn_spread,
+  )
+  prove unexplained_part(sums) <= 4 * count * count * sums.drawn_spread
+  prove 10_000 * unexplained_part(sums) < sums.drawn_spread * sums.true_spread
+}
+
+proof fn best_turn_misses_least(sums: Sums, count: Int, best: Move, rival: Move) {
+  require is_consistent(sums), count > 0
+  require if sums.drawn_spread > 0 {
+    best.cos == count * sums.dot
+      and best.sin == count * sums.cross
+      and best.unit == count * sums.drawn_spread
+  }
+
+  claim centered_miss(sums, best.cos, best.sin, best.unit) * square(rival.unit)
+    <= centered_miss(sums, rival.cos, rival.sin, rival.unit) * square(best.unit)
+
+  if sums.drawn_spread > 0 {
+    spec factor = square(count) * sums.drawn_spread
+    least_centered_miss(sums, rival.cos, rival.sin, rival.unit)
+    prove centered_miss(sums, best.cos, best.sin, best.unit) == factor * unexplained_part(sums)
+    prove square(best.unit) == factor * sums.drawn_spread
+    mul_monotonic(
+      square(rival.unit) * unexplained_part(sums),
+      sums.drawn_spread * centered_miss(sums, rival.cos, rival.sin, rival.unit),
+      factor,
+    )
+  }
+}
+
+proof fn compare_totals(
+  count: Int,
+  best: Int,
+  rival: Int,
+  floor: Int,
+  best_unit: Int,
+  rival_unit: Int,
+) {
+  require count > 0, floor <= count * rival
+  require count * best * square(rival_unit) <= floor * square(best_unit)
+
+  claim best * rival_unit * rival_unit <= rival * best_unit * best_unit
+
+  mul_monotonic(floor, count * rival, square(best_unit))
+  scaling_keeps_order(best * square(rival_unit), rival * square(best_unit), count)
+}
