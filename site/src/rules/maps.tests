@@ -2,7 +2,8 @@
 import random
 import ./landmark { Landmark }
 import ./plain { Plain }
-import ./sketch { Pin }
+import ./report { Report }
+import ./sketch { Pin, Sketch }
 import ./spot { Spot }
 
 // A cross whose arms are 500 meters long: its middle, and then east, north, west and south.
@@ -42,3 +43,14 @@ pub fn blurred(plain: Plain, meters: F64) -> List<Pin> {
 }
 
 fn rounded(meters: F64) -> Int { meters.round().to_int_clamped(-1000, 1000) }
+
+pub fn report_of(pins: [Pin]) -> Report {
+  country = Plain {
+    number: 1,
+    level: :scout,
+    sites: Map.of(pins, pin => (pin.landmark, pin.truth)),
+  }
+
+  map = Sketch { spots: Map.of(pins, pin => (pin.landmark, pin.drawn)) }
+  report.score(country, map) else panic("every landmark was placed")
+}

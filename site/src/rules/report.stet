@@ -1,0 +1,106 @@
+// Takes a finished map's error apart, into shift, turn, size, swaps and real mistakes.
+import math
+import ./fit
+import ./plain { Plain }
+import ./point { Point }
+import ./sketch { Pin, Sketch }
+import ./swaps { Swap, exchanged, find_swaps, swap_cost }
+
+// The best fit as three moves, which take the player's map to the truth. It's turned and scaled
+// about the middle of its landmarks, so that neither has any effect on the slide.
+pub data Alignment { middle: Point, slide: Point, turn: F64, scale: F64 }
+
+fn Alignment.new(pins: [Pin]) -> Alignment {
+  (best, sums) = (fit.best_fit(pins), fit.Sums(pins))
+  twist = Point(F64(best.cos), F64(best.sin)) / F64(best.unit)
+  offset = Point(F64(best.east), F64(best.north)) / F64(best.unit)
+  middle = Point(F64(sums.drawn_x), F64(sums.drawn_y)) / F64(pins.size)
+  Alignment {
+    middle,
+    slide: middle * twist + offset - middle,
+    turn: twist.angle(),
+    scale: twist.length(),
+  }
+}
+
+// The moves in order: at 1 the slide is done, at 2 the turn too, and at 3 the scaling.
+pub fn Alignment.up_to(self, progress: F64) -> Alignment {
+  Alignment {
+    middle: @middle,
+    slide: @slide * progress.clamp(0.0, 1.0),
+    turn: @turn * (progress - 1.0).clamp(0.0, 1.0),
+    scale: 1.0 + (@scale - 1.0) * (progress - 2.0).clamp(0.0, 1.0),
+  }
+}
+
+pub fn Alignment.apply(self, drawn: Point) -> Point {
+  @middle + @slide + (drawn - @middle).turned(@turn) * @scale
+}
+
+pub type Report {
+  pub readonly pins: List<Pin>,
+  pub readonly swaps: List<Swap>,
+  // The pins once each swapped pair has been put right.
+  pub readonly mended: List<Pin>,
+  pub readonly alignment: Alignment,
+  pub readonly marks: Int,
+}
+
+// This is the only way to make a Report, so nothing can score an unfinished map.
+pub fn score(plain: Plain, map: Sketch) -> Report? {
+  claim (result is not none) == every landmark, _ in plain.sites { map.spots.has(landmark) }
+  claim if result is some(report) {
+    sketch.has_each_once(report.pins, plain, map) and is_fair(report)
+  }
+
+  pins = try map.pins(plain)
+  found = find_swaps(pins)
+  mended = exchanged(pins, found)
+  marks = swaps.marks_after(pins, found) - swap_cost * found.size
+  Report { pins, swaps: found, mended, alignment: Alignment(mended), marks }
+}
+
+// Every swap matters, and the marks are never less than the shape earns as it was drawn.
+pub spec fn is_fair(report: Report) -> Bool {
+  swaps.each_pair_matters(report.pins, report.swaps)
+    and fit.shape_marks(report.pins) <= report.marks <= 100
+}
+
+// How many meters a mended pin is still out by, after the best fit.
+pub fn Report.mistake(self, pin: Pin) -> F64 { miss(pin, @alignment) }
+
+pub type Cause = shift | turn | size | swaps | mistakes
+
+// The fraction of the map's squared error that a cause accounts for.
+pub fn Report.share(self, cause: Cause) -> F64 {
+  // A map that is right to within about ten meters has no error worth sharing out in full.
+  least = 100.0 * F64(@pins.size)
+  max(@error_from(cause), 0.0) / max(math.sum_of(Cause.all, other => @error_from(other)), least)
+}
+
+fn Report.error_from(self, cause: Cause) -> F64 {
+  match cause {
+    :shift => @error_after(0.0) - @error_after(1.0)
+    :turn => @error_after(1.0) - @error_after(2.0)
+    :size => @error_after(2.0) - @error_after(3.0)
+    :swaps => squared_error(@pins, @alignment) - @error_after(3.0)
+    :mistakes => @error_after(3.0)
+  }
+}
+
+fn Report.error_after(self, moves: F64) -> F64 { squared_error(@mended, @alignment.up_to(moves)) }
+
+fn squared_error(pins: [Pin], alignment: Alignment) -> F64 {
+  math.sum_of(pins, pin => miss(pin, alignment).powi(2))
+}
+
+fn miss(pin: Pin, alignment: Alignment) -> F64 {
+  alignment.apply(Point.at(pin.drawn)).distance_to(Point.at(pin.truth))
+}
+
+// How widely the landmarks were drawn, where 1 is as widely as they stand. The fit's scale can't
+// say that, since a fit also shrinks a map to lessen its mistakes.
+pub fn Report.drawn_size(self) -> F64 {
+  sums = fit.Sums(@pins)
+  (F64(sums.drawn_spread) / F64(sums.true_spread)).sqrt()
+}

@@ -1,0 +1,38 @@
+import ./maps { blurred, cross, pins_of, report_of }
+import ./plain { PlainNumber }
+
+fn percents(report: Report) -> List<F64> {
+  Cause.all.map(cause => (100.0 * report.share(cause)).round())
+}
+
+test "a map that is halved, turned a quarter and shifted is taken apart" {
+  report = report_of(pins_of(cross, cross.map(((x, y)) => (500 - y / 2, x / 2))))
+  expect report.marks == 100
+  expect report.alignment.slide == Point(-500.0, 0.0)
+  expect report.alignment.turn.to_degrees().is_near(-90.0, 1e-9)
+  expect (report.alignment.scale, report.drawn_size()) == (2.0, 0.5)
+
+  // The squared errors are 5 × 500², 4 × (500² + 250²) - 4 × 250², and 4 × 250².
+  expect percents(report) == [50.0, 40.0, 10.0, 0.0, 0.0]
+}
+
+test "a swap costs ten marks, and doesn't disturb the fit" {
+  report = report_of(exchanged(pins_of(cross, cross), [Swap { first: 1, second: 2 }]))
+  expect report.marks == 90
+  expect (report.alignment.turn, report.alignment.scale) == (0.0, 1.0)
+  expect percents(report) == [0.0, 0.0, 0.0, 100.0, 0.0]
+}
+
+test "a stray landmark is the largest mistake" {
+  // The map's middle is 100 meters east, and the best scale is 1,000,000 / 1,200,000.
+  report = report_of(pins_of(cross, [(500, 0)] + cross[1..]))
+  expect report.mended.map(pin => report.mistake(pin).round()) == [333.0, 167.0, 118.0, 0.0, 118.0]
+}
+
+expect percents(report_of(pins_of(cross, cross))) == [0.0, 0.0, 0.0, 0.0, 0.0]
+expect score(Plain(1, :scout), Sketch {}) is none
+
+test "the shares of a bad map add up to the whole" (number: PlainNumber) {
+  report = report_of(blurred(Plain(number, :scout), 400.0))
+  expect math.sum_of(Cause.all, cause => report.share(cause)).is_near(1.0, 1e-6)
+}
