@@ -1,0 +1,37 @@
+// Small strokes that all the pictures share.
+import browser
+import math { tau }
+import ../rules/point { Point }
+
+pub type Pen = CanvasRenderingContext2D
+
+pub fn disc(pen: Pen, middle: Point, radius: F64, color: Str, flatness: F64 = 1.0) {
+  pen.fill_style = color
+  pen.begin_path()
+  pen.ellipse(middle.x, middle.y, radius, radius * flatness, 0, 0, tau)
+  pen.fill()
+}
+
+// A gradient from `top` down to `bottom`, through evenly spaced colors.
+pub fn wash(pen: Pen, top: F64, bottom: F64, colors: [Str]) -> CanvasGradient {
+  gradient = pen.create_linear_gradient(0, top, 0, bottom)
+  for i, color in colors {
+    gradient.add_color_stop(F64(i) / F64(colors.size - 1), color)
+  }
+
+  gradient
+}
+
+// Draws with the origin moved to `at`, and `size` pixels to a unit.
+pub fn placed(pen: Pen, at: Point, size: F64, draw: fn()) {
+  pen.save()
+  pen.translate(at.x, at.y)
+  pen.scale(size, size)
+  draw()
+  pen.restore()
+}
+
+// A number from 0 to 1 that looks random, but is the same in every frame.
+pub fn scatter(item: Int, aspect: Int) -> F64 {
+  ((F64(item) * 12.9898 + F64(aspect) * 78.233).sin() * 43758.5453).floor_mod(1.0)
+}

@@ -1,0 +1,42 @@
+// Where a place on the plain appears on a canvas.
+import ../rules/point { Point }
+import ../rules/spot { plain_radius }
+
+pub const rim = F64(plain_radius)
+
+// The size is the canvas's, in CSS pixels. A map is seen from above, and the desert at a slant.
+pub data Camera { width: F64, height: F64, is_slanted: Bool = false }
+
+// The plain's radius in pixels, which everything else is sized by.
+pub fn Camera.radius(self) -> F64 {
+  if @is_slanted { min(@width * 0.475, @height * 0.52) } else { min(@width, @height) * 0.435 }
+}
+
+pub fn Camera.middle(self) -> Point {
+  Point(@width / 2.0, @height / 2.0 + (if @is_slanted { 0.2 * @radius() } else { 0.0 }))
+}
+
+// How large something looks there, where 1 is how it would look in the middle. The perspective is
+// slight, since a strong one would shift everyone's map to the north.
+pub fn Camera.nearness(self, place: Point) -> F64 {
+  if @is_slanted { 1.0 / (1.0 + 0.1 * place.y / rim) } else { 1.0 }
+}
+
+// How tall a circle on the ground looks, for its width.
+pub fn Camera.flatness(self) -> F64 {
+  if @is_slanted { 0.56 } else { 1.0 }
+}
+
+pub fn Camera.show(self, place: Point) -> Point {
+  @middle() + Point(place.x, -place.y * @flatness()) * (@nearness(place) * @radius() / rim)
+}
+
+pub fn Camera.horizon(self) -> F64 { @middle().y - 0.64 * @radius() }
+
+test "north is up, and far things are drawn closer together" {
+  above = Camera { width: 1200.0, height: 1000.0 }
+  expect above.show(Point(1000.0, 1000.0)) == Point(1035.0, 65.0)
+  lookout = Camera { ..above, is_slanted: true }
+  (far, near) = (lookout.show(Point(500.0, 500.0)), lookout.show(Point(500.0, -500.0)))
+  expect 600.0 < far.x < near.x and far.y < near.y
+}
