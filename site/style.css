@@ -4,9 +4,11 @@
 
 :root {
   --font-heading: "Iowan Old Style", "Palatino Linotype", Palatino, Georgia, "Liberation Serif", serif;
+  --font-size: 15px;
   --night: #231820;
   --raised: #35252c;
   --paper: #f6e8c8;
+  --faded: #c4ac9c;
   --gold: #f0ad4e;
 }
 
@@ -25,6 +27,29 @@ body { background: var(--night) }
   color: var(--paper);
   background: var(--night);
 }
+
+.panel > * { flex-shrink: 0 }
+.panel :is(h1, h2, h3) { margin-bottom: 0; font-family: var(--font-heading) }
+.panel :where(p, h2, h3) { margin: 0 }
+.panel h2 { font-size: 1.75rem }
+.hint { color: var(--faded); font-size: 0.875rem }
+button.large { min-height: 3rem; font-size: 1.05rem }
+
+/* A tile is one of several things to choose from. */
+button.tile {
+  display: grid;
+  justify-items: center;
+  gap: 0;
+  padding: 0.55rem 0.25rem;
+  border: 2px solid transparent;
+  border-radius: 0.6rem;
+  background: var(--raised);
+  text-align: center;
+}
+
+button.tile small { color: var(--faded) }
+button.tile:hover { border-color: #6b5050 }
+button.tile[aria-pressed="true"] { border-color: var(--gold) }
 
 @media (max-width: 860px) and (orientation: portrait) {
   .game { display: block; height: auto }

@@ -1,8 +1,17 @@
+import ./game
+import ./panels/countdown { Countdown }
+import ./panels/welcome { Welcome }
 import ./stage { Stage }
 
 view Page() {
   <main class="game dark">
     <div class="stage"><Stage/></div>
-    <aside class="panel"><h1>"Before the Dust Arrives"</h1></aside>
+    <div class="panel">
+      match game.phase {
+        :welcome => <Welcome/>
+        :studying => <Countdown/>
+        :mapping => <h2>"Draw what you saw"</h2>
+      }
+    </div>
   </main>
 }

@@ -1,7 +1,38 @@
-import test_tabs { css, open_tab }
+import test_tabs { role, wait }
+import ./play { color_at, open_game, slanted }
+import ./rules/point { Point }
 
-test "the first screen shows blue sky over yellow sand" with test_tabs {
-  tab = open_tab("/")
-  (sky, sand) = (tab.color_at(css("canvas"), 440.0, 5.0), tab.color_at(css("canvas"), 440.0, 560.0))
+with test_tabs
+
+test "the first screen shows blue sky over yellow sand" {
+  tab = open_game()
+  (sky, sand) = (color_at(tab, Point(440.0, 5.0)), color_at(tab, Point(440.0, 560.0)))
   expect sky.b > sky.r and sand.r > sand.b
+}
+
+test "the plain stays clear for the level's seconds, and then the dust covers it" {
+  tab = open_game()
+  tab.click("Guide")
+  tab.click("Climb the lookout")
+  expect tab.texts(role(:timer)) == ["9"]
+  far_edge = slanted.show(Point(0.0, 960.0))
+  wait(8500ms)
+  expect tab.texts(role(:timer)) == ["1"]
+  expect color_at(tab, far_edge).g > 205
+  wait(1500ms)
+  expect tab.is_visible("Here it comes.")
+  expect color_at(tab, far_edge).g < 190
+  wait(1500ms)
+  expect tab.is_visible("Draw what you saw")
+}
+
+test "the storm waits while the tab is hidden" {
+  tab = open_game()
+  tab.click("Climb the lookout")
+  wait(2250ms)
+  tab.hide()
+  wait(1m)
+  tab.show()
+  wait(250ms)
+  expect tab.texts(role(:timer)) == ["5"]
 }

@@ -1,11 +1,17 @@
 // The canvas, and which picture goes on it.
 import browser
-import math { tau }
 import ./art/brush { Pen }
 import ./art/camera { Camera }
-import ./art/desert
-import ./rules/landmark { Landmark }
-import ./rules/point { Point }
+import ./art/scene { Scene }
+import ./game
+
+live wind_seconds = if game.prefers_stillness { 0.0 } else { game.seconds }
+
+live current_scene: Scene = match game.phase {
+  :welcome => :field_guide(@wind_seconds)
+  :studying => :lookout(game.country, game.storm_advance, @wind_seconds)
+  :mapping => :map
+}
 
 pub view Stage() {
   <canvas
@@ -18,11 +24,13 @@ pub view Stage() {
 
 fn keep_painted(canvas: HTMLCanvasElement) {
   pen = canvas.get_context("2d") else return
+  var painted: (Scene, Camera)? = none
   loop {
     camera = Camera { width: F64(canvas.client_width), height: F64(canvas.client_height) }
-    if camera.radius() > 0.0 {
+    if camera.radius() > 0.0 and painted != (@current_scene, camera) {
       prepare(canvas, pen, camera)
-      paint(pen, camera)
+      scene.paint(pen, camera, @current_scene)
+      painted = (@current_scene, camera)
     }
 
     _ = await Window.next_frame()
@@ -42,18 +50,4 @@ fn prepare(canvas: HTMLCanvasElement, pen: Pen, camera: Camera) {
   pen.set_transform(F64(width) / camera.width, 0, 0, F64(height) / camera.height, 0, 0)
   pen.line_cap = :round
   pen.line_join = :round
-}
-
-fn paint(pen: Pen, above: Camera) {
-  camera = Camera { ..above, is_slanted: true }
-  desert.draw_day_sky(pen, camera)
-  desert.draw_land(pen, camera)
-  desert.draw_landmarks(
-    pen,
-    camera,
-    Landmark.all.map(
-      landmark => (landmark, Point(0.0, 660.0).turned(tau * F64(Int(landmark)) / 9.0))
-    ),
-  )
-  desert.draw_lookout(pen, camera)
 }

@@ -35,3 +35,22 @@ pub fn placed(pen: Pen, at: Point, size: F64, draw: fn()) {
 pub fn scatter(item: Int, aspect: Int) -> F64 {
   ((F64(item) * 12.9898 + F64(aspect) * 78.233).sin() * 43758.5453).floor_mod(1.0)
 }
+
+// Centered words with a pale edge, which keeps them legible over a drawing.
+pub fn caption(
+  pen: Pen,
+  words: Str,
+  at: Point,
+  size: F64,
+  color: Str = "#4a2c22",
+  edge: Str = "#f8e3b9",
+) {
+  pen.font = "600 {size}px system-ui, sans-serif"
+  pen.text_align = :center
+  pen.text_baseline = :middle
+  pen.line_width = 4
+  pen.stroke_style = edge
+  pen.stroke_text(words, at.x, at.y)
+  pen.fill_style = color
+  pen.fill_text(words, at.x, at.y)
+}

@@ -12,6 +12,8 @@ pub fn Camera.radius(self) -> F64 {
   if @is_slanted { min(@width * 0.475, @height * 0.52) } else { min(@width, @height) * 0.435 }
 }
 
+pub fn Camera.text_size(self) -> F64 { (@radius() * 0.034).clamp(10.0, 16.0) }
+
 pub fn Camera.middle(self) -> Point {
   Point(@width / 2.0, @height / 2.0 + (if @is_slanted { 0.2 * @radius() } else { 0.0 }))
 }

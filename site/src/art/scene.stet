@@ -1,0 +1,51 @@
+// Everything that the canvas can show, as a plain value.
+import math { tau }
+import ../rules/landmark { Landmark }
+import ../rules/plain { Plain }
+import ../rules/point { Point }
+import ./brush { Pen }
+import ./camera { Camera }
+import ./desert
+import ./storm
+
+pub type Scene = field_guide(seconds: F64) | lookout(plain: Plain, advance: F64, seconds: F64) | map
+
+pub fn paint(pen: Pen, above: Camera, scene: Scene) {
+  slanted = Camera { ..above, is_slanted: true }
+  match scene {
+    :field_guide(seconds) => paint_field_guide(pen, slanted, seconds)
+    :lookout(plain, advance, seconds) => {
+      sites = plain.sites.map((landmark, spot) => (landmark, Point.at(spot)))
+      paint_day(pen, slanted, sites, advance, seconds)
+    }
+    :map => storm.draw_haze(pen, above, 1.0)
+  }
+}
+
+// All nine landmarks stand in a ring with their names, so that they're familiar before a round.
+fn paint_field_guide(pen: Pen, camera: Camera, seconds: F64) {
+  sites = Landmark.all.map(landmark => {
+    (landmark, Point(0.0, 730.0).turned(tau * F64(1 - Int(landmark)) / 9.0))
+  })
+
+  paint_day(pen, camera, sites, 0.15, seconds)
+  for (landmark, place) in sites {
+    brush.caption(
+      pen,
+      landmark.label,
+      camera.show(place) + Point(0.0, camera.text_size()),
+      camera.text_size(),
+    )
+  }
+}
+
+fn paint_day(pen: Pen, camera: Camera, sites: [(Landmark, Point)], advance: F64, seconds: F64) {
+  desert.draw_day_sky(pen, camera)
+  storm.draw_gathering(pen, camera, advance, seconds)
+  desert.draw_land(pen, camera)
+  desert.draw_landmarks(pen, camera, sites)
+  storm.draw_crossing(pen, camera, advance, seconds)
+  desert.draw_lookout(pen, camera)
+  storm.draw_gusts(pen, camera, advance, seconds)
+  storm.draw_haze(pen, camera, (advance - 1.6) / 0.35)
+}

@@ -1,0 +1,52 @@
+// The course of a round: which plain it's on, and how far the player has got.
+import ./rules/plain { Level, Plain, PlainNumber }
+
+const crossing_seconds = 1.8
+
+pub type Phase = welcome | studying | mapping
+
+pub var phase = Phase.welcome
+pub var level = Level.scout
+pub var country = Plain(1, :scout)
+
+// How long the page has been watched in this phase.
+pub var seconds = 0.0
+
+live study_seconds = F64(@country.level.seconds)
+pub live seconds_left = (@study_seconds - @seconds).ceil().to_int_clamped(0, 99)
+
+pub live storm_advance = if @seconds < @study_seconds {
+  @seconds / @study_seconds
+} else {
+  1.0 + (@seconds - @study_seconds) / crossing_seconds
+}
+
+pub var prefers_stillness = Window.matches_media("(prefers-reduced-motion: reduce)")
+
+pub fn choose_level(chosen: Level) { @level = chosen }
+
+pub fn start() {
+  number: PlainNumber = 1 + Random.below(plain.plain_count)
+  @country = Plain(number, @level)
+  enter(:studying)
+}
+
+fn enter(next: Phase) {
+  @phase = next
+  @seconds = 0.0
+
+  // On a phone, the button that was pressed may be a long way below the picture.
+  Window.scroll_into_view("stage")
+}
+
+task keep_time {
+  var last_frame = await Window.next_frame()
+  loop {
+    now = await Window.next_frame()
+
+    // A hidden tab gets no frames, so the storm waits for someone who has been called away.
+    @seconds += min(now - last_frame, 250.0) / 1000.0
+    last_frame = now
+    if @phase is :studying and @storm_advance >= 2.0 { enter(:mapping) }
+  }
+}
