@@ -7,6 +7,7 @@ view Page() {
   <main class="game dark">
     <div class="stage"><Stage/></div>
     <div class="panel">
+      <Masthead/>
       match game.phase {
         :welcome => <Welcome/>
         :studying => <Countdown/>
@@ -14,4 +15,12 @@ view Page() {
       }
     </div>
   </main>
+}
+
+view Masthead() {
+  <header class="masthead">
+    <span class="hint">
+      if game.phase is not :welcome { "Plain {game.country.number} · {game.country.level.label}" }
+    </span>
+  </header>
 }

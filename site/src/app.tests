@@ -36,3 +36,17 @@ test "the storm waits while the tab is hidden" {
   wait(250ms)
   expect tab.texts(role(:timer)) == ["5"]
 }
+
+test "a link names the plain and the level" {
+  tab = open_game(address: "/?plain=42&level=navigator")
+  expect tab.is_visible("You've been sent to plain 42.")
+  tab.click("Climb the lookout")
+  expect tab.is_visible("Plain 42 · Navigator")
+}
+
+test "a mangled link starts an ordinary round" {
+  tab = open_game(address: each("/?plain=0&level=king", "/?plain=sand"))
+  expect not tab.screen().contains("You've been sent")
+  tab.click("Climb the lookout")
+  expect tab.is_visible("Learn where all 5 landmarks stand.")
+}

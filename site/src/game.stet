@@ -1,4 +1,5 @@
 // The course of a round: which plain it's on, and how far the player has got.
+import router
 import ./rules/plain { Level, Plain, PlainNumber }
 
 const crossing_seconds = 1.8
@@ -6,8 +7,11 @@ const crossing_seconds = 1.8
 pub type Phase = welcome | studying | mapping
 
 pub var phase = Phase.welcome
-pub var level = Level.scout
+pub var level = Level.from_name(router.query("level") else "") else Level.scout
 pub var country = Plain(1, :scout)
+
+// The plain that a friend's link names, until it has been played.
+pub var invitation = linked_plain()
 
 // How long the page has been watched in this phase.
 pub var seconds = 0.0
@@ -25,8 +29,14 @@ pub var prefers_stillness = Window.matches_media("(prefers-reduced-motion: reduc
 
 pub fn choose_level(chosen: Level) { @level = chosen }
 
+fn linked_plain() -> PlainNumber? {
+  text = try router.query("plain")
+  PlainNumber.of(try text.to_int())
+}
+
 pub fn start() {
-  number: PlainNumber = 1 + Random.below(plain.plain_count)
+  number: PlainNumber = @invitation else (1 + Random.below(plain.plain_count))
+  @invitation = none
   @country = Plain(number, @level)
   enter(:studying)
 }

@@ -13,6 +13,7 @@ pub view Welcome() {
     <li><b>"Draw."</b> " When the dust has covered them, put each one on a blank map."</li>
     <li><b>"Compare."</b> " See how your memory shifted, shrank and bent the country."</li>
   </ol>
+  if game.invitation is some(number) { <p>"You've been sent to plain {number}."</p> }
   <LevelChoice/>
   <button class="primary large" autofocus on.click={game.start()}>"Climb the lookout"</button>
   <p class="hint">"These are the nine landmarks. Each plain sets them out differently."</p>
