@@ -17,6 +17,7 @@ body { background: var(--night) }
 .game { display: grid; grid-template-columns: minmax(0, 1fr) 400px; height: 100dvh }
 .stage { position: relative; min-height: 0 }
 .stage canvas { position: absolute; inset: 0; width: 100%; height: 100%; outline-offset: -3px }
+.stage canvas.drawable { cursor: crosshair; touch-action: none }
 
 .panel {
   display: flex;
@@ -52,6 +53,15 @@ button.tile {
 button.tile small { color: var(--faded) }
 button.tile:hover { border-color: #6b5050 }
 button.tile[aria-pressed="true"] { border-color: var(--gold) }
+
+.emblem {
+  width: var(--emblem-size);
+  height: var(--emblem-size);
+  padding: calc(var(--emblem-size) * 0.06) calc(var(--emblem-size) * 0.1) calc(var(--emblem-size) * 0.14);
+  border-radius: 50%;
+  background: #f5d9a3;
+  overflow: visible;
+}
 
 @media (max-width: 860px) and (orientation: portrait) {
   .game { display: block; height: auto }

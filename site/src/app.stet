@@ -1,17 +1,19 @@
+import ./drafting
 import ./game
 import ./panels/countdown { Countdown }
+import ./panels/tray { Tray }
 import ./panels/welcome { Welcome }
 import ./stage { Stage }
 
 view Page() {
-  <main class="game dark">
+  <main class="game dark" on.keydown.escape={drafting.cancel_drag()}>
     <div class="stage"><Stage/></div>
     <div class="panel">
       <Masthead/>
       match game.phase {
         :welcome => <Welcome/>
         :studying => <Countdown/>
-        :mapping => <h2>"Draw what you saw"</h2>
+        :mapping => <Tray/>
       }
     </div>
   </main>

@@ -1,5 +1,6 @@
 // The course of a round: which plain it's on, and how far the player has got.
 import router
+import ./drafting
 import ./rules/plain { Level, Plain, PlainNumber }
 
 const crossing_seconds = 1.8
@@ -38,6 +39,7 @@ pub fn start() {
   number: PlainNumber = @invitation else (1 + Random.below(plain.plain_count))
   @invitation = none
   @country = Plain(number, @level)
+  drafting.clear()
   enter(:studying)
 }
 

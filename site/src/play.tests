@@ -1,5 +1,5 @@
 // Steps that the page tests share.
-import test_tabs { BrowserTab, TestColor, css, open_blank_tab }
+import test_tabs { BrowserTab, TestColor, css, open_blank_tab, wait }
 import ./art/camera { Camera }
 import ./rules/point { Point }
 
@@ -18,4 +18,33 @@ pub fn open_game(address: Str = "/") -> BrowserTab {
 
 pub fn color_at(tab: BrowserTab, pixel: Point) -> TestColor {
   tab.color_at(canvas(), pixel.x, pixel.y)
+}
+
+// Opens plain 42 and waits for its blank map. Its landmarks are a roofed well at (459, 373), a red
+// tower at (-356, 512), a white tower at (354, -693), a palm at (-546, -109) and a dead tree at
+// (174, -316).
+pub fn open_map() -> BrowserTab {
+  tab = open_game(address: "/?plain=42")
+  tab.click("Climb the lookout")
+  sit_out_the_storm()
+  tab
+}
+
+pub fn sit_out_the_storm() { wait(10s) }
+
+pub fn point_at(tab: BrowserTab, place: Point) {
+  pixel = above.show(place)
+  tab.point_at(canvas(), pixel.x, pixel.y)
+}
+
+pub fn mark(tab: BrowserTab, place: Point) {
+  point_at(tab, place)
+  tab.pointer_down()
+  tab.pointer_up()
+}
+
+// Whether anything is drawn on the map's paper there, once the next frame has been painted.
+pub fn is_marked(tab: BrowserTab, place: Point) -> Bool {
+  wait(250ms)
+  color_at(tab, above.show(place)) != TestColor { r: 0xf8, g: 0xed, b: 0xd2, a: 255 }
 }

@@ -3,6 +3,7 @@ import browser
 import ./art/brush { Pen }
 import ./art/camera { Camera }
 import ./art/scene { Scene }
+import ./drafting
 import ./game
 
 live wind_seconds = if game.prefers_stillness { 0.0 } else { game.seconds }
@@ -10,16 +11,35 @@ live wind_seconds = if game.prefers_stillness { 0.0 } else { game.seconds }
 live current_scene: Scene = match game.phase {
   :welcome => :field_guide(@wind_seconds)
   :studying => :lookout(game.country, game.storm_advance, @wind_seconds)
-  :mapping => :map
+  :mapping => :map(drafting.work, drafting.aim, max(1.0 - game.seconds / 0.7, 0.0))
 }
 
 pub view Stage() {
+  live is_mapping = game.phase is :mapping
+
   <canvas
     id="stage"
-    role="img"
-    aria-label="The plain"
+    class.drawable={@is_mapping}
+    role={if @is_mapping { "application" } else { "img" }}
+    aria-label={describe(@current_scene)}
+    tabindex={if @is_mapping { 0 } else { -1 }}
+    autofocus={@is_mapping}
     on.mount={await keep_painted(element)}
+    on.pointerdown={drafting.press_map(event)}
+    on.pointermove={drafting.move(event)}
+    on.pointerup={drafting.release(event)}
+    on.pointercancel={drafting.cancel_drag()}
+    on.pointerleave={drafting.hide_cursor()}
+    on.keydown={drafting.press_key(event)}
   ></canvas>
+}
+
+fn describe(shown: Scene) -> Str {
+  match shown {
+    :field_guide(..) => "The nine landmarks, with a sandstorm on the horizon"
+    :lookout(..) => "The plain, from the lookout"
+    :map(..) => "Your map"
+  }
 }
 
 fn keep_painted(canvas: HTMLCanvasElement) {

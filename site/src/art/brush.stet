@@ -12,6 +12,26 @@ pub fn disc(pen: Pen, middle: Point, radius: F64, color: Str, flatness: F64 = 1.
   pen.fill()
 }
 
+pub fn ring(pen: Pen, middle: Point, radius: F64, color: Str, width: F64) {
+  pen.stroke_style = color
+  pen.line_width = width
+  pen.begin_path()
+  pen.arc(middle.x, middle.y, radius, 0, tau)
+  pen.stroke()
+}
+
+pub fn outline(pen: Pen, points: [Point]) {
+  pen.begin_path()
+  for point in points { pen.line_to(point.x, point.y) }
+}
+
+pub fn polyline(pen: Pen, points: [Point], color: Str, width: F64) {
+  pen.stroke_style = color
+  pen.line_width = width
+  outline(pen, points)
+  pen.stroke()
+}
+
 // A gradient from `top` down to `bottom`, through evenly spaced colors.
 pub fn wash(pen: Pen, top: F64, bottom: F64, colors: [Str]) -> CanvasGradient {
   gradient = pen.create_linear_gradient(0, top, 0, bottom)
@@ -27,6 +47,13 @@ pub fn placed(pen: Pen, at: Point, size: F64, draw: fn()) {
   pen.save()
   pen.translate(at.x, at.y)
   pen.scale(size, size)
+  draw()
+  pen.restore()
+}
+
+pub fn faded(pen: Pen, opacity: F64, draw: fn()) {
+  pen.save()
+  pen.global_alpha = opacity.clamp(0.0, 1.0)
   draw()
   pen.restore()
 }

@@ -14,6 +14,8 @@ pub fn Camera.radius(self) -> F64 {
 
 pub fn Camera.text_size(self) -> F64 { (@radius() * 0.034).clamp(10.0, 16.0) }
 
+pub fn Camera.token_radius(self) -> F64 { max(@radius() * 0.085, 18.0) }
+
 pub fn Camera.middle(self) -> Point {
   Point(@width / 2.0, @height / 2.0 + (if @is_slanted { 0.2 * @radius() } else { 0.0 }))
 }
@@ -33,11 +35,18 @@ pub fn Camera.show(self, place: Point) -> Point {
   @middle() + Point(place.x, -place.y * @flatness()) * (@nearness(place) * @radius() / rim)
 }
 
+pub fn Camera.place_on_map(self, pixel: Point) -> Point {
+  require not @is_slanted
+
+  Point(pixel.x - @middle().x, @middle().y - pixel.y) * rim / @radius()
+}
+
 pub fn Camera.horizon(self) -> F64 { @middle().y - 0.64 * @radius() }
 
 test "north is up, and far things are drawn closer together" {
   above = Camera { width: 1200.0, height: 1000.0 }
   expect above.show(Point(1000.0, 1000.0)) == Point(1035.0, 65.0)
+  expect above.place_on_map(Point(1035.0, 65.0)) == Point(1000.0, 1000.0)
   lookout = Camera { ..above, is_slanted: true }
   (far, near) = (lookout.show(Point(500.0, 500.0)), lookout.show(Point(500.0, -500.0)))
   expect 600.0 < far.x < near.x and far.y < near.y

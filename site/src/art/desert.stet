@@ -71,8 +71,7 @@ fn draw_dunes(pen: Pen, camera: Camera) {
 // The plain is flat and bare, so that there's only its rim and its middle to measure by.
 fn draw_plain(pen: Pen, camera: Camera) {
   edge = List.filled_by(72, i => Point(rim, 0.0).turned(tau * F64(i) / 72.0))
-  pen.begin_path()
-  for place in edge { pen.line_to(camera.show(place).x, camera.show(place).y) }
+  brush.outline(pen, edge.map(place => camera.show(place)))
   pen.fill_style = wash(pen, camera.horizon(), camera.height, ["#f9dcaa", "#efbf80"])
   pen.fill()
   placed(pen, camera.middle(), camera.radius() * 0.002, () => {

@@ -1,14 +1,20 @@
 // Everything that the canvas can show, as a plain value.
 import math { tau }
+import ../rules/desk { Desk }
 import ../rules/landmark { Landmark }
 import ../rules/plain { Plain }
 import ../rules/point { Point }
+import ../rules/spot { Spot }
 import ./brush { Pen }
 import ./camera { Camera }
+import ./chart
 import ./desert
 import ./storm
 
-pub type Scene = field_guide(seconds: F64) | lookout(plain: Plain, advance: F64, seconds: F64) | map
+pub type Scene =
+  | field_guide(seconds: F64)
+  | lookout(plain: Plain, advance: F64, seconds: F64)
+  | map(desk: Desk, aim: (Landmark, Spot)?, haze: F64)
 
 pub fn paint(pen: Pen, above: Camera, scene: Scene) {
   slanted = Camera { ..above, is_slanted: true }
@@ -18,7 +24,10 @@ pub fn paint(pen: Pen, above: Camera, scene: Scene) {
       sites = plain.sites.map((landmark, spot) => (landmark, Point.at(spot)))
       paint_day(pen, slanted, sites, advance, seconds)
     }
-    :map => storm.draw_haze(pen, above, 1.0)
+    :map(desk, aim, haze) => {
+      paint_map(pen, above, desk, aim)
+      storm.draw_haze(pen, above, haze)
+    }
   }
 }
 
@@ -48,4 +57,17 @@ fn paint_day(pen: Pen, camera: Camera, sites: [(Landmark, Point)], advance: F64,
   desert.draw_lookout(pen, camera)
   storm.draw_gusts(pen, camera, advance, seconds)
   storm.draw_haze(pen, camera, (advance - 1.6) / 0.35)
+}
+
+fn paint_map(pen: Pen, camera: Camera, desk: Desk, aim: (Landmark, Spot)?) {
+  chart.draw_paper(pen, camera)
+  for landmark, spot in desk.preview().spots {
+    is_active = desk.chosen == landmark or desk.grip?.landmark == landmark
+    edge: Str = if is_active { "#e0891b" } else { chart.ink }
+    chart.draw_token(pen, camera, landmark, Point.at(spot), edge: edge)
+  }
+
+  if aim is some((landmark, spot)) {
+    brush.faded(pen, 0.45, () => chart.draw_token(pen, camera, landmark, Point.at(spot)))
+  }
 }

@@ -23,15 +23,8 @@ pub fn draw_crossing(pen: Pen, camera: Camera, advance: F64, seconds: F64) {
   crossed = advance - 1.0
   if crossed <= 0.0 { return }
   foot = camera.horizon() + crossed.pow(1.3) * (camera.height - camera.horizon()) * 1.25
-  pen.global_alpha = min(crossed * 6.0, 1.0)
-  draw_wall(
-    pen,
-    camera,
-    foot,
-    foot - camera.horizon() + camera.radius() * (0.25 + 0.5 * crossed),
-    seconds,
-  )
-  pen.global_alpha = 1.0
+  height = foot - camera.horizon() + camera.radius() * (0.25 + 0.5 * crossed)
+  brush.faded(pen, crossed * 6.0, () => draw_wall(pen, camera, foot, height, seconds))
 }
 
 fn draw_wall(pen: Pen, camera: Camera, foot: F64, height: F64, seconds: F64) {

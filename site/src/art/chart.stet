@@ -1,0 +1,82 @@
+// The paper map, and the tokens that stand for landmarks on it.
+import browser
+import math { tau }
+import ../rules/landmark { Landmark }
+import ../rules/point { Point }
+import ./brush { Pen, disc, placed, ring, scatter }
+import ./camera { Camera, rim }
+import ./figures
+
+pub const ink: Literal = "#6b4630"
+
+pub fn draw_paper(pen: Pen, camera: Camera) {
+  pen.fill_style = brush.wash(pen, 0.0, camera.height, ["#e9d2a2", "#dcbd87"])
+  pen.fill_rect(0, 0, camera.width, camera.height)
+  for i in 0..160 {
+    fleck = Point(scatter(i, 1) * camera.width, scatter(i, 2) * camera.height)
+    disc(pen, fleck, 0.5 + 1.3 * scatter(i, 3), "#8a5f3530")
+  }
+
+  disc(pen, camera.middle(), camera.radius() * 1.035, "#f8edd2")
+  draw_compass(pen, camera)
+  placed(
+    pen,
+    camera.middle(),
+    camera.radius() * 0.002,
+    () => figures.draw(pen, figures.middle_mark),
+  )
+  placed(
+    pen,
+    camera.show(Point(0.0, -rim)),
+    camera.radius() * 0.0014,
+    () => figures.draw(pen, figures.tent),
+  )
+  draw_scale_bar(pen, camera)
+}
+
+fn draw_compass(pen: Pen, camera: Camera) {
+  ring(pen, camera.middle(), camera.radius(), ink, 1.0)
+  ring(pen, camera.middle(), camera.radius() * 1.035, ink, 2.0)
+  for i in 0..72 {
+    edge = Point(rim, 0.0).turned(tau * F64(i) / 72.0)
+    width = if i % 9 == 0 { 3.0 } else { 1.0 }
+    brush.polyline(pen, [camera.show(edge), camera.show(edge * 1.035)], ink, width)
+  }
+
+  for i, letter in ["E", "N", "W", "S"] {
+    place = Point(rim * 1.09, 0.0).turned(tau * F64(i) / 4.0)
+    brush.caption(pen, letter, camera.show(place), camera.text_size() * 1.25, edge: "transparent")
+  }
+}
+
+fn draw_scale_bar(pen: Pen, camera: Camera) {
+  left = Point(16.0, camera.height - 16.0)
+  right = left + Point(camera.radius() * 250.0 / rim, 0.0)
+  up = Point(0.0, -5.0)
+  brush.polyline(pen, [left + up, left, right, right + up], ink, 1.5)
+  brush.caption(
+    pen,
+    "250 m",
+    left.toward(right, 0.5) + up * 2.4,
+    camera.text_size(),
+    edge: "transparent",
+  )
+}
+
+pub fn draw_token(pen: Pen, camera: Camera, landmark: Landmark, place: Point, edge: Str = ink) {
+  (at, radius) = (camera.show(place), camera.token_radius())
+  disc(pen, at + Point(1.0, 3.0), radius + 1.0, "#4a2c2233")
+  disc(pen, at, radius, "#fde9bd")
+  ring(pen, at, radius, edge, if edge == ink { 2.0 } else { 4.0 })
+  draw_emblem(pen, landmark, at, radius)
+}
+
+// The landmark's figure, fitted into a circle.
+pub fn draw_emblem(pen: Pen, landmark: Landmark, at: Point, radius: F64, tint: Literal? = none) {
+  placed(
+    pen,
+    at + Point(0.0, radius * 0.64),
+    radius * 0.0152,
+    () => figures.draw(pen, figures.of(landmark), tint: tint),
+  )
+}

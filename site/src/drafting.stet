@@ -1,0 +1,99 @@
+// Turns the pointer and the keys into changes to the player's map.
+import page
+import ./art/camera { Camera }
+import ./game
+import ./rules/desk { Desk, Grip }
+import ./rules/landmark { Landmark }
+import ./rules/point { Point }
+import ./rules/spot { Spot }
+
+pub var work = Desk {}
+
+// Where the mouse or the arrow keys would put the next landmark.
+var cursor: Spot? = none
+
+pub live next = @work.next(game.country)
+
+pub live aim: (Landmark, Spot)? = if @next is some(landmark) and @cursor is some(at) {
+  (landmark, at)
+} else {
+  none
+}
+
+pub live missing_count = @work.sketch.missing(game.country).size
+
+pub fn clear() {
+  @work = Desk {}
+  @cursor = none
+}
+
+pub fn choose_by_keyboard(landmark: Landmark) {
+  @work.chosen = landmark
+  @cursor = @work.sketch.spots.get(landmark) else Spot {}
+  Window.focus("stage")
+}
+
+pub fn press_map(event: PointerEvent) {
+  if game.phase is not :mapping or event.button != 0 { return }
+  (place, reach) = locate(event) else return
+  @work.press(game.country, event.id, place, reach)
+  @cursor = none
+}
+
+pub fn press_tile(event: PointerEvent, landmark: Landmark) {
+  if event.button != 0 { return }
+  @work.chosen = landmark
+  @work.hold(Grip { pointer: event.id, landmark })
+}
+
+pub fn move(event: PointerEvent) {
+  if game.phase is not :mapping { return }
+  found = locate(event)
+  @work.drag(event.id, found.map(((place, _)) => place))
+  @cursor = none
+  if found is some((place, reach)) and @work.grip is none and not event.touch {
+    if @work.landmark_at(place, reach) is none { @cursor = place.nearest_spot() }
+  }
+}
+
+pub fn release(event: PointerEvent) { @work.release(event.id) }
+
+pub fn cancel_drag() { @work.grip = none }
+
+pub fn hide_cursor() { @cursor = none }
+
+// The place under the pointer and the radius of a token, in meters, if it's over the canvas.
+fn locate(event: PointerEvent) -> (Point, F64)? {
+  box = try page.rect("#stage")
+  pixel = Point(event.client_x - box.x, event.client_y - box.y)
+  if not (0.0 <= pixel.x < box.width and 0.0 <= pixel.y < box.height) { return none }
+  above = Camera { width: box.width, height: box.height }
+  (above.place_on_map(pixel), above.token_radius() * camera.rim / above.radius())
+}
+
+pub fn press_key(event: KeyEvent) {
+  if game.phase is not :mapping or event.alt or event.ctrl or event.meta { return }
+  here = @cursor else Spot {}
+  if arrow(event.key) is some(direction) {
+    @cursor = (Point.at(here) + direction * (if event.shift { 10.0 } else { 50.0 })).nearest_spot()
+  } else if event.key is "Enter" | " " {
+    if not event.repeat { place_next(here) }
+  } else {
+    return
+  }
+
+  event.prevent_default()
+}
+
+fn place_next(at: Spot) {
+  landmark = @next else return
+  @work.place(landmark, at)
+}
+
+table arrow(key: Str) -> Point? {
+  "ArrowLeft"  => Point(-1.0, 0.0)
+  "ArrowRight" => Point(1.0, 0.0)
+  "ArrowUp"    => Point(0.0, 1.0)
+  "ArrowDown"  => Point(0.0, -1.0)
+  else         => none
+}

@@ -1,0 +1,72 @@
+import test_tabs { css, role }
+import ./play { above, canvas, is_marked, mark, open_map, point_at }
+
+with test_tabs
+
+const here = Point(300.0, 200.0)
+const there = Point(-400.0, -300.0)
+
+test "presses during the storm place nothing, and the map starts blank" {
+  tab = play.open_game(address: "/?plain=42")
+  tab.click("Climb the lookout")
+  mark(tab, here)
+  play.sit_out_the_storm()
+  expect tab.count(css(".placed")) == 0
+  expect not is_marked(tab, here) and not is_marked(tab, Point(459.0, 373.0))
+}
+
+test "a landmark is placed, dragged and placed again, and is only ever on the map once" {
+  tab = open_map()
+  mark(tab, here)
+  expect is_marked(tab, here)
+  expect tab.has_text(role(:status), "Where was the red tower?")
+  tab.pointer_down()
+  point_at(tab, there)
+  tab.pointer_up()
+  expect is_marked(tab, there) and not is_marked(tab, here)
+  tab.click("Roofed well, placed")
+  mark(tab, here)
+  expect is_marked(tab, here) and not is_marked(tab, there)
+  expect tab.texts(css(".placed span")) == ["Roofed well"]
+}
+
+test "a landmark can be dragged from the tray" {
+  tab = open_map()
+  tab.hover("Palm")
+  tab.pointer_down()
+  point_at(tab, there)
+  tab.pointer_up()
+  expect is_marked(tab, there)
+  expect tab.texts(css(".placed span")) == ["Palm"]
+  expect tab.has_text(role(:status), "Where was the roofed well?")
+}
+
+test "Escape, or an interrupted touch, puts a dragged landmark back" {
+  tab = open_map()
+  mark(tab, here)
+  tab.pointer_down()
+  point_at(tab, there)
+  tab.press("escape")
+  tab.pointer_up()
+  expect is_marked(tab, here)
+  (from, to) = (above.show(here), above.show(there))
+  tab.finger_down(canvas(), from.x, from.y)
+  tab.finger_move(canvas(), to.x, to.y)
+  expect is_marked(tab, there) and not is_marked(tab, here)
+  tab.cancel_touch()
+  expect is_marked(tab, here) and not is_marked(tab, there)
+}
+
+test "the keys alone can choose and place a landmark" {
+  tab = open_map()
+  expect tab.is_focused(canvas())
+  tab.press_in("Palm", "enter")
+  for _ in 0..6 { tab.press("right") }
+  for _ in 0..4 { tab.press("up") }
+  tab.key_down("enter")
+  tab.key_repeat("enter")
+  tab.key_up("enter")
+  for _ in 0..6 { tab.press("left") }
+  expect is_marked(tab, here)
+  expect tab.texts(css(".placed span")) == ["Palm"]
+}

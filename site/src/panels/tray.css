@@ -1,0 +1,11 @@
+.tray { display: grid; grid-template-columns: repeat(3, 1fr); gap: 0.5rem; --emblem-size: 4rem }
+.tile { position: relative; font-size: 0.85rem; touch-action: none; user-select: none; cursor: grab }
+.tile span { margin-top: 0.3rem; line-height: 1.15 }
+.placed :global(.emblem) { opacity: 0.4 }
+.placed::after { content: "✓"; position: absolute; top: 0.1rem; right: 0.4rem; color: var(--gold) }
+b { color: var(--gold) }
+
+@media (max-width: 860px) {
+  .tray { grid-template-columns: repeat(5, 1fr); gap: 0.3rem; --emblem-size: 2.5rem }
+  .tile { font-size: 0.7rem; align-content: start }
+}

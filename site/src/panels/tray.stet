@@ -1,0 +1,43 @@
+import ../drafting
+import ../game
+import ../rules/landmark { Landmark }
+import ./emblem { Emblem }
+
+pub view Tray() {
+  <h2>"Draw what you saw"</h2>
+  <p role="status">
+    if drafting.next is some(landmark) {
+      "Where was the " <b>{landmark.label.lower_ascii()}</b> "? Mark it on the map."
+    } else {
+      "That's all of them. Drag any that look wrong."
+    }
+  </p>
+  <div class="tray" role="group" aria-label="Landmarks">
+    for landmark in game.country.sites.keys() { <Tile landmark={landmark}/> }
+  </div>
+  <p class="hint">
+    "The ring is the ring of stones, and the tent was nearest to you. Choose the landmarks in any order."
+  </p>
+  <p class="hint wide-only">
+    "On the map, the arrow keys aim, Shift makes them finer, and Enter places."
+  </p>
+}
+
+view Tile(landmark: Landmark) {
+  live is_placed = drafting.work.sketch.spots.has(landmark)
+
+  <button
+    class="plain tile"
+    class.placed={@is_placed}
+    aria-label={if @is_placed { "{landmark.label}, placed" } else { "{landmark.label}" }}
+    aria-pressed={drafting.next == landmark}
+    on.pointerdown={drafting.press_tile(event, landmark)}
+    on.pointermove={drafting.move(event)}
+    on.pointerup={drafting.release(event)}
+    on.pointercancel={drafting.cancel_drag()}
+    on.click={if event.click_count == 0 { drafting.choose_by_keyboard(landmark) }}
+  >
+    <Emblem landmark={landmark}/>
+    <span>{landmark.label}</span>
+  </button>
+}
