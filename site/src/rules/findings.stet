@@ -1,0 +1,140 @@
+// Puts a report into words. An alignment says how to mend the map, so what the player did is its
+// opposite.
+import math
+import ./fit
+import ./landmark { Landmark }
+import ./point { Point }
+import ./report { Cause, Report }
+import ./swaps { recognizable_marks, swap_cost }
+
+// This is a few pixels, so less than it is a slip of the hand and not of the memory.
+const negligible_meters = 10.0
+
+pub table verdict(marks: Int) -> Str {
+  100     => "A perfect shape"
+  88..=99 => "A master's map"
+  75..=87 => "A map to trust"
+  60..=74 => "A rough likeness"
+  35..=59 => "Half remembered"
+  else    => "A mirage"
+}
+
+// A few words that say how large the error from this cause was.
+pub fn figure(report: Report, cause: Cause) -> Text {
+  match cause {
+    :shift => shift(report) else "None"
+    :turn => turn(report) else "None"
+    :size => size(report) else "True"
+    :swaps if report.swaps.is_empty() => "None"
+    :swaps => report.swaps.size.with_noun("pair", "pairs")
+    :mistakes if is_flawless(report) => "None"
+    :mistakes => "{meters(mean_mistake(report))} out"
+  }
+}
+
+pub fn explanation(report: Report, cause: Cause) -> Text {
+  match cause {
+    :shift => explain_shift(report)
+    :turn => explain_turn(report)
+    :size => explain_size(report)
+    :swaps => explain_swaps(report)
+    :mistakes => explain_mistakes(report)
+  }
+}
+
+fn shift(report: Report) -> Text? {
+  drift = -report.alignment.slide
+  if drift.length() < negligible_meters { none } else { direction(drift) }
+}
+
+fn turn(report: Report) -> Text? {
+  degrees = whole(report.alignment.turn.to_degrees())
+  if degrees == 0 { return none }
+  if degrees > 0 { "{degrees}° clockwise" } else { "{-degrees}° counterclockwise" }
+}
+
+fn size(report: Report) -> Text? {
+  percent = whole(100.0 * report.drawn_size()) - 100
+  if percent == 0 { return none }
+  if percent > 0 { "{percent}% too large" } else { "{-percent}% too small" }
+}
+
+fn explain_shift(report: Report) -> Text {
+  amount =
+    shift(report) else return "Your map is centered where the country is, so it needs no slide."
+  "You drew the whole country {amount} of where it lies. Sliding it back costs no marks."
+}
+
+fn explain_turn(report: Report) -> Text {
+  amount = turn(report) else return "You kept your bearings, so your map needs no turn."
+  "Your memory turned the country {amount}. Turning it back costs no marks."
+}
+
+fn explain_size(report: Report) -> Text {
+  drawn = "You drew the country {size(report) else "at its true size"}."
+  change = whole(100.0 * report.alignment.scale) - 100
+  if change == 0 { return "{drawn} It needs no scaling." }
+  if change > 0 {
+    return "{drawn} It fits best when enlarged by {change}%, which costs no marks."
+  }
+
+  was_too_large = whole(100.0 * report.drawn_size()) > 100
+  reason = if was_too_large {
+    "which costs no marks"
+  } else {
+    "but only since that lessens its mistakes"
+  }
+
+  "{drawn} It fits best when reduced by {-change}%, {reason}."
+}
+
+fn explain_swaps(report: Report) -> Text {
+  if report.swaps.is_empty() {
+    return "No two landmarks are clearly in each other's places."
+  }
+
+  pairs = report.swaps.map(swap => {
+    "{the(report.pins[swap.first].landmark)} with {the(report.pins[swap.second].landmark)}"
+  })
+
+  (before, after) = (fit.shape_marks(report.pins), fit.shape_marks(report.mended))
+  "You swapped {pairs.join(", and ")}. Exchanging them lifts the fit from {before} to {after}, "
+    + "and each pair costs {swap_cost} marks."
+}
+
+fn explain_mistakes(report: Report) -> Text {
+  if is_flawless(report) {
+    return "Nothing is left over. Every landmark falls into its place."
+  }
+
+  ranked = report.mended.sorted_by(pin => -report.mistake(pin))
+  "No slide, turn or scaling can mend what's left: {meters(mean_mistake(report))} on average, "
+    + "and {meters(report.mistake(ranked[0]))} for {the(ranked[0].landmark)}. "
+    + "That costs {(fit.full_marks - fit.shape_marks(report.mended)).with_noun("mark", "marks")}."
+}
+
+// Even a map of random guesses has a best fit, which says nothing of the player's memory.
+pub fn is_recognizable(report: Report) -> Bool {
+  fit.shape_marks(report.mended) >= recognizable_marks
+}
+
+fn is_flawless(report: Report) -> Bool { fit.shape_marks(report.mended) == fit.full_marks }
+
+fn mean_mistake(report: Report) -> F64 {
+  math.sum_of(report.mended, pin => report.mistake(pin)) / F64(report.pins.size)
+}
+
+// How far out the landmarks were on average, before anything was mended.
+pub fn first_error(report: Report) -> Text {
+  total = math.sum_of(report.pins, pin => Point.at(pin.drawn).distance_to(Point.at(pin.truth)))
+  meters(total / F64(report.pins.size))
+}
+
+pub fn direction(step: Point) -> Text {
+  names = ["east", "northeast", "north", "northwest", "west", "southwest", "south", "southeast"]
+  "{meters(step.length())} {names[whole(step.angle().to_degrees() / 45.0).floor_mod(8)]}"
+}
+
+pub fn the(landmark: Landmark) -> Text { "the {landmark.label.lower_ascii()}" }
+pub fn meters(distance: F64) -> Text { "{whole(distance).with_commas()} m" }
+pub fn whole(number: F64) -> Int { number.round().to_int_clamped() }

@@ -1,0 +1,37 @@
+import ./maps { cross, pins_of, report_of }
+
+fn of(drawn: [(Int, Int)]) -> Report { report_of(pins_of(cross, drawn)) }
+fn figures(report: Report) -> List<Text> { Cause.all.map(cause => figure(report, cause)) }
+
+expect figures(of(cross)) == ["None", "None", "True", "None", "None"]
+
+expect direction(Point(-30.0, -40.0)) == "50 m southwest"
+expect direction(Point(-1200.0, -1.0)) == "1,200 m west"
+
+test "the figures say what the player did, and not what undoes it" {
+  small = of(cross.map(((x, y)) => (500 - y / 2, x / 2)))
+  expect figures(small) == ["500 m east", "90° counterclockwise", "50% too small", "None", "None"]
+  expect explanation(small, :size).contains("enlarged by 100%")
+  large = of(cross.map(((x, y)) => (y * 5 / 4, 80 - x * 5 / 4)))
+  expect figures(large) == ["80 m north", "90° clockwise", "25% too large", "None", "None"]
+  expect explanation(large, :size).contains("reduced by 20%, which costs no marks")
+}
+
+test "a small map isn't called large because the fit shrinks its mistakes" {
+  report = of([(0, 0), (500, 0), (0, -100), (-500, 0), (0, 100)])
+  expect figure(report, :size) == "28% too small"
+  expect explanation(report, :size).contains("reduced by 23%, but only since")
+  expect not is_recognizable(report)
+}
+
+test "a swap is named" {
+  text = explanation(of([(0, 0), (0, 500), (500, 0), (-500, 0), (0, -500)]), :swaps)
+  expect text.contains(
+    "the sweep well with the domed well. Exchanging them lifts the fit from 14 to 100"
+  )
+}
+
+test "the worst mistake is named" {
+  text = explanation(of([(500, 0)] + cross[1..]), :mistakes)
+  expect text.ends_with("147 m on average, and 333 m for the roofed well. That costs 40 marks.")
+}
