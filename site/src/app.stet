@@ -1,6 +1,7 @@
 import ./drafting
 import ./game
 import ./panels/countdown { Countdown }
+import ./panels/results { Results }
 import ./panels/tray { Tray }
 import ./panels/welcome { Welcome }
 import ./stage { Stage }
@@ -14,6 +15,7 @@ view Page() {
         :welcome => <Welcome/>
         :studying => <Countdown/>
         :mapping => <Tray/>
+        :reviewing(report) => <Results report={report}/>
       }
     </div>
   </main>

@@ -1,11 +1,13 @@
 // The course of a round: which plain it's on, and how far the player has got.
 import router
 import ./drafting
+import ./review
 import ./rules/plain { Level, Plain, PlainNumber }
+import ./rules/report { Report }
 
 const crossing_seconds = 1.8
 
-pub type Phase = welcome | studying | mapping
+pub type Phase = welcome | studying | mapping | reviewing(Report)
 
 pub var phase = Phase.welcome
 pub var level = Level.from_name(router.query("level") else "") else Level.scout
@@ -42,6 +44,14 @@ pub fn start() {
   drafting.clear()
   enter(:studying)
 }
+
+pub fn finish() {
+  scored = report.score(@country, drafting.work.sketch) else return
+  review.begin()
+  enter(:reviewing(scored))
+}
+
+pub fn go_home() { enter(:welcome) }
 
 fn enter(next: Phase) {
   @phase = next

@@ -48,3 +48,19 @@ pub fn is_marked(tab: BrowserTab, place: Point) -> Bool {
   wait(250ms)
   color_at(tab, above.show(place)) != TestColor { r: 0xf8, g: 0xed, b: 0xd2, a: 255 }
 }
+
+// A map of plain 42 that has every kind of fault. The figures that the tests expect of it were
+// worked out apart from this program.
+pub const rough_map: List<Point> = [
+  Point(500.0, 300.0), Point(-350.0, 150.0), Point(250.0, -500.0), Point(-50.0, 500.0),
+  Point(350.0, -100.0),
+]
+
+pub fn open_results(map: [Point]) -> BrowserTab {
+  tab = open_map()
+  for place in map { mark(tab, place) }
+  tab.click("Compare with the truth")
+  tab
+}
+
+pub fn show_step(tab: BrowserTab, name: Str) { tab.click(css("[role=tab]", showing: name)) }

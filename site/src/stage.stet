@@ -12,6 +12,7 @@ live current_scene: Scene = match game.phase {
   :welcome => :field_guide(@wind_seconds)
   :studying => :lookout(game.country, game.storm_advance, @wind_seconds)
   :mapping => :map(drafting.work, drafting.aim, max(1.0 - game.seconds / 0.7, 0.0))
+  :reviewing(_) => :map(drafting.work, none, 0.0)
 }
 
 pub view Stage() {

@@ -1,0 +1,58 @@
+.score { display: flex; align-items: center; gap: 1rem }
+.marks { font: 700 3.75rem / 1 var(--font-heading); font-variant-numeric: lining-nums; color: var(--gold) }
+
+.ledger :global([role="tablist"]) { display: grid; gap: 2px; border: 0; box-shadow: none; overflow: visible }
+.ledger :global([role="tabpanel"]) { display: grid; gap: 0.6rem; margin-top: 1rem; padding: 0 }
+
+.ledger :global([role="tab"]) {
+  display: grid;
+  grid-template-columns: 4.6rem 4rem 1fr;
+  align-items: center;
+  gap: 0.5rem;
+  height: auto;
+  min-height: 2.15rem;
+  margin: 0;
+  padding: 0 0.7rem;
+  border: 0;
+  border-radius: 0.45rem;
+  box-shadow: none;
+  background: var(--raised);
+  color: var(--paper);
+}
+
+.ledger :global([role="tab"][aria-selected="true"]) { background: var(--paper); color: var(--night) }
+
+.name { text-align: left; font-weight: 600 }
+.figure { text-align: right; font-weight: 400 }
+.share:has(span) { background: #8c6f6455; border-radius: 3px }
+.share span { display: block; height: 6px; border-radius: 3px; background: #e0693e }
+
+.onward {
+  position: sticky;
+  bottom: -1.25rem;
+  display: grid;
+  grid-template-columns: 1fr auto;
+  gap: 0.5rem;
+  margin-block: auto -0.6rem;
+  padding-block: 0.6rem;
+  background: var(--night);
+}
+
+@media (max-width: 860px) and (orientation: portrait) {
+  .marks { font-size: 3rem }
+  .ledger :global([role="tablist"]) { grid-template-columns: repeat(4, minmax(0, 1fr)); gap: 3px }
+
+  .ledger :global([role="tab"]) {
+    grid-template: auto 6px 1fr / minmax(0, 1fr);
+    gap: 0.15rem;
+    padding: 0.35rem 0.2rem;
+    font-size: 0.8rem;
+    line-height: 1.15;
+    white-space: normal;
+  }
+
+  .name, .figure { text-align: center }
+  .figure { font-size: 0.68rem }
+  .share { margin-inline: 0.6rem }
+  .onward { bottom: 0 }
+}

@@ -1,0 +1,74 @@
+import icons { Icon }
+import widgets/tabs
+import ../game
+import ../review { Step }
+import ../rules/findings
+import ../rules/report { Report }
+
+pub view Results(report: Report) {
+  <div class="score">
+    <p class="marks">{report.marks}</p>
+    <div>
+      <h2>{findings.verdict(report.marks)}</h2>
+      <p class="hint">"out of 100 marks for shape"</p>
+    </div>
+  </div>
+  <div class="ledger">
+    <tabs.Tabs
+      id="steps"
+      aria-label="Your map, taken apart"
+      items={Step.all}
+      selected={review.step}
+      is_vertical={true}
+      on.select={review.show(value)}
+    >
+      view label(step) { <Entry report={report} step={step}/> }
+    </tabs.Tabs>
+    <tabs.Panel id="steps" aria-live="polite"><Explanation report={report}/></tabs.Panel>
+  </div>
+  <Onward/>
+}
+
+view Entry(report: Report, step: Step) {
+  <span class="name">{step.label}</span>
+  <span class="share">
+    if step.cause is some(cause) {
+      <span style.width="{findings.whole(100.0 * report.share(cause))}%"></span>
+    }
+  </span>
+  <span class="figure">{figure(report, step)}</span>
+}
+
+fn figure(report: Report, step: Step) -> Text {
+  if step.cause is some(cause) { return findings.figure(report, cause) }
+  "{findings.first_error(report)} out"
+}
+
+view Explanation(report: Report) {
+  if review.step.cause is some(cause) {
+    <p>{findings.explanation(report, cause)}</p>
+    if not findings.is_recognizable(report) {
+      <p class="hint">"This map is so unlike the plain that its best match may be mere chance."</p>
+    }
+  } else {
+    <p>
+      "The blue rings are the truth, and you were {findings.first_error(report)} out on average. "
+      "The bars show how much of that each cause explains."
+    </p>
+  }
+}
+
+// The main button stays the same element throughout, so that it keeps the keyboard's focus.
+view Onward() {
+  <div class="onward">
+    <button
+      class="primary large"
+      autofocus
+      on.click={if review.next_step is some(next) { review.show(next) } else { game.start() }}
+    >
+      if review.next_step is some(next) { "Next: {next.label}" } else { "Try another plain" }
+      <Icon name={icons.arrow_right}/>
+    </button>
+    <button class="large" on.click={game.go_home()}>"Back to camp"</button>
+  </div>
+}

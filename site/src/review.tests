@@ -1,0 +1,57 @@
+import test_tabs { css, role }
+import ./play { mark, open_map, open_results, rough_map }
+import ./rules/plain { Plain }
+import ./rules/point { Point }
+
+with test_tabs
+
+test "a map can't be compared until every landmark is on it" {
+  tab = open_map()
+  for i, place in rough_map {
+    expect tab.is_disabled("{5 - i} still to place")
+    mark(tab, place)
+  }
+
+  expect tab.is_enabled("Compare with the truth")
+}
+
+test "each figure of a rough map is shown" {
+  tab = open_results(rough_map)
+  expect tab.texts(css(".marks")) == ["73"]
+  expect tab.texts(css(".figure"))
+    == ["346 m out", "169 m northeast", "12° clockwise", "23% too small", "1 pair", "94 m out"]
+  for name in ["Shift", "Turn", "Size"] { tab.click("Next: {name}") }
+  expect tab.has_text(role(:tabpanel), "enlarged by 27%")
+  tab.click("Next: Swaps")
+  expect tab.has_text(
+    role(:tabpanel),
+    "the red tower with the palm. Exchanging them lifts the fit from 37 to 83",
+  )
+  tab.click("Next: Mistakes")
+  expect tab.has_text(role(:tabpanel), "185 m for the dead tree. That costs 17 marks.")
+}
+
+test "a map that is only turned and shifted gets full marks" {
+  truth = Plain(42, :scout).sites.values().map(spot => Point.at(spot))
+  tab = open_results(truth.map(place => place.turned(30.0.to_radians()) + Point(0.0, 150.0)))
+  expect tab.texts(css(".marks")) == ["100"]
+  expect tab.texts(css(".figure"))[1..6]
+    == ["166 m north", "30° counterclockwise", "True", "None", "None"]
+
+  // The shift is 23% of the squared error and the turn is the rest, on bars of 64 pixels.
+  widths = tab.bounding_boxes(css(".share span")).map(bar => bar.width.round())
+  expect widths.filter(width => width > 0.0) == [15.0, 49.0]
+}
+
+test "the next round starts with another plain and a blank map" {
+  tab = open_results(rough_map)
+  play.show_step(tab, "Swaps")
+  tab.click("Back to camp")
+  tab.click("Climb the lookout")
+  expect not tab.has_text(css(".masthead"), "Plain 42 ")
+  play.sit_out_the_storm()
+  expect tab.is_disabled("5 still to place")
+  for place in rough_map { mark(tab, place) }
+  tab.click("Compare with the truth")
+  expect tab.is_focused("Next: Shift")
+}
