@@ -67,8 +67,13 @@ task keep_time {
     now = await Window.next_frame()
 
     // A hidden tab gets no frames, so the storm waits for someone who has been called away.
-    @seconds += min(now - last_frame, 250.0) / 1000.0
+    advance(min(now - last_frame, 250.0) / 1000.0)
     last_frame = now
-    if @phase is :studying and @storm_advance >= 2.0 { enter(:mapping) }
   }
+}
+
+fn advance(elapsed: F64) {
+  @seconds += elapsed
+  if @phase is :studying and @storm_advance >= 2.0 { enter(:mapping) }
+  if @phase is :reviewing(_) { review.advance(elapsed) }
 }

@@ -64,3 +64,11 @@ pub fn open_results(map: [Point]) -> BrowserTab {
 }
 
 pub fn show_step(tab: BrowserTab, name: Str) { tab.click(css("[role=tab]", showing: name)) }
+
+// Whether a token is centered there, which is told by the color just inside its two sides.
+pub fn has_token(tab: BrowserTab, place: Point) -> Bool {
+  [-25.5, 25.5].all(x => {
+    color_at(tab, above.show(place) + Point(x, 0.0))
+      == TestColor { r: 0xfd, g: 0xe9, b: 0xbd, a: 255 }
+  })
+}

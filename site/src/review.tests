@@ -1,5 +1,5 @@
-import test_tabs { css, role }
-import ./play { mark, open_map, open_results, rough_map }
+import test_tabs { css, role, wait }
+import ./play { has_token, mark, open_map, open_results, rough_map }
 import ./rules/plain { Plain }
 import ./rules/point { Point }
 
@@ -54,4 +54,20 @@ test "the next round starts with another plain and a blank map" {
   for place in rough_map { mark(tab, place) }
   tab.click("Compare with the truth")
   expect tab.is_focused("Next: Shift")
+}
+
+test "the picture slides the map and then fits it, and can go back" {
+  tab = open_results(rough_map)
+
+  // These are the dead tree's places.
+  (drawn, slid, fitted) = (rough_map[4], Point(227.0, -216.6), Point(322.2, -205.0))
+  for (name, place) in [("Shift", slid), ("Size", fitted), ("As drawn", drawn)] {
+    expect not has_token(tab, place)
+    play.show_step(tab, name)
+    wait(3s)
+    expect has_token(tab, place)
+  }
+
+  beside_truth = play.color_at(tab, play.above.show(Point(174.0, -316.0)) - Point(30.0, 0.0))
+  expect beside_truth.b > beside_truth.r
 }

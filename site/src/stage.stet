@@ -5,6 +5,7 @@ import ./art/camera { Camera }
 import ./art/scene { Scene }
 import ./drafting
 import ./game
+import ./review
 
 live wind_seconds = if game.prefers_stillness { 0.0 } else { game.seconds }
 
@@ -12,7 +13,7 @@ live current_scene: Scene = match game.phase {
   :welcome => :field_guide(@wind_seconds)
   :studying => :lookout(game.country, game.storm_advance, @wind_seconds)
   :mapping => :map(drafting.work, drafting.aim, max(1.0 - game.seconds / 0.7, 0.0))
-  :reviewing(_) => :map(drafting.work, none, 0.0)
+  :reviewing(report) => :comparison(report, review.progress)
 }
 
 pub view Stage() {
@@ -40,6 +41,7 @@ fn describe(shown: Scene) -> Str {
     :field_guide(..) => "The nine landmarks, with a sandstorm on the horizon"
     :lookout(..) => "The plain, from the lookout"
     :map(..) => "Your map"
+    :comparison(..) => "Your map, laid over the truth"
   }
 }
 

@@ -63,7 +63,7 @@ pub fn scatter(item: Int, aspect: Int) -> F64 {
   ((F64(item) * 12.9898 + F64(aspect) * 78.233).sin() * 43758.5453).floor_mod(1.0)
 }
 
-// Centered words with a pale edge, which keeps them legible over a drawing.
+// Words with a pale edge, which keeps them legible over a drawing.
 pub fn caption(
   pen: Pen,
   words: Str,
@@ -71,9 +71,10 @@ pub fn caption(
   size: F64,
   color: Str = "#4a2c22",
   edge: Str = "#f8e3b9",
+  align: CanvasTextAlign = :center,
 ) {
   pen.font = "600 {size}px system-ui, sans-serif"
-  pen.text_align = :center
+  pen.text_align = align
   pen.text_baseline = :middle
   pen.line_width = 4
   pen.stroke_style = edge

@@ -80,3 +80,20 @@ pub fn draw_emblem(pen: Pen, landmark: Landmark, at: Point, radius: F64, tint: L
     () => figures.draw(pen, figures.of(landmark), tint: tint),
   )
 }
+
+// Says in the top corner what each color means.
+pub fn draw_key(pen: Pen, camera: Camera, entries: [(Literal, Literal)]) {
+  size = camera.text_size() * 1.1
+  for i, (color, meaning) in entries {
+    at = Point(size * 1.4, size * (1.5 + 1.6 * F64(i)))
+    disc(pen, at, size * 0.42, color)
+    brush.caption(
+      pen,
+      meaning,
+      at + Point(size * 0.8, 0.0),
+      size,
+      edge: "transparent",
+      align: :left,
+    )
+  }
+}

@@ -4,17 +4,20 @@ import ../rules/desk { Desk }
 import ../rules/landmark { Landmark }
 import ../rules/plain { Plain }
 import ../rules/point { Point }
+import ../rules/report { Report }
 import ../rules/spot { Spot }
 import ./brush { Pen }
 import ./camera { Camera }
 import ./chart
 import ./desert
+import ./overlay
 import ./storm
 
 pub type Scene =
   | field_guide(seconds: F64)
   | lookout(plain: Plain, advance: F64, seconds: F64)
   | map(desk: Desk, aim: (Landmark, Spot)?, haze: F64)
+  | comparison(report: Report, progress: F64)
 
 pub fn paint(pen: Pen, above: Camera, scene: Scene) {
   slanted = Camera { ..above, is_slanted: true }
@@ -28,7 +31,14 @@ pub fn paint(pen: Pen, above: Camera, scene: Scene) {
       paint_map(pen, above, desk, aim)
       storm.draw_haze(pen, above, haze)
     }
+    :comparison(report, progress) => overlay.paint(pen, above, report, eased(progress))
   }
+}
+
+// Slows down at each whole number, so that one move settles before the next begins.
+fn eased(progress: F64) -> F64 {
+  part = progress - progress.floor()
+  progress.floor() + part * part * (3.0 - 2.0 * part)
 }
 
 // All nine landmarks stand in a ring with their names, so that they're familiar before a round.

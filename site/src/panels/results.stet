@@ -53,7 +53,7 @@ view Explanation(report: Report) {
   } else {
     <p>
       "The blue rings are the truth, and you were {findings.first_error(report)} out on average. "
-      "The bars show how much of that each cause explains."
+      "The bars show which causes mattered most."
     </p>
   }
 }

@@ -1,0 +1,75 @@
+// The player's map as a sheet of tracing paper, which is slid, turned and scaled over the truth.
+// Its `progress` is 3 once those are done, 4 once swaps are put right, and 5 with mistakes
+// measured.
+import math { pi }
+import ../rules/findings
+import ../rules/point { Point }
+import ../rules/report { Alignment, Report }
+import ../rules/sketch { Pin }
+import ./brush { Pen }
+import ./camera { Camera, rim }
+import ./chart
+
+const truth_color: Literal = "#1f7391"
+const error_color: Literal = "#cf3a24"
+const swap_color: Literal = "#8b3fb5"
+
+pub fn paint(pen: Pen, camera: Camera, report: Report, progress: F64) {
+  chart.draw_paper(pen, camera)
+  draw_sheet(pen, camera, report.alignment.up_to(progress))
+  places = List.filled_by(report.pins.size, i => token_place(report, i, progress))
+  for pin in report.pins { draw_truth(pen, camera, pin) }
+  for i, pin in report.pins {
+    truth = camera.show(Point.at(pin.truth))
+    brush.polyline(pen, [truth, camera.show(places[i])], error_color, 2.5)
+    brush.disc(pen, truth, 3.5, error_color)
+  }
+
+  for i, pin in report.pins {
+    is_swapped = progress > 3.0 and report.swaps.any(swap => swap.has(i))
+    edge = if is_swapped { swap_color } else { chart.ink }
+    chart.draw_token(pen, camera, pin.landmark, places[i], edge: edge)
+  }
+
+  brush.faded(pen, progress - 4.0, () => draw_distances(pen, camera, report, places))
+  chart.draw_key(pen, camera, [(chart.ink, "Your map"), (truth_color, "Truth")])
+}
+
+fn token_place(report: Report, index: Size, progress: F64) -> Point {
+  (from, to) = (Point.at(report.pins[index].drawn), Point.at(report.mended[index].drawn))
+  exchanged = (progress - 3.0).clamp(0.0, 1.0)
+
+  // Each of a swapped pair swings out to its own left, so that they pass one another.
+  swing = (to - from).turned(pi / 2.0) * exchanged * (1.0 - exchanged)
+  report.alignment.up_to(progress).apply(from.toward(to, exchanged) + swing)
+}
+
+fn draw_sheet(pen: Pen, camera: Camera, alignment: Alignment) {
+  (middle, radius) = (camera.show(alignment.apply(Point {})), camera.radius() * alignment.scale)
+  brush.disc(pen, middle, radius, "#ffffff55")
+  brush.ring(pen, middle, radius, "#b97a3c", 1.5)
+  for end in [Point(rim, 0.0), Point(0.0, rim)] {
+    crease = [camera.show(alignment.apply(end)), camera.show(alignment.apply(-end))]
+    brush.polyline(pen, crease, "#b97a3c66", 1.0)
+  }
+
+  north = camera.show(alignment.apply(Point(0.0, rim * 0.93)))
+  brush.caption(pen, "your north", north, camera.text_size(), color: "#96591f", edge: "#fbf3e1")
+}
+
+pub fn draw_truth(pen: Pen, camera: Camera, pin: Pin) {
+  (at, radius) = (camera.show(Point.at(pin.truth)), camera.token_radius())
+  brush.disc(pen, at, radius * 1.2, "#d3e7e6")
+  brush.ring(pen, at, radius * 1.2, truth_color, 2.0)
+  chart.draw_emblem(pen, pin.landmark, at, radius, tint: "#5b9db2")
+}
+
+fn draw_distances(pen: Pen, camera: Camera, report: Report, places: [Point]) {
+  for i, pin in report.mended {
+    // The words go on the side that is away from the truth, where they won't cover it.
+    side = if places[i].y > F64(pin.truth.y) { -1.0 } else { 1.0 }
+    at = camera.show(places[i]) + Point(0.0, side * (camera.token_radius() + camera.text_size()))
+    words = findings.meters(report.mistake(pin))
+    brush.caption(pen, words, at, camera.text_size() * 1.15, color: "#b02a17", edge: "#fbf3e1")
+  }
+}
