@@ -1,6 +1,7 @@
 // Which part of a report is being looked at.
 import ./game
 import ./rules/report { Cause }
+import ./rules/warp { Cell }
 
 pub table Step | label: Str | cause: Cause? {
   drawn        | "As drawn" | none
@@ -9,6 +10,7 @@ pub table Step | label: Str | cause: Cause? {
   size         | "Size"     | Cause.size
   swaps        | "Swaps"    | Cause.swaps
   mistakes     | "Mistakes" | Cause.mistakes
+  warp         | "Warp"     | none
 }
 
 pub var step = Step.drawn
@@ -17,20 +19,45 @@ pub live next_step: Step? = Step.all.get(Int(@step) + 1)
 // The picture's position among the steps, which glides toward the chosen one.
 pub var progress = 0.0
 
+// How much of the step's own animation has played, from 0 to 1.
+pub var playhead = 0.0
+var is_playing = false
+
+pub live cells: List<Cell> = if game.phase is :reviewing(scored) {
+  warp.grid(scored.mended)
+} else {
+  []
+}
+
 pub fn begin() {
   @progress = 0.0
   show(:drawn)
 }
 
-pub fn show(chosen: Step) { @step = chosen }
+pub fn show(chosen: Step) {
+  @step = chosen
+  @playhead = if game.prefers_stillness { 1.0 } else { 0.0 }
+  @is_playing = true
+}
+
+pub fn scrub(to: F64) {
+  @playhead = to
+  @is_playing = false
+}
 
 pub fn advance(seconds: F64) {
-  gap = F64(Int(@step)) - @progress
+  if @is_playing { @playhead = min(@playhead + seconds / 2.5, 1.0) }
+  glide(seconds)
+}
+
+fn glide(seconds: F64) {
+  target = F64(min(Int(@step), Int(Step.mistakes)))
+  gap = target - @progress
 
   // A jump over several steps plays them faster.
   stride = seconds * max(gap.abs(), 0.9)
   if game.prefers_stillness or gap.abs() <= stride {
-    @progress = F64(Int(@step))
+    @progress = target
   } else {
     @progress += stride * gap.sign()
   }

@@ -18,8 +18,10 @@ test "a map can't be compared until every landmark is on it" {
 test "each figure of a rough map is shown" {
   tab = open_results(rough_map)
   expect tab.texts(css(".marks")) == ["73"]
-  expect tab.texts(css(".figure"))
-    == ["346 m out", "169 m northeast", "12° clockwise", "23% too small", "1 pair", "94 m out"]
+  expect tab.texts(css(".figure")) == [
+    "346 m out", "169 m northeast", "12° clockwise", "23% too small", "1 pair", "94 m out",
+    "Squeezed northeast",
+  ]
   for name in ["Shift", "Turn", "Size"] { tab.click("Next: {name}") }
   expect tab.has_text(role(:tabpanel), "enlarged by 27%")
   tab.click("Next: Swaps")
@@ -70,4 +72,18 @@ test "the picture slides the map and then fits it, and can go back" {
 
   beside_truth = play.color_at(tab, play.above.show(Point(174.0, -316.0)) - Point(30.0, 0.0))
   expect beside_truth.b > beside_truth.r
+}
+
+test "the grid plays from the truth to the memory, and can be wound back" {
+  tab = open_results(rough_map)
+  play.show_step(tab, "Warp")
+  wait(3s)
+  inside_a_cell = play.above.show(Point(50.0, 250.0))
+  squeezed = play.color_at(tab, inside_a_cell)
+  expect squeezed.r < 225 and squeezed.b > 200
+  expect has_token(tab, rough_map[4])
+  tab.type("From the truth to your memory", "0")
+  wait(1s)
+  expect has_token(tab, Point(174.0, -316.0))
+  expect play.color_at(tab, inside_a_cell).r == 0xf8
 }

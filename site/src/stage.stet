@@ -13,6 +13,7 @@ live current_scene: Scene = match game.phase {
   :welcome => :field_guide(@wind_seconds)
   :studying => :lookout(game.country, game.storm_advance, @wind_seconds)
   :mapping => :map(drafting.work, drafting.aim, max(1.0 - game.seconds / 0.7, 0.0))
+  :reviewing(report) if review.step == :warp => :warp(report.mended, review.cells, review.playhead)
   :reviewing(report) => :comparison(report, review.progress)
 }
 
@@ -42,6 +43,7 @@ fn describe(shown: Scene) -> Str {
     :lookout(..) => "The plain, from the lookout"
     :map(..) => "Your map"
     :comparison(..) => "Your map, laid over the truth"
+    :warp(..) => "A grid, bent as your memory bent the country"
   }
 }
 

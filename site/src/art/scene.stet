@@ -5,11 +5,14 @@ import ../rules/landmark { Landmark }
 import ../rules/plain { Plain }
 import ../rules/point { Point }
 import ../rules/report { Report }
+import ../rules/sketch { Pin }
 import ../rules/spot { Spot }
+import ../rules/warp { Cell }
 import ./brush { Pen }
 import ./camera { Camera }
 import ./chart
 import ./desert
+import ./grid
 import ./overlay
 import ./storm
 
@@ -18,6 +21,7 @@ pub type Scene =
   | lookout(plain: Plain, advance: F64, seconds: F64)
   | map(desk: Desk, aim: (Landmark, Spot)?, haze: F64)
   | comparison(report: Report, progress: F64)
+  | warp(pins: List<Pin>, cells: List<Cell>, blend: F64)
 
 pub fn paint(pen: Pen, above: Camera, scene: Scene) {
   slanted = Camera { ..above, is_slanted: true }
@@ -32,6 +36,7 @@ pub fn paint(pen: Pen, above: Camera, scene: Scene) {
       storm.draw_haze(pen, above, haze)
     }
     :comparison(report, progress) => overlay.paint(pen, above, report, eased(progress))
+    :warp(pins, cells, blend) => grid.paint(pen, above, pins, cells, eased(blend))
   }
 }
 

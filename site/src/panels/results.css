@@ -27,6 +27,9 @@
 .share:has(span) { background: #8c6f6455; border-radius: 3px }
 .share span { display: block; height: 6px; border-radius: 3px; background: #e0693e }
 
+.scrubber { display: flex; align-items: center; gap: 0.6rem }
+.scrubber input { flex: 1; min-width: 0 }
+
 .onward {
   position: sticky;
   bottom: -1.25rem;

@@ -41,6 +41,7 @@ view Entry(report: Report, step: Step) {
 
 fn figure(report: Report, step: Step) -> Text {
   if step.cause is some(cause) { return findings.figure(report, cause) }
+  if step == :warp { return findings.warp_figure(review.cells) }
   "{findings.first_error(report)} out"
 }
 
@@ -50,12 +51,34 @@ view Explanation(report: Report) {
     if not findings.is_recognizable(report) {
       <p class="hint">"This map is so unlike the plain that its best match may be mere chance."</p>
     }
+  } else if review.step == :warp {
+    <Scrubber label="From the truth to your memory" from="Truth" to="Memory"/>
+    <p>{findings.explain_warp(review.cells)}</p>
+    if not report.swaps.is_empty() {
+      <p class="hint">"Swapped pairs have been put right first."</p>
+    }
   } else {
     <p>
       "The blue rings are the truth, and you were {findings.first_error(report)} out on average. "
       "The bars show which causes mattered most."
     </p>
   }
+}
+
+view Scrubber(label: Str, from: Str, to: Str) {
+  <div class="scrubber hint">
+    {from}
+    <input
+      type="range"
+      aria-label={label}
+      min="0"
+      max="1"
+      step="0.001"
+      value={review.playhead}
+      on.input={review.scrub(value)}
+    />
+    {to}
+  </div>
 }
 
 // The main button stays the same element throughout, so that it keeps the keyboard's focus.

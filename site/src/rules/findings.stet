@@ -6,6 +6,7 @@ import ./landmark { Landmark }
 import ./point { Point }
 import ./report { Cause, Report }
 import ./swaps { recognizable_marks, swap_cost }
+import ./warp { Cell }
 
 // This is a few pixels, so less than it is a slip of the hand and not of the memory.
 const negligible_meters = 10.0
@@ -111,6 +112,23 @@ fn explain_mistakes(report: Report) -> Text {
   "No slide, turn or scaling can mend what's left: {meters(mean_mistake(report))} on average, "
     + "and {meters(report.mistake(ranked[0]))} for {the(ranked[0].landmark)}. "
     + "That costs {(fit.full_marks - fit.shape_marks(report.mended)).with_noun("mark", "marks")}."
+}
+
+pub fn warp_figure(cells: [Cell]) -> Text {
+  (quarter, percent) = notable_warp(cells) else return "Even"
+  "{if percent < 100 { "Squeezed" } else { "Stretched" }} {quarter.name}"
+}
+
+pub fn explain_warp(cells: [Cell]) -> Text {
+  grid = "This grid was square before you remembered it."
+  (quarter, percent) =
+    notable_warp(cells) else return "{grid} Each quarter has kept about its true area."
+  "{grid} The {quarter.name} changed most, to {percent}% of its true area."
+}
+
+fn notable_warp(cells: [Cell]) -> (warp.Quarter, Int)? {
+  (quarter, stretch) = warp.most_warped(cells)
+  if stretch.is_near(1.0, 0.05) { none } else { (quarter, whole(100.0 * max(stretch, 0.0))) }
 }
 
 // Even a map of random guesses has a best fit, which says nothing of the player's memory.

@@ -35,3 +35,10 @@ test "the worst mistake is named" {
   text = explanation(of([(500, 0)] + cross[1..]), :mistakes)
   expect text.ends_with("147 m on average, and 333 m for the roofed well. That costs 40 marks.")
 }
+
+test "a warp is described by area" {
+  expect warp_figure(warp.grid(pins_of(cross, cross))) == "Even"
+  doubled = warp.grid(pins_of(cross, cross.map(((x, y)) => (2 * x, 2 * y))))
+  expect warp_figure(doubled).starts_with("Stretched")
+  expect explain_warp(doubled).ends_with("to 400% of its true area.")
+}
