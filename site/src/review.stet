@@ -1,7 +1,11 @@
 // Which part of a report is being looked at.
 import ./game
+import ./rules/caravan { Leg }
 import ./rules/report { Cause }
 import ./rules/warp { Cell }
+
+const warp_seconds = 2.5
+const leg_seconds = 2.8
 
 pub table Step | label: Str | cause: Cause? {
   drawn        | "As drawn" | none
@@ -11,6 +15,7 @@ pub table Step | label: Str | cause: Cause? {
   swaps        | "Swaps"    | Cause.swaps
   mistakes     | "Mistakes" | Cause.mistakes
   warp         | "Warp"     | none
+  caravan      | "Caravan"  | none
 }
 
 pub var step = Step.drawn
@@ -29,6 +34,14 @@ pub live cells: List<Cell> = if game.phase is :reviewing(scored) {
   []
 }
 
+pub live legs: List<Leg> = if game.phase is :reviewing(scored) {
+  caravan.journey(scored.pins)
+} else {
+  []
+}
+
+pub live journey_time = @playhead * F64(@legs.size)
+
 pub fn begin() {
   @progress = 0.0
   show(:drawn)
@@ -46,7 +59,8 @@ pub fn scrub(to: F64) {
 }
 
 pub fn advance(seconds: F64) {
-  if @is_playing { @playhead = min(@playhead + seconds / 2.5, 1.0) }
+  duration = if @step == :caravan { leg_seconds * F64(@legs.size) } else { warp_seconds }
+  if @is_playing { @playhead = min(@playhead + seconds / duration, 1.0) }
   glide(seconds)
 }
 

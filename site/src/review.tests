@@ -20,7 +20,7 @@ test "each figure of a rough map is shown" {
   expect tab.texts(css(".marks")) == ["73"]
   expect tab.texts(css(".figure")) == [
     "346 m out", "169 m northeast", "12° clockwise", "23% too small", "1 pair", "94 m out",
-    "Squeezed northeast",
+    "Squeezed northeast", "Finds 1 of 5",
   ]
   for name in ["Shift", "Turn", "Size"] { tab.click("Next: {name}") }
   expect tab.has_text(role(:tabpanel), "enlarged by 27%")
@@ -86,4 +86,29 @@ test "the grid plays from the truth to the memory, and can be wound back" {
   wait(1s)
   expect has_token(tab, Point(174.0, -316.0))
   expect play.color_at(tab, inside_a_cell).r == 0xf8
+}
+
+test "the caravan reports each leg when it gets there" {
+  set_time_limit(120s)
+  tab = open_results(rough_map)
+  play.show_step(tab, "Caravan")
+  expect tab.texts(css(".logbook span")) == [
+    "559 m northeast to the white tower",
+    "412 m north to the dead tree",
+    "427 m north to the roofed well",
+    "585 m west to the palm",
+    "461 m southwest to the red tower",
+  ]
+  expect tab.count(css(".logbook b")) == 0
+  wait(3s)
+  expect tab.texts(css(".logbook b")) == ["Found"]
+  last_stop = play.slanted.show(Point(-246.0, -43.0)) - Point(60.0, 0.0)
+  expect play.color_at(tab, last_stop).r < 110
+  tab.type("The caravan's journey", "1")
+  wait(250ms)
+  expect tab.texts(css(".logbook b"))
+    == ["Found", "Only sand", "Only sand", "Only sand", "Only sand"]
+  expect play.color_at(tab, last_stop).r > 200
+  tab.click("Try another plain")
+  expect tab.texts(role(:timer)) == ["7"]
 }

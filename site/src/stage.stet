@@ -13,8 +13,11 @@ live current_scene: Scene = match game.phase {
   :welcome => :field_guide(@wind_seconds)
   :studying => :lookout(game.country, game.storm_advance, @wind_seconds)
   :mapping => :map(drafting.work, drafting.aim, max(1.0 - game.seconds / 0.7, 0.0))
-  :reviewing(report) if review.step == :warp => :warp(report.mended, review.cells, review.playhead)
-  :reviewing(report) => :comparison(report, review.progress)
+  :reviewing(report) => match review.step {
+    :warp => :warp(report.mended, review.cells, review.playhead)
+    :caravan => :journey(report.pins, review.legs, review.journey_time)
+    else => :comparison(report, review.progress)
+  }
 }
 
 pub view Stage() {
@@ -44,6 +47,7 @@ fn describe(shown: Scene) -> Str {
     :map(..) => "Your map"
     :comparison(..) => "Your map, laid over the truth"
     :warp(..) => "A grid, bent as your memory bent the country"
+    :journey(..) => "A caravan, following your directions by night"
   }
 }
 

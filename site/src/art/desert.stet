@@ -7,8 +7,6 @@ import ./brush { Pen, disc, placed, scatter, wash }
 import ./camera { Camera, rim }
 import ./figures { Shape, line, solid }
 
-const shadow_color: Literal = "#cf9560"
-
 const watcher: List<Shape> = [
   line("#2a1a22", 2.5, "M26 4l3-104"),
   solid("#2b3566", "M-22 4q2-44 9-68q13-10 25 0l16 10l-2 8l-12-4q5 26 4 54z"),
@@ -87,11 +85,11 @@ fn draw_plain(pen: Pen, camera: Camera) {
 }
 
 // Draws a figure on the ground, with the long shadow of a low sun.
-pub fn stand(pen: Pen, camera: Camera, place: Point, shapes: [Shape], size: F64 = 1.0) {
+pub fn stand(pen: Pen, camera: Camera, place: Point, shapes: [Shape], size: F64 = 1.0, shadow: Literal = "#cf9560") {
   placed(pen, camera.show(place), size * camera.radius() * camera.nearness(place) * 0.0021, () => {
     pen.save()
     pen.transform(1, 0, -0.6, -0.26, 0, 0)
-    figures.draw(pen, shapes, tint: shadow_color)
+    figures.draw(pen, shapes, tint: shadow)
     pen.restore()
     figures.draw(pen, shapes)
   })

@@ -1,5 +1,6 @@
 // Everything that the canvas can show, as a plain value.
 import math { tau }
+import ../rules/caravan { Leg }
 import ../rules/desk { Desk }
 import ../rules/landmark { Landmark }
 import ../rules/plain { Plain }
@@ -13,6 +14,7 @@ import ./camera { Camera }
 import ./chart
 import ./desert
 import ./grid
+import ./night
 import ./overlay
 import ./storm
 
@@ -22,6 +24,7 @@ pub type Scene =
   | map(desk: Desk, aim: (Landmark, Spot)?, haze: F64)
   | comparison(report: Report, progress: F64)
   | warp(pins: List<Pin>, cells: List<Cell>, blend: F64)
+  | journey(pins: List<Pin>, legs: List<Leg>, time: F64)
 
 pub fn paint(pen: Pen, above: Camera, scene: Scene) {
   slanted = Camera { ..above, is_slanted: true }
@@ -37,6 +40,7 @@ pub fn paint(pen: Pen, above: Camera, scene: Scene) {
     }
     :comparison(report, progress) => overlay.paint(pen, above, report, eased(progress))
     :warp(pins, cells, blend) => grid.paint(pen, above, pins, cells, eased(blend))
+    :journey(pins, legs, time) => night.paint(pen, slanted, pins, legs, time)
   }
 }
 

@@ -4,6 +4,7 @@ import ../game
 import ../review { Step }
 import ../rules/findings
 import ../rules/report { Report }
+import ./logbook { Logbook }
 
 pub view Results(report: Report) {
   <div class="score">
@@ -41,8 +42,11 @@ view Entry(report: Report, step: Step) {
 
 fn figure(report: Report, step: Step) -> Text {
   if step.cause is some(cause) { return findings.figure(report, cause) }
-  if step == :warp { return findings.warp_figure(review.cells) }
-  "{findings.first_error(report)} out"
+  match step {
+    :warp => findings.warp_figure(review.cells)
+    :caravan => "Finds {review.legs.count(leg => leg.outcome == :found)} of {review.legs.size}"
+    else => "{findings.first_error(report)} out"
+  }
 }
 
 view Explanation(report: Report) {
@@ -57,6 +61,9 @@ view Explanation(report: Report) {
     if not report.swaps.is_empty() {
       <p class="hint">"Swapped pairs have been put right first."</p>
     }
+  } else if review.step == :caravan {
+    <Scrubber label="The caravan's journey" from="Dusk" to="Dawn"/>
+    <Logbook/>
   } else {
     <p>
       "The blue rings are the truth, and you were {findings.first_error(report)} out on average. "

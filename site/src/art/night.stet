@@ -1,0 +1,86 @@
+// The caravan's journey, by lantern light, on the night after the storm.
+import browser
+import ../rules/caravan { Leg }
+import ../rules/point { Point }
+import ../rules/sketch { Pin }
+import ./brush { Pen, disc, placed, scatter }
+import ./camels
+import ./camera { Camera, rim }
+import ./desert
+import ./figures { Shape, line, solid }
+
+const moon: List<Shape> = [solid("#fdf3d4", "M0-25a25 25 0 1 0 22 37a22.5 22.5 0 0 1-22-37z")]
+const tick: List<Shape> = [line("white", 2.5, "M-5 0l3.5 4l6.5-8")]
+const cross: List<Shape> = [line("white", 2.5, "M-4-4l8 8M4-4l-8 8")]
+
+pub fn paint(pen: Pen, camera: Camera, pins: [Pin], legs: [Leg], time: F64) {
+  trail = caravan.trail(legs, time)
+  pen.fill_style = brush.wash(pen, 0.0, camera.horizon(), ["#2a2c44", "#6a6488", "#ffc0b0"])
+  pen.fill_rect(0, 0, camera.width, camera.height)
+  desert.draw_land(pen, camera)
+  desert.draw_landmarks(pen, camera, pins.map(pin => (pin.landmark, Point.at(pin.truth))))
+  darken_around(pen, camera, trail[trail.size - 1])
+  draw_stars(pen, camera)
+  draw_trail(pen, camera, trail)
+  for i, leg in legs {
+    if caravan.has_arrived(i, time) { draw_outcome(pen, camera, leg) }
+  }
+
+  camels.draw(pen, camera, trail)
+}
+
+// Turns day to night everywhere but within sight of the lantern.
+fn darken_around(pen: Pen, camera: Camera, lantern: Point) {
+  reach = caravan.sight / rim * camera.radius() * camera.nearness(lantern)
+  placed(pen, camera.show(lantern), 1.0, () => {
+    pen.scale(1, camera.flatness() * camera.nearness(lantern))
+    light = pen.create_radial_gradient(0, 0, 0, 0, 0, reach * 1.05)
+    light.add_color_stop(0, "#fff6dc")
+    light.add_color_stop(0.85, "#dcb69c")
+    light.add_color_stop(1, "#4f62d4")
+    pen.global_composite_operation = :multiply
+    pen.fill_style = light
+    pen.fill_rect(
+      -2.0 * camera.width,
+      -3.0 * camera.height,
+      4.0 * camera.width,
+      6.0 * camera.height,
+    )
+  })
+}
+
+fn draw_stars(pen: Pen, camera: Camera) {
+  sky_height = camera.horizon() - 0.17 * camera.radius()
+  for i in 0..110 {
+    star = Point(scatter(i, 7) * camera.width, scatter(i, 8) * sky_height)
+    disc(pen, star, 0.4 + scatter(i, 9), "#fff8e0cc")
+  }
+
+  placed(
+    pen,
+    Point(camera.width * 0.17, sky_height * 0.5),
+    camera.radius() * 0.0025,
+    () => figures.draw(pen, moon),
+  )
+}
+
+fn draw_trail(pen: Pen, camera: Camera, trail: [Point]) {
+  pen.set_line_dash([1, 8])
+  brush.polyline(pen, trail.map(place => camera.show(place)), "#fff3d0", 3.0)
+  pen.set_line_dash(List<F64>())
+}
+
+fn draw_outcome(pen: Pen, camera: Camera, leg: Leg) {
+  size = camera.text_size()
+  at = camera.show(leg.stop) + Point(0.0, size)
+  is_found = leg.outcome == :found
+
+  // A landmark that has been found stays lit.
+  if is_found { desert.stand(pen, camera, leg.stop, figures.of(leg.landmark), shadow: "transparent") }
+  disc(pen, at, size * 0.8, if is_found { "#1f9d62" } else { "#d8402c" })
+  placed(pen, at, size / 14.0, () => figures.draw(pen, if is_found { tick } else { cross }))
+  if not is_found {
+    words = "No {leg.landmark.label.lower_ascii()}"
+    brush.caption(pen, words, at + Point(0.0, size * 1.6), size, color: "#ffe9dc", edge: "#3a2c50")
+  }
+}

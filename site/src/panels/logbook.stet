@@ -1,0 +1,27 @@
+import ../review
+import ../rules/caravan
+import ../rules/findings
+
+// The directions that the map gives, and how each turns out as the caravan gets there.
+pub view Logbook() {
+  <ol class="logbook" aria-live="off">
+    for i, leg in review.legs key i {
+      <li class.ahead={review.journey_time < F64(i)}>
+        <span>"{findings.direction(leg.heading)} to {findings.the(leg.landmark)}"</span>
+        if caravan.has_arrived(i, review.journey_time) {
+          <b class.found={leg.outcome == :found}>
+            match leg.outcome {
+              :found => "Found"
+              :other(landmark) => "{landmark.label}?"
+              :nothing => "Only sand"
+            }
+          </b>
+        }
+      </li>
+    }
+  </ol>
+  <p class="hint">
+    "The caravan follows your map as you drew it, and can see {findings.meters(caravan.sight)}. "
+    "Each landmark that it finds puts it back on course."
+  </p>
+}
