@@ -33,8 +33,6 @@ body { background: var(--night) }
 .panel :is(h1, h2, h3) { margin-bottom: 0; font-family: var(--font-heading) }
 .panel :where(p, h2, h3) { margin: 0 }
 .panel h2 { font-size: 1.75rem }
-.masthead { display: flex; align-items: center; gap: 0.25rem }
-.masthead > :first-child { margin-right: auto }
 .hint { color: var(--faded); font-size: 0.875rem }
 button.large { min-height: 3rem; font-size: 1.05rem }
 

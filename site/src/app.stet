@@ -1,6 +1,7 @@
 import ./drafting
 import ./game
 import ./panels/countdown { Countdown }
+import ./panels/masthead { Masthead }
 import ./panels/results { Results }
 import ./panels/tray { Tray }
 import ./panels/welcome { Welcome }
@@ -19,12 +20,4 @@ view Page() {
       }
     </div>
   </main>
-}
-
-view Masthead() {
-  <header class="masthead">
-    <span class="hint">
-      if game.phase is not :welcome { "Plain {game.country.number} · {game.country.level.label}" }
-    </span>
-  </header>
 }

@@ -1,7 +1,9 @@
 // The course of a round: which plain it's on, and how far the player has got.
 import router
+import storage
 import ./drafting
 import ./review
+import ./rules/journal { Entry, Journal }
 import ./rules/plain { Level, Plain, PlainNumber }
 import ./rules/report { Report }
 
@@ -28,6 +30,9 @@ pub live storm_advance = if @seconds < @study_seconds {
   1.0 + (@seconds - @study_seconds) / crossing_seconds
 }
 
+live saved = storage.slot("journal", Journal {})
+pub live history: Journal = @saved.value
+
 pub var prefers_stillness = Window.matches_media("(prefers-reduced-motion: reduce)")
 
 pub fn choose_level(chosen: Level) { @level = chosen }
@@ -47,6 +52,8 @@ pub fn start() {
 
 pub fn finish() {
   scored = report.score(@country, drafting.work.sketch) else return
+  entry = Entry(@country, scored)
+  @saved.change(it => it.add(entry))
   review.begin()
   enter(:reviewing(scored))
 }

@@ -85,7 +85,14 @@ fn draw_plain(pen: Pen, camera: Camera) {
 }
 
 // Draws a figure on the ground, with the long shadow of a low sun.
-pub fn stand(pen: Pen, camera: Camera, place: Point, shapes: [Shape], size: F64 = 1.0, shadow: Literal = "#cf9560") {
+pub fn stand(
+  pen: Pen,
+  camera: Camera,
+  place: Point,
+  shapes: [Shape],
+  size: F64 = 1.0,
+  shadow: Literal = "#cf9560",
+) {
   placed(pen, camera.show(place), size * camera.radius() * camera.nearness(place) * 0.0021, () => {
     pen.save()
     pen.transform(1, 0, -0.6, -0.26, 0, 0)

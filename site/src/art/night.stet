@@ -76,7 +76,10 @@ fn draw_outcome(pen: Pen, camera: Camera, leg: Leg) {
   is_found = leg.outcome == :found
 
   // A landmark that has been found stays lit.
-  if is_found { desert.stand(pen, camera, leg.stop, figures.of(leg.landmark), shadow: "transparent") }
+  if is_found {
+    desert.stand(pen, camera, leg.stop, figures.of(leg.landmark), shadow: "transparent")
+  }
+
   disc(pen, at, size * 0.8, if is_found { "#1f9d62" } else { "#d8402c" })
   placed(pen, at, size / 14.0, () => figures.draw(pen, if is_found { tick } else { cross }))
   if not is_found {

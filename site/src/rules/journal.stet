@@ -1,0 +1,81 @@
+// The maps that the player has drawn so far, and the habits that they have in common.
+import json { Json }
+import math
+import ./caravan
+import ./findings { whole }
+import ./plain { Level, Plain, PlainNumber }
+import ./point { Point }
+import ./report { Report }
+
+const most_entries = 50
+
+// A habit is judged from the latest maps that resembled their plains.
+pub const fewest_for_habits = 3
+const most_for_habits = 10
+
+pub data Entry {
+  number: PlainNumber,
+  level: Level,
+  marks: Int,
+  found: Int,
+  is_recognizable: Bool = true,
+  meters_east: Int = 0,
+  meters_north: Int = 0,
+  degrees_clockwise: Int = 0,
+  percent_size: Int = 100,
+}
+
+pub Entry is Json
+
+pub fn Entry.new(plain: Plain, report: Report) -> Entry {
+  Entry {
+    number: plain.number,
+    level: plain.level,
+    marks: report.marks,
+    found: caravan.journey(report.pins).count(leg => leg.outcome == :found),
+    is_recognizable: findings.is_recognizable(report),
+    meters_east: whole(-report.alignment.slide.x),
+    meters_north: whole(-report.alignment.slide.y),
+    degrees_clockwise: whole(report.alignment.turn.to_degrees()),
+    percent_size: whole(100.0 * report.drawn_size()),
+  }
+}
+
+// The newest entry comes first.
+pub data Journal { entries: List<Entry> = [] }
+pub Journal is Json
+
+pub fn Journal.add(edit self, entry: Entry) {
+  @entries.insert(0, entry)
+  @entries.truncate(most_entries)
+}
+
+// A sentence for each way in which the maps lean on average, or none if there are too few to tell.
+pub fn Journal.habits(self) -> List<Text>? {
+  var recent = @entries.filter(entry => entry.is_recognizable)
+  recent.truncate(most_for_habits)
+  if recent.size < fewest_for_habits { return none }
+  [size_habit(recent), shift_habit(recent), turn_habit(recent)].filter_map(habit => habit)
+}
+
+fn size_habit(entries: [Entry]) -> Text? {
+  change = whole(mean(entries, entry => F64(entry.percent_size) - 100.0))
+  if change.abs() < 4 { return none }
+  "You {if change < 0 { "shrink" } else { "enlarge" }} the country by {change.abs()}%."
+}
+
+fn shift_habit(entries: [Entry]) -> Text? {
+  east = mean(entries, entry => F64(entry.meters_east))
+  drift = Point(east, mean(entries, entry => F64(entry.meters_north)))
+  if drift.length() < 40.0 { none } else { "You shift the country {findings.direction(drift)}." }
+}
+
+fn turn_habit(entries: [Entry]) -> Text? {
+  degrees = whole(mean(entries, entry => F64(entry.degrees_clockwise)))
+  if degrees.abs() < 4 { return none }
+  "You turn the country {degrees.abs()}° {if degrees > 0 { "clockwise" } else { "counterclockwise" }}."
+}
+
+fn mean(entries: [Entry], measure: fn(Entry) -> F64) -> F64 {
+  math.sum_of(entries, measure) / F64(entries.size)
+}

@@ -1,0 +1,35 @@
+import ./maps { cross, pins_of, report_of }
+
+const even = Entry { number: 1, level: :scout, marks: 80, found: 4 }
+
+expect Journal { entries: [even, even] }.habits() is none
+expect Journal { entries: [even, even, even] }.habits() == some([])
+
+test "an entry records what the player did to the country" {
+  report = report_of(pins_of(cross, cross.map(((x, y)) => (300 - y / 2, 400 + x / 2))))
+  expect Journal { entries: List.filled(3, Entry(Plain(1, :scout), report)) }.habits() == some([
+    "You shrink the country by 50%.",
+    "You shift the country 500 m northeast.",
+    "You turn the country 90° counterclockwise.",
+  ])
+}
+
+test "opposite errors cancel, and a wild guess is left out" {
+  entries: List<Entry> = [
+    Entry { ..even, meters_east: 200, percent_size: 110 },
+    Entry { ..even, meters_east: -200, percent_size: 120 },
+    Entry { ..even, degrees_clockwise: 170, is_recognizable: false },
+    even,
+  ]
+  expect Journal { entries }.habits() == some(["You enlarge the country by 10%."])
+}
+
+test "the oldest maps are forgotten" {
+  var journal = Journal {}
+  for number in 1..=60 {
+    journal.add(Entry { ..even, number, percent_size: if number <= 50 { 10 } else { 100 } })
+  }
+
+  expect (journal.entries.size, journal.entries[0].number) == (50, 60)
+  expect journal.habits() == some([])
+}
