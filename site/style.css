@@ -33,6 +33,7 @@ body { background: var(--night) }
 .panel :is(h1, h2, h3) { margin-bottom: 0; font-family: var(--font-heading) }
 .panel :where(p, h2, h3) { margin: 0 }
 .panel h2 { font-size: 1.75rem }
+.toasts { --toasts-inset: auto 1rem 5rem auto }
 .hint { color: var(--faded); font-size: 0.875rem }
 button.large { min-height: 3rem; font-size: 1.05rem }
 

@@ -1,3 +1,4 @@
+import widgets/toasts
 import ./drafting
 import ./game
 import ./panels/countdown { Countdown }
@@ -19,5 +20,6 @@ view Page() {
         :reviewing(report) => <Results report={report}/>
       }
     </div>
+    <toasts.ToastList/>
   </main>
 }

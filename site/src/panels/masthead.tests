@@ -28,3 +28,10 @@ test "the journal shows habits, including those from another tab" {
   tab.click("Journal")
   expect tab.texts(css(".habit")) == ["You shrink the country by 12%."]
 }
+
+test "Share copies a link to the plain that was just played" {
+  tab = open_results(rough_map)
+  tab.click("Share")
+  expect (tab.copied() else "").ends_with("/?plain=42&level=scout")
+  expect tab.is_visible("Copied a link to this plain, for a friend to try.")
+}
