@@ -20,10 +20,11 @@ body { background: var(--night) }
 .stage canvas.drawable { cursor: crosshair; touch-action: none }
 
 .panel {
+  --panel-padding: 1.25rem;
   display: flex;
   flex-direction: column;
   gap: 1rem;
-  padding: 1.25rem 1.5rem;
+  padding: var(--panel-padding) 1.5rem;
   overflow-y: auto;
   color: var(--paper);
   background: var(--night);
@@ -36,6 +37,20 @@ body { background: var(--night) }
 .toasts { --toasts-inset: auto 1rem 5rem auto }
 .hint { color: var(--faded); font-size: 0.875rem }
 button.large { min-height: 3rem; font-size: 1.05rem }
+
+/* The buttons that lead on stay in view while the panel scrolls. */
+.onward {
+  position: sticky;
+  bottom: calc(-1 * var(--panel-padding));
+  display: flex;
+  gap: 0.5rem;
+  margin-block: -0.4rem;
+  padding-block: 0.6rem;
+  background: var(--night);
+}
+
+.onward .primary { flex: 1 }
+.onward button:not(.primary) { background: var(--raised) }
 
 /* A tile is one of several things to choose from. */
 button.tile {
@@ -62,8 +77,10 @@ button.tile[aria-pressed="true"] { border-color: var(--gold) }
   overflow: visible;
 }
 
+/* On a phone the picture stays in view, and the panel scrolls below it. */
 @media (max-width: 860px) and (orientation: portrait) {
-  .game { display: block; height: auto }
-  .stage { height: min(100vw, 60dvh) }
-  .panel { padding: 1rem }
+  .game { grid-template: min(100vw, 52dvh) minmax(0, 1fr) / minmax(0, 1fr) }
+  .panel { --panel-padding: 0.75rem; gap: 0.6rem; padding-inline: 1rem }
+  .panel h2 { font-size: 1.35rem }
+  button.large { min-height: 2.75rem }
 }

@@ -11,7 +11,7 @@ import ./stage { Stage }
 view Page() {
   <main class="game dark" on.keydown.escape={drafting.cancel_drag()}>
     <div class="stage"><Stage/></div>
-    <div class="panel">
+    <div id="panel" class="panel">
       <Masthead/>
       match game.phase {
         :welcome => <Welcome/>

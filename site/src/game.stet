@@ -63,9 +63,7 @@ pub fn go_home() { enter(:welcome) }
 fn enter(next: Phase) {
   @phase = next
   @seconds = 0.0
-
-  // On a phone, the button that was pressed may be a long way below the picture.
-  Window.scroll_into_view("stage")
+  Window.scroll("panel", 0, 0)
 }
 
 task keep_time {

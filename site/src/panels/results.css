@@ -30,19 +30,10 @@
 .scrubber { display: flex; align-items: center; gap: 0.6rem }
 .scrubber input { flex: 1; min-width: 0 }
 
-.onward {
-  position: sticky;
-  bottom: -1.25rem;
-  display: grid;
-  grid-template-columns: 1fr auto;
-  gap: 0.5rem;
-  margin-block: auto -0.6rem;
-  padding-block: 0.6rem;
-  background: var(--night);
-}
+.onward { margin-top: auto }
 
 @media (max-width: 860px) and (orientation: portrait) {
-  .marks { font-size: 3rem }
+  .marks { font-size: 2.6rem }
   .ledger :global([role="tablist"]) { grid-template-columns: repeat(4, minmax(0, 1fr)); gap: 3px }
 
   .ledger :global([role="tab"]) {
@@ -57,5 +48,5 @@
   .name, .figure { text-align: center }
   .figure { font-size: 0.68rem }
   .share { margin-inline: 0.6rem }
-  .onward { bottom: 0 }
+  .ledger :global([role="tabpanel"]) { margin-top: 0.5rem }
 }

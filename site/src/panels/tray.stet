@@ -15,13 +15,15 @@ pub view Tray() {
   <div class="tray" role="group" aria-label="Landmarks">
     for landmark in game.country.sites.keys() { <Tile landmark={landmark}/> }
   </div>
-  <button class="primary large" disabled={drafting.missing_count > 0} on.click={game.finish()}>
-    if drafting.missing_count > 0 {
-      "{drafting.missing_count} still to place"
-    } else {
-      "Compare with the truth"
-    }
-  </button>
+  <div class="onward">
+    <button class="primary large" disabled={drafting.missing_count > 0} on.click={game.finish()}>
+      if drafting.missing_count > 0 {
+        "{drafting.missing_count} still to place"
+      } else {
+        "Compare with the truth"
+      }
+    </button>
+  </div>
   <p class="hint">
     "The ring is the ring of stones, and the tent was nearest to you. Choose the landmarks in any order."
   </p>

@@ -6,5 +6,6 @@ ol { display: grid; gap: 0.6rem; margin: 0; padding-left: 1.2rem }
 
 /* On a phone the button comes before the instructions, so that it's on the first screen. */
 @media (max-width: 860px) {
-  ol { order: 1 }
+  ol, .hint { order: 1 }
+  .lead { font-size: 1.05rem }
 }

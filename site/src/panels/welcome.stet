@@ -15,7 +15,9 @@ pub view Welcome() {
   </ol>
   if game.invitation is some(number) { <p>"You've been sent to plain {number}."</p> }
   <LevelChoice/>
-  <button class="primary large" autofocus on.click={game.start()}>"Climb the lookout"</button>
+  <div class="onward">
+    <button class="primary large" autofocus on.click={game.start()}>"Climb the lookout"</button>
+  </div>
   <p class="hint">"These are the nine landmarks. Each plain sets them out differently."</p>
 }
 
