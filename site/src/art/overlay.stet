@@ -66,9 +66,10 @@ pub fn draw_truth(pen: Pen, camera: Camera, pin: Pin) {
 
 fn draw_distances(pen: Pen, camera: Camera, report: Report, places: [Point]) {
   for i, pin in report.mended {
-    // The words go on the side that is away from the truth, where they won't cover it.
-    side = if places[i].y > F64(pin.truth.y) { -1.0 } else { 1.0 }
-    at = camera.show(places[i]) + Point(0.0, side * (camera.token_radius() + camera.text_size()))
+    // The true places are never crowded, so the words go there, on the side away from the token.
+    side = if places[i].y > F64(pin.truth.y) { 1.0 } else { -1.0 }
+    clearance = 1.2 * camera.token_radius() + camera.text_size()
+    at = camera.show(Point.at(pin.truth)) + Point(0.0, side * clearance)
     words = findings.meters(report.mistake(pin))
     brush.caption(pen, words, at, camera.text_size() * 1.15, color: "#b02a17", edge: "#fbf3e1")
   }

@@ -79,14 +79,18 @@ fn explain_size(report: Report) -> Text {
     return "{drawn} It fits best when enlarged by {change}%, which costs no marks."
   }
 
-  was_too_large = whole(100.0 * report.drawn_size()) > 100
-  reason = if was_too_large {
-    "which costs no marks"
-  } else {
-    "but only since that lessens its mistakes"
-  }
+  "{drawn} It fits best when reduced by {-change}%, {reason_to_reduce(report)}."
+}
 
-  "{drawn} It fits best when reduced by {-change}%, {reason}."
+// A fit also pulls stray landmarks inward, which mustn't be taken for a map that is too large.
+fn reason_to_reduce(report: Report) -> Str {
+  if whole(100.0 * report.drawn_size()) <= 100 {
+    "but only since that lessens its mistakes"
+  } else if report.drawn_size() * report.alignment.scale < 0.9 {
+    "partly since that lessens its mistakes"
+  } else {
+    "which costs no marks"
+  }
 }
 
 fn explain_swaps(report: Report) -> Text {

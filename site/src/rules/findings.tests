@@ -24,6 +24,12 @@ test "a small map isn't called large because the fit shrinks its mistakes" {
   expect not is_recognizable(report)
 }
 
+test "a large and badly drawn map is reduced for both reasons" {
+  report = of([(0, 0), (800, 0), (0, -100), (-800, 0), (0, 100)])
+  expect explanation(report, :size)
+    .contains("14% too large. It fits best when reduced by 46%, partly")
+}
+
 test "a swap is named" {
   text = explanation(of([(0, 0), (0, 500), (500, 0), (-500, 0), (0, -500)]), :swaps)
   expect text.contains(
