@@ -26,6 +26,14 @@ test "the plain stays clear for the level's seconds, and then the dust covers it
   expect tab.is_visible("Draw what you saw")
 }
 
+test "the lookout shows a landmark where it truly stands" {
+  tab = open_game(address: "/?plain=42")
+  tab.click("Climb the lookout")
+  wait(250ms)
+  tower = color_at(tab, slanted.show(Point(-356.0, 512.0)) - Point(0.0, 24.0))
+  expect (tower.r, tower.g, tower.b) == (0xc4, 0x43, 0x2b)
+}
+
 test "the storm waits while the tab is hidden" {
   tab = open_game()
   tab.click("Climb the lookout")

@@ -9,8 +9,9 @@ pub const slanted = Camera { ..above, is_slanted: true }
 
 pub fn canvas() -> Text { css("#stage") }
 
-pub fn open_game(address: Str = "/") -> BrowserTab {
+pub fn open_game(address: Str = "/", is_still: Bool = false) -> BrowserTab {
   tab = open_blank_tab()
+  tab.set_reduced_motion(is_still)
   tab.set_frame_rate(4)
   tab.visit(address)
   tab
@@ -23,8 +24,8 @@ pub fn color_at(tab: BrowserTab, pixel: Point) -> TestColor {
 // Opens plain 42 and waits for its blank map. Its landmarks are a roofed well at (459, 373), a red
 // tower at (-356, 512), a white tower at (354, -693), a palm at (-546, -109) and a dead tree at
 // (174, -316).
-pub fn open_map() -> BrowserTab {
-  tab = open_game(address: "/?plain=42")
+pub fn open_map(is_still: Bool = false) -> BrowserTab {
+  tab = open_game(address: "/?plain=42", is_still: is_still)
   tab.click("Climb the lookout")
   sit_out_the_storm()
   tab
@@ -56,8 +57,8 @@ pub const rough_map: List<Point> = [
   Point(350.0, -100.0),
 ]
 
-pub fn open_results(map: [Point]) -> BrowserTab {
-  tab = open_map()
+pub fn open_results(map: [Point], is_still: Bool = false) -> BrowserTab {
+  tab = open_map(is_still: is_still)
   for place in map { mark(tab, place) }
   tab.click("Compare with the truth")
   tab

@@ -112,3 +112,36 @@ test "the caravan reports each leg when it gets there" {
   tab.click("Try another plain")
   expect tab.texts(role(:timer)) == ["7"]
 }
+
+test "a double click on the last Next doesn't throw the report away" {
+  tab = open_results(rough_map)
+  play.show_step(tab, "Warp")
+  tab.double_click("Next: Caravan")
+  expect tab.count(css(".logbook li")) == 5
+}
+
+test "with reduced motion, a step is shown at once" {
+  tab = open_results(rough_map, is_still: true)
+  play.show_step(tab, "Swaps")
+  wait(250ms)
+
+  // The red tower has moved to the palm's mark, which the fit puts here.
+  tower = play.color_at(tab, play.above.show(Point(-329.6, 441.2)) + Point(0.0, 6.0))
+  expect (tower.r, tower.g, tower.b) == (0xc4, 0x43, 0x2b)
+}
+
+test "a map with everything on one spot can be taken through every step" {
+  set_time_limit(120s)
+  tab = open_map(is_still: true)
+  for _ in 0..5 { tab.press("enter") }
+  tab.click("Compare with the truth")
+  expect tab.texts(css(".marks")) == ["0"]
+  tab.click("Next: Shift")
+  expect tab.has_text(role(:tabpanel), "may be mere chance")
+  for next in Step.all[2..] {
+    tab.click("Next: {next.label}")
+    wait(250ms)
+  }
+
+  expect tab.is_visible("Finds 0 of 5") and tab.count(css(".logbook b")) == 5
+}

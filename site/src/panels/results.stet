@@ -88,14 +88,19 @@ view Scrubber(label: Str, from: Str, to: Str) {
   </div>
 }
 
+fn go_on(event: PointerEvent) {
+  if review.next_step is some(next) {
+    review.show(next)
+  } else if event.click_count <= 1 {
+    // Someone who clicks quickly through the steps stops at the last, and doesn't lose the report.
+    game.start()
+  }
+}
+
 // The main button stays the same element throughout, so that it keeps the keyboard's focus.
 view Onward() {
   <div class="onward">
-    <button
-      class="primary large"
-      autofocus
-      on.click={if review.next_step is some(next) { review.show(next) } else { game.start() }}
-    >
+    <button class="primary large" autofocus on.click={go_on(event)}>
       if review.next_step is some(next) { "Next: {next.label}" } else { "Try another plain" }
       <Icon name={icons.arrow_right}/>
     </button>
