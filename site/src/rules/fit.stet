@@ -107,7 +107,7 @@ pub proof fn no_move_beats_the_best_fit(pins: [Pin], rival: Move) {
 
   spec sums = Sums(pins)
   miss_by_sums(pins, best)
-  miss_by_sums(pins, rival)
+  miss_by_sums(pins, rival)  // Both totals split into a part for the turn and a part for the slide.
   sums_are_consistent(pins)
   prove slide_miss(sums, pins.size, best) == 0
   best_turn_misses_least(sums, pins.size, best, rival)
@@ -132,7 +132,6 @@ pub proof fn a_moved_map_keeps_full_marks(pins: [Pin], move: Move) {
   total_is_at_most(pins, move, 4 * move.unit * move.unit)
   miss_by_sums(pins, move)
   sums_are_consistent(pins)
-  mul_monotonic(total_miss(pins, move), pins.size * 4 * move.unit * move.unit, pins.size)
   small_miss_has_full_marks(Sums(pins), pins.size, move)
 }
 

@@ -82,7 +82,6 @@ proof fn centered_miss_is_not_negative(pins: [Pin], cos: Int, sin: Int, unit: In
 
   miss_by_sums(pins, move)
   total_is_not_negative(pins, move)
-  prove slide_miss(sums, pins.size, move) == 0
   prove pins.size * total_miss(pins, move)
     == pins.size * pins.size * centered_miss(sums, cos, sin, unit)
 }
@@ -105,7 +104,6 @@ proof fn sums_are_consistent(pins: [Pin]) {
   centered_miss_is_not_negative(pins, 0, 0, 1)
   centered_miss_is_not_negative(pins, sums.dot, sums.cross, sums.drawn_spread)
   centered_miss_is_not_negative(pins, large * sums.dot, large * sums.cross, 1)
-  prove sums.drawn_spread * unexplained_part(sums) >= 0
   prove if sums.drawn_spread == 0 { 2 * large * (square(sums.dot) + square(sums.cross)) < large }
 }
 
@@ -114,6 +112,7 @@ proof fn least_centered_miss(sums: Sums, cos: Int, sin: Int, unit: Int) {
   claim sums.drawn_spread * centered_miss(sums, cos, sin, unit)
     >= unit * unit * unexplained_part(sums)
 
+  // The two squares are zero just at the best fit.
   prove sums.drawn_spread * centered_miss(sums, cos, sin, unit)
     == unit * unit * unexplained_part(sums)
       + square(cos * sums.drawn_spread - unit * sums.dot)
@@ -153,7 +152,6 @@ proof fn best_turn_misses_least(sums: Sums, count: Int, best: Move, rival: Move)
     spec factor = square(count) * sums.drawn_spread
     least_centered_miss(sums, rival.cos, rival.sin, rival.unit)
     prove centered_miss(sums, best.cos, best.sin, best.unit) == factor * unexplained_part(sums)
-    prove square(best.unit) == factor * sums.drawn_spread
     mul_monotonic(
       square(rival.unit) * unexplained_part(sums),
       sums.drawn_spread * centered_miss(sums, rival.cos, rival.sin, rival.unit),
@@ -176,5 +174,4 @@ proof fn compare_totals(
   claim best * rival_unit * rival_unit <= rival * best_unit * best_unit
 
   mul_monotonic(floor, count * rival, square(best_unit))
-  scaling_keeps_order(best * square(rival_unit), rival * square(best_unit), count)
 }
