@@ -1,4 +1,4 @@
-import test_tabs { role, wait }
+import test_tabs { BrowserTab, css, role, wait }
 import ./play { color_at, open_game, slanted }
 import ./rules/point { Point }
 
@@ -57,4 +57,19 @@ test "a mangled link starts an ordinary round" {
   expect not tab.screen().contains("You've been sent")
   tab.click("Climb the lookout")
   expect tab.is_visible("Learn where all 5 landmarks stand.")
+}
+
+test "on a phone, the whole picture and the main button are in view together" {
+  tab = open_game(address: "/?level=navigator")
+  tab.resize(360, 640)
+  expect is_in_view(tab, "Climb the lookout") and is_in_view(tab, play.canvas())
+  tab.click("Climb the lookout")
+  wait(13s)
+  expect is_in_view(tab, "9 still to place") and is_in_view(tab, play.canvas())
+  expect not tab.overflows_horizontally(css("html, #panel"))
+}
+
+fn is_in_view(tab: BrowserTab, target: Str) -> Bool {
+  box = tab.bounding_box(target)
+  box.y >= 0.0 and box.y + box.height <= 640.0
 }

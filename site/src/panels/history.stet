@@ -41,10 +41,10 @@ pub view History(journal: Journal, on.close) {
 view Maps(entries: [Entry]) {
   live lines = List.filled_by(entries.size, i => Line(i, entries[i]))
   live columns = [
-    data_table.column("plain", "Plain", sortable: false, width: 60),
-    data_table.column("level", "Level", width: 92),
-    data_table.column("marks", "Marks", width: 76, numeric: true),
-    data_table.column("caravan", "Caravan", sortable: false, width: 76, numeric: true),
+    data_table.column("plain", "Plain", sortable: false, width: 58),
+    data_table.column("level", "Level", width: 90),
+    data_table.column("marks", "Marks", width: 90, numeric: true),
+    data_table.column("caravan", "Caravan", sortable: false, width: 72, numeric: true),
   ]
   live maps = data_table.table(@lines, line => "{line.position}", @columns, is_paged: false)
 
