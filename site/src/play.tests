@@ -73,3 +73,8 @@ pub fn has_token(tab: BrowserTab, place: Point) -> Bool {
       == TestColor { r: 0xfd, g: 0xe9, b: 0xbd, a: 255 }
   })
 }
+
+pub fn has_red_tower(tab: BrowserTab, place: Point) -> Bool {
+  color_at(tab, above.show(place) + Point(0.0, 6.0))
+    == TestColor { r: 0xc4, g: 0x43, b: 0x2b, a: 255 }
+}

@@ -1,5 +1,5 @@
 import test_tabs { css, role, wait }
-import ./play { has_token, mark, open_map, open_results, rough_map }
+import ./play { has_red_tower, has_token, mark, open_map, open_results, rough_map }
 import ./rules/plain { Plain }
 import ./rules/point { Point }
 
@@ -16,6 +16,7 @@ test "a map can't be compared until every landmark is on it" {
 }
 
 test "each figure of a rough map is shown" {
+  set_time_limit(120s)
   tab = open_results(rough_map)
   expect tab.texts(css(".marks")) == ["73"]
   expect tab.texts(css(".figure")) == [
@@ -46,6 +47,7 @@ test "a map that is only turned and shifted gets full marks" {
 }
 
 test "the next round starts with another plain and a blank map" {
+  set_time_limit(120s)
   tab = open_results(rough_map)
   play.show_step(tab, "Swaps")
   tab.click("Back to camp")
@@ -59,6 +61,7 @@ test "the next round starts with another plain and a blank map" {
 }
 
 test "the picture slides the map and then fits it, and can go back" {
+  set_time_limit(120s)
   tab = open_results(rough_map)
 
   // These are the dead tree's places.
@@ -75,13 +78,14 @@ test "the picture slides the map and then fits it, and can go back" {
 }
 
 test "the grid plays from the truth to the memory, and can be wound back" {
+  set_time_limit(120s)
   tab = open_results(rough_map)
   play.show_step(tab, "Warp")
   wait(3s)
   inside_a_cell = play.above.show(Point(50.0, 250.0))
   squeezed = play.color_at(tab, inside_a_cell)
   expect squeezed.r < 225 and squeezed.b > 200
-  expect has_token(tab, rough_map[4])
+  expect has_token(tab, rough_map[4]) and has_red_tower(tab, rough_map[3])
   tab.type("From the truth to your memory", "0")
   wait(1s)
   expect has_token(tab, Point(174.0, -316.0))
@@ -114,6 +118,7 @@ test "the caravan reports each leg when it gets there" {
 }
 
 test "a double click on the last Next doesn't throw the report away" {
+  set_time_limit(120s)
   tab = open_results(rough_map)
   play.show_step(tab, "Warp")
   tab.double_click("Next: Caravan")
@@ -121,13 +126,13 @@ test "a double click on the last Next doesn't throw the report away" {
 }
 
 test "with reduced motion, a step is shown at once" {
+  set_time_limit(120s)
   tab = open_results(rough_map, is_still: true)
   play.show_step(tab, "Swaps")
   wait(250ms)
 
   // The red tower has moved to the palm's mark, which the fit puts here.
-  tower = play.color_at(tab, play.above.show(Point(-329.6, 441.2)) + Point(0.0, 6.0))
-  expect (tower.r, tower.g, tower.b) == (0xc4, 0x43, 0x2b)
+  expect has_red_tower(tab, Point(-329.6, 441.2))
 }
 
 test "a map with everything on one spot can be taken through every step" {

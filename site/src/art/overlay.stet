@@ -65,12 +65,17 @@ pub fn draw_truth(pen: Pen, camera: Camera, pin: Pin) {
 }
 
 fn draw_distances(pen: Pen, camera: Camera, report: Report, places: [Point]) {
-  for i, pin in report.mended {
+  for i, words in distances(report) {
+    pin = report.pins[i]
+
     // The true places are never crowded, so the words go there, on the side away from the token.
     side = if places[i].y > F64(pin.truth.y) { 1.0 } else { -1.0 }
     clearance = 1.2 * camera.token_radius() + camera.text_size()
     at = camera.show(Point.at(pin.truth)) + Point(0.0, side * clearance)
-    words = findings.meters(report.mistake(pin))
     brush.caption(pen, words, at, camera.text_size() * 1.15, color: "#b02a17", edge: "#fbf3e1")
   }
+}
+
+fn distances(report: Report) -> List<Text> {
+  report.mended.map(pin => findings.meters(report.mistake(pin)))
 }

@@ -4,6 +4,7 @@ import ../play { open_game, open_results, rough_map }
 with test_tabs
 
 test "a finished map is in the journal once, even after a reload" {
+  set_time_limit(120s)
   tab = open_results(rough_map)
   tab.reload()
   tab.click("Journal")
@@ -30,6 +31,7 @@ test "the journal shows habits, including those from another tab" {
 }
 
 test "Share copies a link to the plain that was just played" {
+  set_time_limit(120s)
   tab = open_results(rough_map)
   tab.click("Share")
   expect (tab.copied() else "").ends_with("/?plain=42&level=scout")

@@ -6,6 +6,16 @@ const two_pairs: List<Swap> = [Swap { first: 1, second: 3 }, Swap { first: 0, se
 
 expect pairings(5).size == 26 and pairings(9).size == 2620
 
+test "no landmark is in two pairs" {
+  for swaps in pairings(7) {
+    for position in 0..7 { expect swaps.count(swap => swap.has(position)) <= 1 }
+  }
+}
+
+test "exchanging moves the pairs' marks and nothing else" {
+  expect exchanged(pins_of(cross, cross), two_pairs) == pins_of(cross, cross.reversed())
+}
+
 expect is_substantial(90, 100) and not is_substantial(91, 100)
 expect is_substantial(55, 70) and not is_substantial(55, 69)
 
