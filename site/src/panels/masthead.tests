@@ -1,5 +1,6 @@
-import test_tabs { css, role }
-import ../play { open_game, open_results, rough_map }
+import test_tabs { css, role, wait }
+import ../play { mark, open_game, open_results, rough_map }
+import ../rules/point { Point }
 
 with test_tabs
 
@@ -36,4 +37,31 @@ test "Share copies a link to the plain that was just played" {
   tab.click("Share")
   expect (tab.copied() else "").ends_with("/?plain=42&level=scout")
   expect tab.is_visible("Copied a link to this plain, for a friend to try.")
+}
+
+test "a link to a Guide plain shows the places that it always has, and is shared as it came" {
+  set_time_limit(120s)
+  play_from_link("/?plain=99999&level=guide", [
+    (282, 495), (67, -293), (-180, 790), (-551, 198), (-737, -391), (677, 360), (807, -159),
+  ])
+}
+
+test "a link to a Navigator plain shows the places that it always has, and is shared as it came" {
+  set_time_limit(120s)
+  play_from_link("/?plain=43&level=navigator", [
+    (-364, -573), (-677, 301), (-251, 302), (724, -247), (264, 442), (-799, -116), (313, -491),
+    (-166, 710), (424, -46),
+  ])
+}
+
+fn play_from_link(link: Str, places: [(Int, Int)]) {
+  tab = open_game(address: link)
+  tab.click("Climb the lookout")
+  wait(13s)
+  for (x, y) in places { mark(tab, Point(F64(x), F64(y))) }
+  tab.click("Compare with the truth")
+  expect tab.texts(css(".marks")) == ["100"]
+  expect tab.texts(css(".figure"))[0] == "0 m out"
+  tab.click("Share")
+  expect (tab.copied() else "").ends_with(link)
 }
