@@ -33,8 +33,12 @@ pub fn Plain.new(number: PlainNumber, level: Level) -> Plain {
 
 fn free_spot(edit rng: random.Rng, taken: [Spot]) -> Spot {
   loop {
-    found = Spot { x: rng.between(-reach, reach), y: rng.between(-reach, reach) }
+    found = Spot { x: random_coordinate(edit rng), y: random_coordinate(edit rng) }
     is_crowded = taken.any(other => found.is_within(gap, other))
     if found.is_within(reach, Spot {}) and not is_crowded { return found }
   }
 }
+
+// Stet promises that `below` gives the same numbers in each release, and doesn't say so of
+// `between`.
+fn random_coordinate(edit rng: random.Rng) -> Int { rng.below(2 * reach + 1) - reach }
