@@ -45,12 +45,7 @@ pub fn blurred(plain: Plain, meters: F64) -> List<Pin> {
 fn rounded(meters: F64) -> Int { meters.round().to_int_clamped(-1000, 1000) }
 
 pub fn report_of(pins: [Pin]) -> Report {
-  country = Plain {
-    number: 1,
-    level: :scout,
-    sites: Map.of(pins, pin => (pin.landmark, pin.truth)),
-  }
-
+  country = plain.laid_out(Map.of(pins, pin => (pin.landmark, pin.truth)))
   map = Sketch { spots: Map.of(pins, pin => (pin.landmark, pin.drawn)) }
   report.score(country, map) else panic("every landmark was placed")
 }

@@ -1,3 +1,9 @@
+// A plain that is laid out by hand, for the tests of other modules.
+pub fn laid_out(sites: Map<Landmark, Spot>) -> Plain {
+  level = Level.all.first_where(level => level.landmarks == sites.size) else panic("no such level")
+  Plain { number: 1, level, sites }
+}
+
 test "a plain has its level's landmarks, inside the rim and well apart" (
   number: PlainNumber,
   level: Level,

@@ -17,3 +17,7 @@ expect not Spot { x: 3, y: 5 }.is_within(5, Spot {})
 
 pub fn Spot.dot(self, other: Spot) -> Int { @x * other.x + @y * other.y }
 pub fn Spot.cross(self, other: Spot) -> Int { @x * other.y - @y * other.x }
+
+pub spec fn squared_distance(a: Spot, b: Spot) -> Int {
+  (a.x - b.x) * (a.x - b.x) + (a.y - b.y) * (a.y - b.y)
+}
