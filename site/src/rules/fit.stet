@@ -63,14 +63,31 @@ pub fn best_fit(pins: [Pin]) -> Fit {
 
 // A mark is lost for each whole percent that the error left by the best fit is of the true
 // landmarks' distance from their middle, taking the root mean square of each.
-pub fn shape_marks(pins: [Pin]) -> Marks { Sums(pins).marks() }
+pub fn shape_marks(pins: [Pin]) -> Marks {
+  require 1 <= pins.size <= 9
+  claim result == deserved_marks(pins)
+
+  sums = Sums(pins)
+  proof sums_are_consistent(pins)
+  marks = sums.marks()
+  proof marks_are_deserved(pins, marks)
+  marks
+}
 
 fn Sums.marks(self) -> Marks {
+  proved require is_consistent(self)
+  claim every percent in 1..=100 { leaves_under(self, percent) == (percent > 100 - result) }
+
   // A map with everything on one spot has no shape at all.
   if @drawn_spread <= 0 or @true_spread <= 0 { return 0 }
   whole = i128(@drawn_spread) * @true_spread
   unexplained = whole - i128(@dot) * @dot - i128(@cross) * @cross
-  full_marks - Int(10_000 * unexplained / whole).isqrt()
+  lost = Int(10_000 * unexplained / whole).isqrt()
+  prove every percent in 1..=100 { leaves_under(self, percent) == (percent > lost) } by {
+    root_of_quotient(10_000 * unexplained, whole, lost, percent)
+  }
+
+  full_marks - lost
 }
 
 // A Fit whose numbers have no limit. With a large unit, they come as near as you like to any slide,
@@ -96,6 +113,38 @@ pub spec fn square(n: Int) -> Int {
 
 pub spec fn total_miss(pins: [Pin], move: Move) -> Int { pins.sum(pin => squared_miss(pin, move)) }
 
+// The sum of the true landmarks' squared distances from their middle, times the square of their
+// number. That is what a move misses by if it takes every pin to that middle.
+pub spec fn spread(pins: [Pin]) -> Int {
+  (east, north) = (pins.sum(pin => pin.truth.x), pins.sum(pin => pin.truth.y))
+  total_miss(pins, Move { cos: 0, sin: 0, east, north, unit: pins.size })
+}
+
+// The move leaves an error of under this percent of the landmarks' distance from their middle.
+pub spec fn errs_under(pins: [Pin], move: Move, percent: Int) -> Bool {
+  opaque
+
+  move.unit > 0
+    and square(100 * pins.size) * total_miss(pins, move)
+      < square(percent * move.unit) * spread(pins)
+}
+
+pub spec fn can_fit_under(pins: [Pin], percent: Int) -> Bool {
+  opaque
+
+  any move: Move { errs_under(pins, move, percent) }
+}
+
+// What the marks mean, with none of the code's algebra: there is one for each whole percent that
+// some slide, turn and scaling can keep the error under.
+pub spec fn deserved_marks(pins: [Pin]) -> Int {
+  opaque
+
+  claim 0 <= result <= 100
+
+  range_list(1, 101).count(percent => can_fit_under(pins, percent))
+}
+
 // No slide, turn and scaling matches the map to the truth better than the one that is found.
 pub proof fn no_move_beats_the_best_fit(pins: [Pin], rival: Move) {
   require 1 <= pins.size <= 9
@@ -119,6 +168,25 @@ pub proof fn no_move_beats_the_best_fit(pins: [Pin], rival: Move) {
     best.unit,
     rival.unit,
   )
+}
+
+// The marks that are lost are the error that the best fit leaves, as a percent, rounded down.
+pub proof fn marks_follow_the_best_fit(pins: [Pin], percent: Int) {
+  require 1 <= pins.size <= 9, 1 <= percent <= 100
+
+  spec best = as_move(best_fit(pins))
+  claim errs_under(pins, best, percent) == (100 - shape_marks(pins) < percent)
+
+  spec sums = Sums(pins)
+  sums_are_consistent(pins)
+  can_fit_by_sums(pins, percent)
+  unfold can_fit_under(pins, percent)
+  prove shape_marks(pins) == sums.marks()
+  if leaves_under(sums, percent) {
+    best_move_errs_under(sums, pins.size, percent)
+    prove best == best_move(sums, pins.size)
+    errs_under_by_sums(pins, best, percent)
+  }
 }
 
 // If some move brings every pin to within two meters of the truth, the map has full marks. The two

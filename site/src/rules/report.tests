@@ -1,5 +1,7 @@
 import ./maps { blurred, cross, pins_of, report_of }
-import ./plain { PlainNumber }
+import ./plain { Level, PlainNumber }
+
+type Blur = Int where 0 <= it <= 600
 
 fn percents(report: Report) -> List<F64> {
   Cause.all.map(cause => (100.0 * report.share(cause)).round())
@@ -35,4 +37,19 @@ expect score(Plain(1, :scout), Sketch {}) is none
 test "the shares of a bad map add up to the whole" (number: PlainNumber) {
   report = report_of(blurred(Plain(number, :scout), 400.0))
   expect math.sum_of(Cause.all, cause => report.share(cause)).is_near(1.0, 1e-6)
+}
+
+test "the mistakes that are shown account for the marks that are lost" (
+  number: PlainNumber,
+  level: Level,
+  meters: Blur,
+) {
+  report = report_of(blurred(Plain(number, level), F64(meters)))
+  places = report.pins.map(pin => Point.at(pin.truth))
+  var middle = Point {}
+  for place in places { middle += place / F64(places.size) }
+  error = math.sum_of(report.mended, pin => report.mistake(pin).powi(2))
+  percent = 100.0 * (error / math.sum_of(places, place => place.distance_to(middle).powi(2))).sqrt()
+  lost = F64(100 - report.marks - 10 * report.swaps.size)
+  expect lost - 1e-9 <= percent < lost + 1.0 + 1e-9
 }

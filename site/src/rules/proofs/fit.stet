@@ -86,9 +86,10 @@ proof fn centered_miss_is_not_negative(pins: [Pin], cos: Int, sin: Int, unit: In
     == pins.size * pins.size * centered_miss(sums, cos, sin, unit)
 }
 
-// This holds for the sums of any pins. Its second part is the Cauchy-Schwarz inequality.
+// This holds for the sums of any pins. Its third part is the Cauchy-Schwarz inequality.
 spec fn is_consistent(sums: Sums) -> Bool {
   sums.drawn_spread >= 0
+    and sums.true_spread >= 0
     and unexplained_part(sums) >= 0
     and (sums.drawn_spread > 0 or (sums.dot == 0 and sums.cross == 0))
 }
@@ -174,4 +175,163 @@ proof fn compare_totals(
   claim best * rival_unit * rival_unit <= rival * best_unit * best_unit
 
   mul_monotonic(floor, count * rival, square(best_unit))
+}
+
+// This is `can_fit_under`, in terms of the sums.
+spec fn leaves_under(sums: Sums, percent: Int) -> Bool {
+  10_000 * unexplained_part(sums) < percent * percent * (sums.drawn_spread * sums.true_spread)
+}
+
+proof fn spread_by_sums(pins: [Pin]) {
+  require 1 <= pins.size <= 9
+
+  claim spread(pins) == pins.size * Sums(pins).true_spread
+
+  spec sums = Sums(pins)
+  miss_multiplied_out(pins, Move {
+    cos: 0,
+    sin: 0,
+    east: sums.true_x,
+    north: sums.true_y,
+    unit: pins.size,
+  })
+}
+
+proof fn same_order_when_multiplied(a: Int, b: Int, factor: Int) {
+  require factor > 0
+
+  claim (a < b) == (a * factor < b * factor)
+}
+
+proof fn errs_under_by_sums(pins: [Pin], move: Move, percent: Int) {
+  require 1 <= pins.size <= 9, move.unit > 0
+
+  spec sums = Sums(pins)
+  claim errs_under(pins, move, percent)
+    == (10_000
+        * (centered_miss(sums, move.cos, move.sin, move.unit) + slide_miss(sums, pins.size, move))
+      < square(percent * move.unit) * sums.true_spread)
+
+  spread_by_sums(pins)
+  spec miss = pins.size * total_miss(pins, move)
+  spec limit = square(percent * move.unit) * sums.true_spread
+  prove errs_under(pins, move, percent) == (10_000 * miss < limit) by {
+    same_order_when_multiplied(10_000 * miss, limit, pins.size)
+    unfold errs_under(pins, move, percent)
+  }
+
+  miss_by_sums(pins, move)
+}
+
+proof fn no_turn_errs_less(sums: Sums, move: Move, percent: Int) {
+  require is_consistent(sums), 1 <= percent <= 100, move.unit > 0
+  require 10_000 * centered_miss(sums, move.cos, move.sin, move.unit)
+    < square(percent * move.unit) * sums.true_spread
+
+  claim leaves_under(sums, percent)
+
+  spec miss = centered_miss(sums, move.cos, move.sin, move.unit)
+  prove sums.drawn_spread > 0 by {
+    mul_monotonic(percent * percent, 10_000, square(move.unit) * sums.true_spread)
+  }
+
+  least_centered_miss(sums, move.cos, move.sin, move.unit)
+  same_order_when_multiplied(
+    10_000 * miss,
+    square(percent * move.unit) * sums.true_spread,
+    sums.drawn_spread,
+  )
+  same_order_when_multiplied(
+    10_000 * unexplained_part(sums),
+    percent * percent * (sums.drawn_spread * sums.true_spread),
+    square(move.unit),
+  )
+}
+
+spec fn best_move(sums: Sums, count: Int) -> Move {
+  Move {
+    cos: count * sums.dot,
+    sin: count * sums.cross,
+    east: sums.drawn_spread * sums.true_x - (sums.dot * sums.drawn_x - sums.cross * sums.drawn_y),
+    north: sums.drawn_spread * sums.true_y - (sums.cross * sums.drawn_x + sums.dot * sums.drawn_y),
+    unit: count * sums.drawn_spread,
+  }
+}
+
+proof fn best_move_errs_under(sums: Sums, count: Int, percent: Int) {
+  require is_consistent(sums), count > 0, leaves_under(sums, percent)
+
+  spec move = best_move(sums, count)
+  claim move.unit > 0
+  claim slide_miss(sums, count, move) == 0
+  claim 10_000 * centered_miss(sums, move.cos, move.sin, move.unit)
+    < square(percent * move.unit) * sums.true_spread
+
+  prove sums.drawn_spread > 0
+  same_order_when_multiplied(
+    10_000 * unexplained_part(sums),
+    percent * percent * (sums.drawn_spread * sums.true_spread),
+    square(count) * sums.drawn_spread,
+  )
+}
+
+proof fn can_fit_by_sums(pins: [Pin], percent: Int) {
+  require 1 <= pins.size <= 9, 1 <= percent <= 100
+
+  claim can_fit_under(pins, percent) == leaves_under(Sums(pins), percent)
+
+  spec sums = Sums(pins)
+  sums_are_consistent(pins)
+  unfold can_fit_under(pins, percent)
+  if leaves_under(sums, percent) {
+    best_move_errs_under(sums, pins.size, percent)
+    errs_under_by_sums(pins, best_move(sums, pins.size), percent)
+    prove errs_under(pins, best_move(sums, pins.size), percent)
+  } else {
+    prove every move: Move { not errs_under(pins, move, percent) } by {
+      prove move.unit > 0 by { unfold errs_under(pins, move, percent) }
+      errs_under_by_sums(pins, move, percent)
+      no_turn_errs_less(sums, move, percent)
+    }
+  }
+}
+
+proof fn root_of_quotient(part: Int, whole: Int, root: Int, bound: Int) {
+  require part >= 0, whole > 0, root >= 0, bound >= 0
+  require root * root <= part / whole < (root + 1) * (root + 1)
+
+  claim (part < bound * bound * whole) == (bound > root)
+
+  if bound > root {
+    prove (root + 1) * (root + 1) <= bound * bound
+    mul_monotonic(part / whole + 1, bound * bound, whole)
+  } else {
+    prove bound * bound <= root * root
+    mul_monotonic(bound * bound, part / whole, whole)
+  }
+}
+
+proof fn count_percents(pins: [Pin], lost: Int, end: Int) {
+  require lost >= 0, 1 <= end <= 101
+  require every percent in 1..=100 { can_fit_under(pins, percent) == (percent > lost) }
+
+  claim range_list(1, end).count(percent => can_fit_under(pins, percent)) == max(end - 1 - lost, 0)
+
+  if end > 1 { count_percents(pins, lost, end - 1) }
+}
+
+proof fn marks_are_deserved(pins: [Pin], marks: Marks) {
+  require 1 <= pins.size <= 9
+  require every percent in 1..=100 { leaves_under(Sums(pins), percent) == (percent > 100 - marks) }
+
+  claim if Sums(pins) returns _ { deserved_marks(pins) == marks }
+
+  if Sums(pins) returns _ {
+    prove every percent in 1..=100 { can_fit_under(pins, percent) == (percent > 100 - marks) } by {
+      can_fit_by_sums(pins, percent)
+    }
+
+    count_percents(pins, 100 - marks, 101)
+    unfold deserved_marks(pins)
+  }
 }
