@@ -1,6 +1,8 @@
 // Finds the slide, turn and scaling that leave the least sum of squared distances between a map and
 // the truth, and marks the map's shape by what is left. All of it is exact, in whole numbers.
+import ./plain { are_well_apart }
 import ./sketch { Pin }
+import ./spot { Spot, squared_distance }
 
 part proofs/fit
 
@@ -192,19 +194,32 @@ pub proof fn marks_follow_the_best_fit(pins: [Pin], percent: Int) {
 // If some move brings every pin to within two meters of the truth, the map has full marks. The two
 // meters allow for rounding, since a turned map seldom lands on whole numbers.
 pub proof fn a_moved_map_keeps_full_marks(pins: [Pin], move: Move) {
-  require 1 <= pins.size <= 9, is_spread_out(pins), move.unit > 0
+  require is_spread_out(pins), move.unit > 0
   require every pin in pins { squared_miss(pin, move) <= 4 * move.unit * move.unit }
 
-  claim shape_marks(pins) == full_marks
+  claim deserved_marks(pins) == 100
 
   total_is_at_most(pins, move, 4 * move.unit * move.unit)
-  miss_by_sums(pins, move)
-  sums_are_consistent(pins)
-  small_miss_has_full_marks(Sums(pins), pins.size, move)
+  prove every percent in 1..=100 { can_fit_under(pins, percent) } by {
+    small_miss_is_under(pins.size, total_miss(pins, move), spread(pins), move.unit, percent)
+    prove errs_under(pins, move, percent)
+  }
+
+  count_percents(pins, 0, 101)
 }
 
-// The true landmarks are over 200 meters from their middle, by root mean square, as they are on
-// every plain.
-pub fn is_spread_out(pins: [Pin]) -> Bool {
-  Sums(pins).true_spread > 200 * 200 * Int(pins.size) * pins.size
+// The true landmarks are over 200 meters from their middle, by root mean square.
+pub spec fn is_spread_out(pins: [Pin]) -> Bool {
+  pins.size > 0 and spread(pins) > 200 * 200 * pins.size * pins.size * pins.size
+}
+
+pub proof fn landmarks_apart_are_spread_out(pins: [Pin]) {
+  require pins.size >= 3, are_well_apart(pins.map(pin => pin.truth))
+
+  claim is_spread_out(pins)
+
+  spread_multiplied_out(pins)
+  spread_counts_each_pair(pins)
+  prove pair_spread(pins) > 200 * 200 * pins.size * pins.size
+  same_order_when_multiplied(200 * 200 * pins.size * pins.size, pair_spread(pins), pins.size)
 }

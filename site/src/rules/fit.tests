@@ -20,7 +20,7 @@ test "a map that is only shifted, turned or shrunk has full marks" (
     east: F64(east),
     north: F64(north),
   )
-  expect is_spread_out(pins)
+  claim is_spread_out(pins)
   expect shape_marks(pins) == 100
 }
 

@@ -1,10 +1,12 @@
 // Takes a finished map's error apart, into shift, turn, size, swaps and real mistakes.
 import math
-import ./fit
+import ./fit { Move, deserved_marks }
 import ./plain { Plain }
 import ./point { Point }
 import ./sketch { Pin, Sketch }
 import ./swaps { Swap, exchanged, find_swaps, swap_cost }
+
+part proofs/report
 
 // The best fit as three moves, which take the player's map to the truth. It's turned and scaled
 // about the middle of its landmarks, so that neither has any effect on the slide.
@@ -53,11 +55,27 @@ pub fn score(plain: Plain, map: Sketch) -> Report? {
     sketch.has_each_once(report.pins, plain, map) and is_fair(report)
   }
 
+  // On any plain, a map that is only shifted, turned or scaled gets 100, and has no swaps.
+  claim every move: Move {
+    if is_moved_copy(map, plain, move) {
+      result is some(report) and report.marks == 100 and report.swaps.is_empty()
+    }
+  }
+
   pins = try map.pins(plain)
+  proof moved_copies_deserve_100(pins, plain, map)
   found = find_swaps(pins)
   mended = exchanged(pins, found)
   marks = swaps.marks_after(pins, found) - swap_cost * found.size
   Report { pins, swaps: found, mended, alignment: Alignment(mended), marks }
+}
+
+// Every landmark is on the map, and the move brings it to within two meters of the truth.
+pub spec fn is_moved_copy(map: Sketch, plain: Plain, move: Move) -> Bool {
+  move.unit > 0 and every landmark, truth in plain.sites {
+    map.spots.get(landmark) is some(drawn)
+      and fit.squared_miss(Pin { landmark, truth, drawn }, move) <= 4 * move.unit * move.unit
+  }
 }
 
 // Every swap matters, and the marks are never less than the shape earns as it was drawn.

@@ -1,4 +1,4 @@
-import ./maps { blurred, cross, pins_of, report_of }
+import ./maps { blurred, cross, moved, pins_of, report_of }
 import ./plain { Level, PlainNumber }
 
 type Blur = Int where 0 <= it <= 600
@@ -16,6 +16,11 @@ test "a map that is halved, turned a quarter and shifted is taken apart" {
 
   // The squared errors are 5 × 500², 4 × (500² + 250²) - 4 × 250², and 4 × 250².
   expect percents(report) == [50.0, 40.0, 10.0, 0.0, 0.0]
+}
+
+test "a turned and shifted map of any plain scores 100" (number: PlainNumber, level: Level) {
+  report = report_of(moved(Plain(number, level), F64(number % 360), east: 100.0, north: -100.0))
+  expect report.marks == 100 and report.swaps.is_empty()
 }
 
 test "a swap costs ten marks, and doesn't disturb the fit" {

@@ -17,7 +17,7 @@ pub fn find_swaps(pins: [Pin]) -> List<Swap> {
 
   // Nobody is worse off for having a swap found, and a perfect shape is never accused of one.
   claim result.is_empty() or marks_after(pins, result) - swap_cost * result.size > shape_marks(pins)
-  claim if shape_marks(pins) == 100 { result.is_empty() }
+  claim if fit.deserved_marks(pins) == 100 { result.is_empty() }
 
   var best = List<Swap>()
   var best_marks: Int = shape_marks(pins)

@@ -120,22 +120,15 @@ proof fn least_centered_miss(sums: Sums, cos: Int, sin: Int, unit: Int) {
       + square(sin * sums.drawn_spread - unit * sums.cross)
 }
 
-proof fn small_miss_has_full_marks(sums: Sums, count: Int, move: Move) {
-  require is_consistent(sums), count > 0, move.unit > 0, sums.true_spread > 40_000 * count * count
-  require centered_miss(sums, move.cos, move.sin, move.unit)
-    <= 4 * move.unit * move.unit * count * count
+proof fn small_miss_is_under(count: Int, miss: Int, whole: Int, unit: Int, percent: Int) {
+  require count > 0, unit > 0, percent >= 1
+  require miss <= count * (4 * unit * unit), whole > 200 * 200 * count * count * count
 
-  claim sums.marks() == full_marks
+  claim square(100 * count) * miss < square(percent * unit) * whole
 
-  least_centered_miss(sums, move.cos, move.sin, move.unit)
-  prove sums.drawn_spread > 0
-  mul_monotonic(
-    centered_miss(sums, move.cos, move.sin, move.unit),
-    4 * move.unit * move.unit * count * count,
-    sums.drawn_spread,
-  )
-  prove unexplained_part(sums) <= 4 * count * count * sums.drawn_spread
-  prove 10_000 * unexplained_part(sums) < sums.drawn_spread * sums.true_spread
+  mul_monotonic(miss, count * (4 * unit * unit), square(100 * count))
+  same_order_when_multiplied(200 * 200 * count * count * count, whole, square(unit))
+  mul_monotonic(1, square(percent), square(unit) * whole)
 }
 
 proof fn best_turn_misses_least(sums: Sums, count: Int, best: Move, rival: Move) {
@@ -182,21 +175,6 @@ spec fn leaves_under(sums: Sums, percent: Int) -> Bool {
   10_000 * unexplained_part(sums) < percent * percent * (sums.drawn_spread * sums.true_spread)
 }
 
-proof fn spread_by_sums(pins: [Pin]) {
-  require 1 <= pins.size <= 9
-
-  claim spread(pins) == pins.size * Sums(pins).true_spread
-
-  spec sums = Sums(pins)
-  miss_multiplied_out(pins, Move {
-    cos: 0,
-    sin: 0,
-    east: sums.true_x,
-    north: sums.true_y,
-    unit: pins.size,
-  })
-}
-
 proof fn same_order_when_multiplied(a: Int, b: Int, factor: Int) {
   require factor > 0
 
@@ -212,7 +190,8 @@ proof fn errs_under_by_sums(pins: [Pin], move: Move, percent: Int) {
         * (centered_miss(sums, move.cos, move.sin, move.unit) + slide_miss(sums, pins.size, move))
       < square(percent * move.unit) * sums.true_spread)
 
-  spread_by_sums(pins)
+  spread_multiplied_out(pins)
+  prove spread(pins) == pins.size * sums.true_spread
   spec miss = pins.size * total_miss(pins, move)
   spec limit = square(percent * move.unit) * sums.true_spread
   prove errs_under(pins, move, percent) == (10_000 * miss < limit) by {
@@ -333,5 +312,50 @@ proof fn marks_are_deserved(pins: [Pin], marks: Marks) {
 
     count_percents(pins, 100 - marks, 101)
     unfold deserved_marks(pins)
+  }
+}
+
+spec fn distances_from(spot: Spot, pins: [Pin]) -> Int {
+  pins.sum(pin => squared_distance(spot, pin.truth))
+}
+
+proof fn distances_multiplied_out(spot: Spot, pins: [Pin]) {
+  claim distances_from(spot, pins)
+    == pins.size * spot.dot(spot)
+      + pins.sum(pin => pin.truth.dot(pin.truth))
+      - 2 * spot.x * pins.sum(pin => pin.truth.x)
+      - 2 * spot.y * pins.sum(pin => pin.truth.y)
+
+  if pins.size > 0 { distances_multiplied_out(spot, pins[..pins.size - 1]) }
+}
+
+// This is `Sums(pins).true_spread`, in numbers that can't overflow.
+spec fn pair_spread(pins: [Pin]) -> Int {
+  (x, y) = (pins.sum(pin => pin.truth.x), pins.sum(pin => pin.truth.y))
+  pins.size * pins.sum(pin => pin.truth.dot(pin.truth)) - (x * x + y * y)
+}
+
+proof fn spread_multiplied_out(pins: [Pin]) {
+  claim spread(pins) == pins.size * pair_spread(pins)
+
+  spec east = pins.sum(pin => pin.truth.x)
+  spec north = pins.sum(pin => pin.truth.y)
+  miss_multiplied_out(pins, Move { cos: 0, sin: 0, east, north, unit: pins.size })
+}
+
+// `pair_spread` is the sum of the squared distances between each two landmarks.
+proof fn spread_counts_each_pair(pins: [Pin]) {
+  require are_well_apart(pins.map(pin => pin.truth))
+
+  claim 2 * pair_spread(pins) >= 360 * 360 * pins.size * (pins.size - 1)
+
+  if pins.size > 0 {
+    spec earlier = pins[..pins.size - 1]
+    spec last = pins[pins.size - 1].truth
+    spread_counts_each_pair(earlier)
+    distances_multiplied_out(last, earlier)
+    prove every pin in earlier { squared_distance(last, pin.truth) >= 360 * 360 }
+    prove distances_from(last, earlier) >= 360 * 360 * earlier.size
+    prove pair_spread(pins) == pair_spread(earlier) + distances_from(last, earlier)
   }
 }
