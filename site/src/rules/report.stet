@@ -47,13 +47,16 @@ pub type Report {
   pub readonly alignment: Alignment,
   pub readonly marks: Int,
 }
+  claim swaps.is_pairing(@swaps, @pins.size) and swaps.may_report(@pins, @swaps)
+  claim @mended == swaps.put_right(@pins, @swaps)
+  claim @marks == deserved_marks(@mended) - 10 * @swaps.size
+  // The marks are never less than the shape earns as it was drawn.
+  claim deserved_marks(@pins) <= @marks <= 100
 
 // This is the only way to make a Report, so nothing can score an unfinished map.
 pub fn score(plain: Plain, map: Sketch) -> Report? {
   claim (result is not none) == every landmark, _ in plain.sites { map.spots.has(landmark) }
-  claim if result is some(report) {
-    sketch.has_each_once(report.pins, plain, map) and is_fair(report)
-  }
+  claim if result is some(report) { sketch.has_each_once(report.pins, plain, map) }
 
   // On any plain, a map that is only shifted, turned or scaled gets 100, and has no swaps.
   claim every move: Move {
@@ -76,12 +79,6 @@ pub spec fn is_moved_copy(map: Sketch, plain: Plain, move: Move) -> Bool {
     map.spots.get(landmark) is some(drawn)
       and fit.squared_miss(Pin { landmark, truth, drawn }, move) <= 4 * move.unit * move.unit
   }
-}
-
-// Every swap matters, and the marks are never less than the shape earns as it was drawn.
-pub spec fn is_fair(report: Report) -> Bool {
-  swaps.each_pair_matters(report.pins, report.swaps)
-    and fit.shape_marks(report.pins) <= report.marks <= 100
 }
 
 // How many meters a mended pin is still out by, after the best fit.

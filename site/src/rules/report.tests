@@ -30,6 +30,13 @@ test "a swap costs ten marks, and doesn't disturb the fit" {
   expect percents(report) == [0.0, 0.0, 0.0, 100.0, 0.0]
 }
 
+test "two swaps are both put right, and cost twenty marks" {
+  report = report_of(pins_of(cross, [(500, 0), (0, 0), (-500, 0), (0, 500), (0, -500)]))
+  expect report.swaps == [Swap { first: 0, second: 1 }, Swap { first: 2, second: 3 }]
+  expect report.mended == pins_of(cross, cross)
+  expect report.marks == 80
+}
+
 test "a stray landmark is the largest mistake" {
   // The map's middle is 100 meters east, and the best scale is 1,000,000 / 1,200,000.
   report = report_of(pins_of(cross, [(500, 0)] + cross[1..]))
