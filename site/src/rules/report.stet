@@ -50,6 +50,7 @@ pub type Report {
   claim swaps.is_pairing(@swaps, @pins.size) and swaps.may_report(@pins, @swaps)
   claim @mended == swaps.put_right(@pins, @swaps)
   claim @marks == deserved_marks(@mended) - 10 * @swaps.size
+  claim swaps.no_pairs_beat(@pins, @marks)
   // The marks are never less than the shape earns as it was drawn.
   claim deserved_marks(@pins) <= @marks <= 100
 
@@ -79,6 +80,19 @@ pub spec fn is_moved_copy(map: Sketch, plain: Plain, move: Move) -> Bool {
     map.spots.get(landmark) is some(drawn)
       and fit.squared_miss(Pin { landmark, truth, drawn }, move) <= 4 * move.unit * move.unit
   }
+}
+
+// If one exchange takes a map from under 90 to a perfect shape, the player is told of one swap, and
+// loses just its 10 marks.
+pub proof fn a_clear_swap_is_reported(report: Report, swap: Swap) {
+  require swap.second < report.pins.size, deserved_marks(report.pins) < 90
+  require deserved_marks(swaps.put_right(report.pins, [swap])) == 100
+
+  claim report.swaps.size == 1 and report.marks == 90
+
+  swaps.no_pairs_change_nothing(report.pins)
+  prove swaps.is_pairing([swap], report.pins.size) and swaps.may_report(report.pins, [swap])
+  prove report.marks >= swaps.net_marks(report.pins, [swap])
 }
 
 // How many meters a mended pin is still out by, after the best fit.

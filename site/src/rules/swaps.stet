@@ -17,6 +17,7 @@ pub data Swap { first: Size, second: Size } where first < second
 pub fn find_swaps(pins: [Pin]) -> List<Swap> {
   claim is_pairing(result, pins.size)
   claim may_report(pins, result)
+  claim no_pairs_beat(pins, net_marks(pins, result))
 
   // Nobody is worse off for having a swap found, and a perfect shape is never accused of one.
   claim result.is_empty() or net_marks(pins, result) > deserved_marks(pins)
@@ -26,7 +27,12 @@ pub fn find_swaps(pins: [Pin]) -> List<Swap> {
   proof no_pairs_change_nothing(pins)
   var best = List<Swap>()
   var best_marks: Int = shape_marks(pins)
-  for swaps in pairings(pins.size) {
+  candidates = pairings(pins.size)
+  for at, swaps in candidates {
+    invariant every tried in candidates[..at] {
+      if may_report(pins, tried) { net_marks(pins, tried) <= best_marks }
+    }
+
     invariant is_pairing(best, pins.size) and may_report(pins, best)
     invariant best_marks == net_marks(pins, best)
     invariant best.is_empty() or best_marks > deserved_marks(pins)
@@ -35,6 +41,7 @@ pub fn find_swaps(pins: [Pin]) -> List<Swap> {
     if marks > best_marks and is_convincing(pins, swaps) { (best, best_marks) = (swaps, marks) }
   }
 
+  proof the_best_candidate_is_best(pins, candidates, best_marks)
   best
 }
 
@@ -67,6 +74,13 @@ pub spec fn put_right(pins: [Pin], swaps: [Swap]) -> [Pin] {
 // The marks of the mended map, less 10 for each pair.
 pub spec fn net_marks(pins: [Pin], swaps: [Swap]) -> Int {
   deserved_marks(put_right(pins, swaps)) - 10 * swaps.size
+}
+
+// No set of pairs that may be reported, in any order, leaves the player more than these marks.
+pub spec fn no_pairs_beat(pins: [Pin], marks: Int) -> Bool {
+  every rival: List<Swap> {
+    if is_pairing(rival, pins.size) and may_report(pins, rival) { net_marks(pins, rival) <= marks }
+  }
 }
 
 // Every pair matters, and if there are any, the mended map reaches 60.
@@ -149,17 +163,22 @@ fn exchange(edit pins: List<Pin>, swap: Swap) {
 // Every way to pair off some of the first `count` positions. There are 2,620 for nine.
 fn pairings(count: Size) -> List<List<Swap>> {
   claim every swaps in result { is_pairing(swaps, count) }
+  claim has_all_before(result, count, 0, count)
 
   var found: List<List<Swap>> = [[]]
   for second in 0..count {
+    invariant has_all_before(found, count, 0, second)
     invariant every swaps in found { is_pairing(swaps, count) }
 
     for first in 0..second {
+      invariant has_all_before(found, count, first, second)
       invariant every swaps in found { is_pairing(swaps, count) }
 
       swap = Swap { first, second }
+      spec earlier = found
       with_room = found.filter(swaps => not swaps.any(other => other.overlaps(swap)))
       found.append(with_room.map(swaps => swaps + [swap]))
+      proof one_more_pair(earlier, found, count, swap)
     }
   }
 

@@ -25,6 +25,23 @@ test "a swap is found on a map that is also turned, shrunk and shifted" (number:
   expect find_swaps(exchanged(pins, one_pair)) == one_pair
 }
 
+test "any one pair that is swapped on a turned map is the pair that is named" (
+  number: PlainNumber,
+  level: Level,
+  a: u8,
+  b: u8,
+) {
+  second = 1 + Int(a) % (level.landmarks - 1)
+  swap = Swap { first: Int(b) % second, second }
+  pins = moved(Plain(number, level), F64(number % 360), north: 100.0)
+  expect find_swaps(exchanged(pins, [swap])) == [swap]
+}
+
+test "four swaps are all found among nine landmarks" {
+  four = [(1, 2), (3, 6), (5, 7), (0, 8)].map(((first, second)) => Swap { first, second })
+  expect find_swaps(exchanged(moved(Plain(42, :navigator), 0.0), four)) == four
+}
+
 test "two swaps are both found on a rough map" {
   pins = blurred(Plain(each(1..=10), each(Level.guide, Level.navigator)), 40.0)
   expect find_swaps(exchanged(pins, two_pairs)) == two_pairs
@@ -39,6 +56,20 @@ test "an exchange that helps only a little isn't reported" {
   pins = pins_of(cross, [(270, 0), (230, 0), (0, 500), (-500, 0), (0, -500)])
   expect marks_after(pins, [Swap { first: 0, second: 1 }]) > shape_marks(pins)
   expect find_swaps(pins) == []
+}
+
+test "a pair is reported only if it wins back more than it costs" {
+  around: List<(Int, Int)> = [
+    (0, 900), (-900, 0), (0, -900), (900, 0), (800, 800), (-800, -800), (800, -800),
+  ]
+  truth = [(-200, 0), (200, 0)] + around
+  pair: List<Swap> = [Swap { first: 0, second: 1 }]
+  even = pins_of(truth, [(95, 0), (-95, 0)] + around)
+  expect (shape_marks(even), marks_after(even, pair)) == (85, 95)
+  expect find_swaps(even) == []
+  ahead = pins_of(truth, [(105, 0), (-105, 0)] + around)
+  expect (shape_marks(ahead), marks_after(ahead, pair)) == (84, 95)
+  expect find_swaps(ahead) == pair
 }
 
 test "no swap is reported if the map would still be unrecognizable" {
