@@ -9,21 +9,29 @@ part proofs/fit
 pub const full_marks = 100
 pub type Marks = Int where 0 <= it <= full_marks
 
+// The sums of nine pins stay within these limits, which keep the fit from overflowing.
+pub type CoordinateSum = Int where -9000 <= it <= 9000
+pub type ProductSum = Int where -400_000_000 <= it <= 400_000_000
+
 // All that the fit needs to know of the pins. The first four are sums of coordinates. The others
 // are sums of products of positions, each measured from the middle of its own map, and multiplied
 // by the number of pins to keep them whole.
 pub data Sums {
-  drawn_x: Int,
-  drawn_y: Int,
-  true_x: Int,
-  true_y: Int,
-  drawn_spread: Int,
-  true_spread: Int,
-  dot: Int,
-  cross: Int,
+  drawn_x: CoordinateSum,
+  drawn_y: CoordinateSum,
+  true_x: CoordinateSum,
+  true_y: CoordinateSum,
+  drawn_spread: ProductSum,
+  true_spread: ProductSum,
+  dot: ProductSum,
+  cross: ProductSum,
 }
 
 pub fn Sums.new(pins: [Pin]) -> Sums {
+  require pins.size <= 9
+  claim never panics
+
+  proof sums_are_small(pins)
   count = Int(pins.size)
   (x, y) = (pins.sum(pin => pin.drawn.x), pins.sum(pin => pin.drawn.y))
   (true_x, true_y) = (pins.sum(pin => pin.truth.x), pins.sum(pin => pin.truth.y))
@@ -45,6 +53,9 @@ pub fn Sums.new(pins: [Pin]) -> Sums {
 pub data Fit { cos: Int, sin: Int, east: Int, north: Int, unit: Int }
 
 pub fn best_fit(pins: [Pin]) -> Fit {
+  require pins.size <= 9
+  claim never panics
+
   (count, sums) = (Int(pins.size), Sums(pins))
 
   // If everything is drawn on one spot, turning and scaling do nothing, so it's only slid.
@@ -68,6 +79,7 @@ pub fn best_fit(pins: [Pin]) -> Fit {
 pub fn shape_marks(pins: [Pin]) -> Marks {
   require 1 <= pins.size <= 9
   claim result == deserved_marks(pins)
+  claim never panics
 
   sums = Sums(pins)
   proof sums_are_consistent(pins)
@@ -78,6 +90,7 @@ pub fn shape_marks(pins: [Pin]) -> Marks {
 
 fn Sums.marks(self) -> Marks {
   proved require is_consistent(self)
+  claim never panics
   claim every percent in 1..=100 { leaves_under(self, percent) == (percent > 100 - result) }
 
   // A map with everything on one spot has no shape at all.

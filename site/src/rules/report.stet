@@ -56,6 +56,8 @@ pub type Report {
 
 // This is the only way to make a Report, so nothing can score an unfinished map.
 pub fn score(plain: Plain, map: Sketch) -> Report? {
+  claim never panics
+  claim terminates
   claim (result is not none) == every landmark, _ in plain.sites { map.spots.has(landmark) }
   claim if result is some(report) { sketch.has_each_once(report.pins, plain, map) }
 

@@ -15,6 +15,7 @@ pub data Swap { first: Size, second: Size } where first < second
 
 // Every set of pairs is tried, since each of two swaps can hide how much the other one matters.
 pub fn find_swaps(pins: [Pin]) -> List<Swap> {
+  require 1 <= pins.size <= 9
   claim is_pairing(result, pins.size)
   claim may_report(pins, result)
   claim no_pairs_beat(pins, net_marks(pins, result))
@@ -98,6 +99,7 @@ pub spec fn pair_matters(pins: [Pin], swaps: [Swap], others: [Swap]) -> Bool {
 }
 
 fn is_convincing(pins: [Pin], swaps: [Swap]) -> Bool {
+  require 1 <= pins.size <= 9
   proved require is_pairing(swaps, pins.size)
   claim if not swaps.is_empty() { result == may_report(pins, swaps) }
 
@@ -114,6 +116,7 @@ fn is_substantial(before: Marks, after: Marks) -> Bool {
 }
 
 pub fn marks_after(pins: [Pin], swaps: [Swap]) -> Marks {
+  require 1 <= pins.size <= 9
   proved require is_pairing(swaps, pins.size)
   claim result == deserved_marks(put_right(pins, swaps))
 
@@ -122,6 +125,7 @@ pub fn marks_after(pins: [Pin], swaps: [Swap]) -> Marks {
 
 // The marks with every pair exchanged but one.
 fn marks_without(pins: [Pin], swaps: [Swap], left_out: Size) -> Marks {
+  require 1 <= pins.size <= 9
   require left_out < swaps.size
   proved require is_pairing(swaps, pins.size)
   claim result == deserved_marks(put_right(pins, swaps[..left_out] + swaps[left_out + 1..]))

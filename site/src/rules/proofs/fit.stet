@@ -108,6 +108,19 @@ proof fn sums_are_consistent(pins: [Pin]) {
   prove if sums.drawn_spread == 0 { 2 * large * (square(sums.dot) + square(sums.cross)) < large }
 }
 
+proof fn sums_are_small(pins: [Pin]) {
+  claim pins.sum(pin => pin.drawn.x).abs() <= 1000 * pins.size
+  claim pins.sum(pin => pin.drawn.y).abs() <= 1000 * pins.size
+  claim pins.sum(pin => pin.truth.x).abs() <= 1000 * pins.size
+  claim pins.sum(pin => pin.truth.y).abs() <= 1000 * pins.size
+  claim pins.sum(pin => pin.drawn.dot(pin.drawn)).abs() <= 2_000_000 * pins.size
+  claim pins.sum(pin => pin.truth.dot(pin.truth)).abs() <= 2_000_000 * pins.size
+  claim pins.sum(pin => pin.drawn.dot(pin.truth)).abs() <= 2_000_000 * pins.size
+  claim pins.sum(pin => pin.drawn.cross(pin.truth)).abs() <= 2_000_000 * pins.size
+
+  if pins.size > 0 { sums_are_small(pins[..pins.size - 1]) }
+}
+
 // Completing the square shows the least that any turn and scaling can miss by.
 proof fn least_centered_miss(sums: Sums, cos: Int, sin: Int, unit: Int) {
   claim sums.drawn_spread * centered_miss(sums, cos, sin, unit)
