@@ -26,6 +26,8 @@ pub fn Desk.landmark_at(self, place: Point, reach: F64) -> (Landmark, Spot)? {
 
 // Takes hold of the landmark that is under the pointer, or else of the next one to place.
 pub fn Desk.press(edit self, plain: Plain, pointer: Int, place: Point, reach: F64) {
+  claim identical(@sketch, old @sketch)
+
   if @landmark_at(place, reach) is some((landmark, spot)) {
     @hold(Grip { pointer, landmark, offset: Point.at(spot) - place, spot })
   } else if @next(plain) is some(landmark) {
@@ -35,16 +37,27 @@ pub fn Desk.press(edit self, plain: Plain, pointer: Int, place: Point, reach: F6
 
 // A second finger is ignored while the first has something.
 pub fn Desk.hold(edit self, grip: Grip) {
+  claim identical(@sketch, old @sketch)
+
   if @grip is none or @grip?.pointer == grip.pointer { @grip = grip }
 }
 
 pub fn Desk.drag(edit self, pointer: Int, place: Point?) {
+  claim identical(@sketch, old @sketch)
+
   if edit @grip is some(grip) and grip.pointer == pointer {
     grip.spot = place.map(at => (at + grip.offset).nearest_spot())
   }
 }
 
+// Puts down what this pointer is holding over the map, and moves nothing else.
 pub fn Desk.release(edit self, pointer: Int) {
+  claim if old @grip is some(held) and held.pointer == pointer and held.spot is some(at) {
+    sketch.places_only(old @sketch, @sketch, held.landmark, at)
+  } else {
+    identical(@sketch, old @sketch)
+  }
+
   grip = @grip else return
   if grip.pointer != pointer { return }
   @grip = none
@@ -52,6 +65,8 @@ pub fn Desk.release(edit self, pointer: Int) {
 }
 
 pub fn Desk.place(edit self, landmark: Landmark, spot: Spot) {
+  claim sketch.places_only(old @sketch, @sketch, landmark, spot)
+
   @sketch.place(landmark, spot)
   if @chosen == landmark { @chosen = none }
 }

@@ -11,12 +11,16 @@ pub data Pin { landmark: Landmark, truth: Spot, drawn: Spot }
 
 // Placing a landmark that is already on the map moves it.
 pub fn Sketch.place(edit self, landmark: Landmark, spot: Spot) {
-  claim @spots.get(landmark) == spot
-  claim every other: Landmark {
-    other == landmark or @spots.get(other) == (old @spots).get(other)
-  }
+  claim places_only(old self, self, landmark, spot)
 
   @spots[landmark] = spot
+}
+
+// The landmark is now at that spot, and every other is as it was.
+pub spec fn places_only(was: Sketch, now: Sketch, landmark: Landmark, spot: Spot) -> Bool {
+  now.spots.get(landmark) == spot and every other: Landmark {
+    other == landmark or now.spots.get(other) == was.spots.get(other)
+  }
 }
 
 pub fn Sketch.missing(self, plain: Plain) -> List<Landmark> {
