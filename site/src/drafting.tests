@@ -70,3 +70,12 @@ test "the keys alone can choose and place a landmark" {
   expect is_marked(tab, here)
   expect tab.texts(css(".placed span")) == ["Palm"]
 }
+
+test "Shift makes an arrow key step 10 meters and not 50" {
+  tab = open_map()
+  for _ in 0..30 { tab.press("shift+right") }
+  for _ in 0..4 { tab.press("up") }
+  tab.press("enter")
+  for _ in 0..6 { tab.press("left") }
+  expect is_marked(tab, here)
+}

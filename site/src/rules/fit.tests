@@ -33,6 +33,15 @@ test "a mirror image is no turn of the truth" {
   expect shape_marks(pins_of(cross, cross.map(((x, y)) => (-x, y)))) == 0
 }
 
+// Landmarks that stood in a line would look the same in a mirror, and nothing rules that out.
+test "no plain's mirror image has full marks" {
+  set_time_limit(120s)
+  level = each(Level.all)
+  for number in 1..=plain.plain_count {
+    expect shape_marks(maps.redrawn(Plain(number, level), (x, y) => (-x, y))) < 100
+  }
+}
+
 test "a map with everything on one spot has no marks, and is only slid" {
   pins = pins_of(cross, List.filled(5, (30, -40)))
   expect shape_marks(pins) == 0
