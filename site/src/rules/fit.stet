@@ -97,12 +97,7 @@ fn Sums.marks(self) -> Marks {
   if @drawn_spread <= 0 or @true_spread <= 0 { return 0 }
   whole = i128(@drawn_spread) * @true_spread
   unexplained = whole - i128(@dot) * @dot - i128(@cross) * @cross
-  lost = Int(10_000 * unexplained / whole).isqrt()
-  prove every percent in 1..=100 { leaves_under(self, percent) == (percent > lost) } by {
-    root_of_quotient(10_000 * unexplained, whole, lost, percent)
-  }
-
-  full_marks - lost
+  full_marks - Int(10_000 * unexplained / whole).isqrt()
 }
 
 // A Fit whose numbers have no limit. With a large unit, they come as near as you like to any slide,
@@ -195,7 +190,6 @@ pub proof fn marks_follow_the_best_fit(pins: [Pin], percent: Int) {
   spec sums = Sums(pins)
   sums_are_consistent(pins)
   can_fit_by_sums(pins, percent)
-  unfold can_fit_under(pins, percent)
   prove shape_marks(pins) == sums.marks()
   if leaves_under(sums, percent) {
     best_move_errs_under(sums, pins.size, percent)
@@ -215,10 +209,7 @@ pub proof fn a_moved_map_keeps_full_marks(pins: [Pin], move: Move) {
   total_is_at_most(pins, move, 4 * move.unit * move.unit)
   prove every percent in 1..=100 { can_fit_under(pins, percent) } by {
     small_miss_is_under(pins.size, total_miss(pins, move), spread(pins), move.unit, percent)
-    prove errs_under(pins, move, percent)
   }
-
-  count_percents(pins, 0, 101)
 }
 
 // The true landmarks are over 200 meters from their middle, by root mean square.
@@ -233,6 +224,4 @@ pub proof fn landmarks_apart_are_spread_out(pins: [Pin]) {
 
   spread_multiplied_out(pins)
   spread_counts_each_pair(pins)
-  prove pair_spread(pins) > 200 * 200 * pins.size * pins.size
-  same_order_when_multiplied(200 * 200 * pins.size * pins.size, pair_spread(pins), pins.size)
 }

@@ -92,9 +92,10 @@ pub proof fn a_clear_swap_is_reported(report: Report, swap: Swap) {
 
   claim report.swaps.size == 1 and report.marks == 90
 
-  swaps.no_pairs_change_nothing(report.pins)
-  prove swaps.is_pairing([swap], report.pins.size) and swaps.may_report(report.pins, [swap])
-  prove report.marks >= swaps.net_marks(report.pins, [swap])
+  // This pair alone is one of the sets that the report has to do as well as.
+  prove report.marks >= swaps.net_marks(report.pins, [swap]) by {
+    swaps.no_pairs_change_nothing(report.pins)
+  }
 }
 
 // How many meters a mended pin is still out by, after the best fit.

@@ -34,7 +34,6 @@ pub fn find_swaps(pins: [Pin]) -> List<Swap> {
       if may_report(pins, tried) { net_marks(pins, tried) <= best_marks }
     }
 
-    invariant is_pairing(best, pins.size) and may_report(pins, best)
     invariant best_marks == net_marks(pins, best)
     invariant best.is_empty() or best_marks > deserved_marks(pins)
 
@@ -130,7 +129,6 @@ fn marks_without(pins: [Pin], swaps: [Swap], left_out: Size) -> Marks {
   proved require is_pairing(swaps, pins.size)
   claim result == deserved_marks(put_right(pins, swaps[..left_out] + swaps[left_out + 1..]))
 
-  proof fewer_pairs_are_a_pairing(swaps, pins.size, left_out)
   marks_after(pins, swaps[..left_out] + swaps[left_out + 1..])
 }
 
@@ -140,13 +138,16 @@ pub fn exchanged(pins: [Pin], swaps: [Swap]) -> List<Pin> {
 
   var mended: List<Pin> = pins
   for at, swap in swaps {
-    invariant mended.size == pins.size
     invariant every i in 0..pins.size {
       mended[i] == Pin { ..pins[i], drawn: (pins.get(partner(swaps[..at], i)) else pins[i]).drawn }
     }
 
-    proof unpaired_is_its_own_partner(swaps[..at], swap.first)
-    proof unpaired_is_its_own_partner(swaps[..at], swap.second)
+    // No earlier pair has moved either of these two.
+    proof {
+      unpaired_is_its_own_partner(swaps[..at], swap.first)
+      unpaired_is_its_own_partner(swaps[..at], swap.second)
+    }
+
     exchange(edit mended, swap)
   }
 
@@ -171,10 +172,8 @@ fn pairings(count: Size) -> List<List<Swap>> {
 
   var found: List<List<Swap>> = [[]]
   for second in 0..count {
-    invariant has_all_before(found, count, 0, second)
-    invariant every swaps in found { is_pairing(swaps, count) }
-
     for first in 0..second {
+      // Every set that uses only the pairs so far has been found, in some order.
       invariant has_all_before(found, count, first, second)
       invariant every swaps in found { is_pairing(swaps, count) }
 

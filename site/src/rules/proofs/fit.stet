@@ -140,7 +140,6 @@ proof fn small_miss_is_under(count: Int, miss: Int, whole: Int, unit: Int, perce
   claim square(100 * count) * miss < square(percent * unit) * whole
 
   mul_monotonic(miss, count * (4 * unit * unit), square(100 * count))
-  same_order_when_multiplied(200 * 200 * count * count * count, whole, square(unit))
   mul_monotonic(1, square(percent), square(unit) * whole)
 }
 
@@ -209,7 +208,6 @@ proof fn errs_under_by_sums(pins: [Pin], move: Move, percent: Int) {
   spec limit = square(percent * move.unit) * sums.true_spread
   prove errs_under(pins, move, percent) == (10_000 * miss < limit) by {
     same_order_when_multiplied(10_000 * miss, limit, pins.size)
-    unfold errs_under(pins, move, percent)
   }
 
   miss_by_sums(pins, move)
@@ -223,20 +221,13 @@ proof fn no_turn_errs_less(sums: Sums, move: Move, percent: Int) {
   claim leaves_under(sums, percent)
 
   spec miss = centered_miss(sums, move.cos, move.sin, move.unit)
-  prove sums.drawn_spread > 0 by {
-    mul_monotonic(percent * percent, 10_000, square(move.unit) * sums.true_spread)
-  }
+  prove sums.drawn_spread > 0
 
   least_centered_miss(sums, move.cos, move.sin, move.unit)
   same_order_when_multiplied(
     10_000 * miss,
     square(percent * move.unit) * sums.true_spread,
     sums.drawn_spread,
-  )
-  same_order_when_multiplied(
-    10_000 * unexplained_part(sums),
-    percent * percent * (sums.drawn_spread * sums.true_spread),
-    square(move.unit),
   )
 }
 
@@ -274,32 +265,14 @@ proof fn can_fit_by_sums(pins: [Pin], percent: Int) {
 
   spec sums = Sums(pins)
   sums_are_consistent(pins)
-  unfold can_fit_under(pins, percent)
   if leaves_under(sums, percent) {
     best_move_errs_under(sums, pins.size, percent)
     errs_under_by_sums(pins, best_move(sums, pins.size), percent)
-    prove errs_under(pins, best_move(sums, pins.size), percent)
   } else {
     prove every move: Move { not errs_under(pins, move, percent) } by {
-      prove move.unit > 0 by { unfold errs_under(pins, move, percent) }
       errs_under_by_sums(pins, move, percent)
       no_turn_errs_less(sums, move, percent)
     }
-  }
-}
-
-proof fn root_of_quotient(part: Int, whole: Int, root: Int, bound: Int) {
-  require part >= 0, whole > 0, root >= 0, bound >= 0
-  require root * root <= part / whole < (root + 1) * (root + 1)
-
-  claim (part < bound * bound * whole) == (bound > root)
-
-  if bound > root {
-    prove (root + 1) * (root + 1) <= bound * bound
-    mul_monotonic(part / whole + 1, bound * bound, whole)
-  } else {
-    prove bound * bound <= root * root
-    mul_monotonic(bound * bound, part / whole, whole)
   }
 }
 
@@ -324,7 +297,6 @@ proof fn marks_are_deserved(pins: [Pin], marks: Marks) {
     }
 
     count_percents(pins, 100 - marks, 101)
-    unfold deserved_marks(pins)
   }
 }
 
@@ -369,6 +341,8 @@ proof fn spread_counts_each_pair(pins: [Pin]) {
     distances_multiplied_out(last, earlier)
     prove every pin in earlier { squared_distance(last, pin.truth) >= 360 * 360 }
     prove distances_from(last, earlier) >= 360 * 360 * earlier.size
+
+    // The last landmark adds its squared distance from each of the others.
     prove pair_spread(pins) == pair_spread(earlier) + distances_from(last, earlier)
   }
 }

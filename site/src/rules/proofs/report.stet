@@ -6,8 +6,6 @@ proof fn pins_are_spread_out(pins: [Pin], plain: Plain, map: Sketch) {
 
   claim fit.is_spread_out(pins)
 
-  prove pins.map(pin => pin.truth) == plain.sites.values()
-
   fit.landmarks_apart_are_spread_out(pins)
 }
 
@@ -18,11 +16,6 @@ proof fn moved_copies_deserve_100(pins: [Pin], plain: Plain, map: Sketch) {
     if is_moved_copy(map, plain, move) { deserved_marks(pins) == 100 }
   } by {
     pins_are_spread_out(pins, plain, map)
-    prove every pin in pins { fit.squared_miss(pin, move) <= 4 * move.unit * move.unit } by {
-      prove plain.sites.get(pin.landmark) == pin.truth
-      prove map.spots.get(pin.landmark) == pin.drawn
-      prove pin == Pin { landmark: pin.landmark, truth: pin.truth, drawn: pin.drawn }
-    }
 
     fit.a_moved_map_keeps_full_marks(pins, move)
   }

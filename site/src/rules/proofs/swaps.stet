@@ -79,19 +79,15 @@ proof fn one_more_pair(earlier: [List<Swap>], found: [List<Swap>], count: Int, s
   } by {
     if rival.find(swap) is some(at) {
       spec rest = all_but(rival, at)
-      fewer_pairs_are_a_pairing(rival, count, at)
       leaves_out_just_one(rival, count, at)
-      prove are_before(rest, swap.first, swap.second)
+
+      // A set that has the new pair is an earlier set with that pair added.
       prove has_in_some_order(earlier, rest)
       prove every swaps in earlier {
         if are_reordered(swaps, rest) { has_in_some_order(found, rival) }
       } by {
         prove not swaps.any(other => other.overlaps(swap))
-        prove are_reordered(swaps + [swap], rival)
       }
-    } else {
-      prove are_before(rival, swap.first, swap.second)
-      prove has_in_some_order(earlier, rival)
     }
   }
 }
@@ -113,8 +109,6 @@ proof fn order_keeps_partners(a: [Swap], b: [Swap], count: Int, position: Int) {
     pairs_are_partners(a, count, swap)
     pairs_are_partners(b, count, swap)
   } else {
-    unpaired_is_its_own_partner(a, position)
-    prove every swap in b { a.has(swap) }
     unpaired_is_its_own_partner(b, position)
   }
 }
@@ -135,16 +129,13 @@ proof fn order_keeps_the_verdict(pins: [Pin], swaps: [Swap], rival: [Swap]) {
 
   claim may_report(pins, swaps) and net_marks(pins, swaps) == net_marks(pins, rival)
 
+  // Both give the same mended map, and still do when the same pair is left out of each.
   order_keeps_the_map(pins, swaps, rival)
   prove every i in 0..swaps.size { pair_matters(pins, swaps, all_but(swaps, i)) } by {
     prove rival.has(swaps[i])
     if rival.find(swaps[i]) is some(j) {
-      fewer_pairs_are_a_pairing(swaps, pins.size, i)
       fewer_pairs_are_a_pairing(rival, pins.size, j)
-      leaves_out_just_one(swaps, pins.size, i)
-      leaves_out_just_one(rival, pins.size, j)
       order_keeps_the_map(pins, all_but(swaps, i), all_but(rival, j))
-      prove pair_matters(pins, rival, all_but(rival, j))
     }
   }
 }
@@ -161,7 +152,6 @@ proof fn the_best_candidate_is_best(pins: [Pin], candidates: [List<Swap>], marks
   prove every rival: List<Swap> {
     if is_pairing(rival, pins.size) and may_report(pins, rival) { net_marks(pins, rival) <= marks }
   } by {
-    prove has_in_some_order(candidates, rival)
     prove every swaps in candidates {
       if are_reordered(swaps, rival) { net_marks(pins, rival) <= marks }
     } by {
