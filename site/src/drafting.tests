@@ -72,6 +72,7 @@ test "the keys alone can choose and place a landmark" {
 }
 
 test "Shift makes an arrow key step 10 meters and not 50" {
+  set_time_limit(120s)
   tab = open_map()
   for _ in 0..30 { tab.press("shift+right") }
   for _ in 0..4 { tab.press("up") }

@@ -48,3 +48,9 @@ test "a warp is described by area" {
   expect warp_figure(doubled).starts_with("Stretched")
   expect explain_warp(doubled).ends_with("to 400% of its true area.")
 }
+
+test "a map resembles its plain from 60 marks up" {
+  (at, below) = (of([(500, 0)] + cross[1..]), of([(510, 0)] + cross[1..]))
+  expect (at.marks, below.marks) == (60, 59)
+  expect is_recognizable(at) and not is_recognizable(below)
+}

@@ -33,3 +33,15 @@ test "the oldest maps are forgotten" {
   expect (journal.entries.size, journal.entries[0].number) == (50, 60)
   expect journal.habits() == some([])
 }
+
+test "a wild guess is recorded as one" {
+  report = report_of(pins_of(cross, List.filled(5, (0, 0))))
+  expect not Entry(Plain(1, :scout), report).is_recognizable
+}
+
+test "habits come from exactly the latest ten maps that resembled their plains" {
+  wild = Entry { ..even, is_recognizable: false }
+  (tenth, eleventh) = (Entry { ..even, percent_size: 200 }, Entry { ..even, percent_size: 10 })
+  entries = [wild] + List.filled(9, even) + [tenth, eleventh]
+  expect Journal { entries }.habits() == some(["You enlarge the country by 10%."])
+}

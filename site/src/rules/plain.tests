@@ -16,6 +16,8 @@ test "a plain has its level's landmarks, inside the rim and well apart" (
   }
 }
 
+expect Level.all.map(level => (Int(level.landmarks), level.seconds)) == [(5, 7), (7, 9), (9, 10)]
+
 test "a plain is settled by its number" {
   expect Plain(7, :guide) == Plain(7, :guide)
   expect Plain(7, :guide).sites != Plain(8, :guide).sites
