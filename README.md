@@ -18,23 +18,34 @@ It's written in Stet, whose pages are experimental. It has been tried only in Ch
 ## Rules
 
 1. **Every landmark is placed exactly once before scoring.** Placing one again moves it.
-2. **A map that is only shifted or turned keeps full marks for shape,** as does one that is evenly scaled. A mirror image doesn't. The fit is by least squares, from your map to the truth. One mark of 100 is lost for each whole percent that the remaining error is of the true landmarks' distance from their middle, both by root mean square.
-3. **Two landmarks are called swapped only if exchanging them substantially improves the fit.** That means winning back at least 10 marks, and at least a third of those that were lost. If there are several pairs, each has to do that with the others already exchanged. The mended map also has to reach 60, since some exchange would improve any wild guess. Each pair is then put right, and costs 10 marks.
+2. **A map that is only shifted or turned keeps full marks for shape,** as does one that is evenly scaled. A mirror image doesn't. The fit is by least squares, from your map to the truth. One mark of 100 is lost for each whole percent that the remaining error is of the true landmarks' distance from their middle, both by root mean square. The map is marked as it was placed, and a landmark that you put outside the ring lands on the ring.
+3. **Two landmarks are called swapped only if exchanging them substantially improves the fit.** That means winning back at least 10 marks, and at least a third of those that were lost. If there are several pairs, each has to do that with the others already exchanged. The mended map also has to reach 60, since some exchange would improve any wild guess. Each pair is then put right, and costs 10 marks. Of the sets of pairs that pass, one that leaves you the most marks is reported, but only if that's more than the map gets as drawn. So a lone pair that wins back exactly 10 isn't reported.
+4. **A shared link always shows the same plain.** If a test in plain.tests says that a plain has moved, mend the generator and not the test.
 
 The caravan walks your map as you drew it, so a shift or a turn can lose it even at full marks. It looks around only at the end of each leg, and sees 250 m. It doesn't affect the marks.
 
 ## What's proved
 
-These hold for every input, for calls that return. The claims are in site/src/rules.
+These hold for every plain and every map. The claims are in site/src/rules, and their lemmas are in its proofs/.
 
-- A map is scored if and only if it has all of the plain's landmarks, and each is scored once, at the place where it was last put (sketch.stet, report.stet).
-- No slide, turn and scaling leaves a smaller sum of squared distances than the one that's found (fit.stet).
-- If any slide, turn and scaling brings every landmark within 2 m of the truth, the map has full marks. The 2 m allow for rounding. This supposes that the true landmarks are over 200 m from their middle by root mean square, and that plains are made so is only tested (fit.stet).
-- Each reported swap wins back 10 marks and a third of those lost. Finding swaps never lowers the marks, and a map with a perfect shape has none (swaps.stet, report.stet). These claims use the code's own marking and exchanging of pairs, which tests compare with answers worked out by hand.
+- **Plains.** Each has its level's number of landmarks, all over 360 m apart (plain.stet).
+- **Placing.** Putting a landmark down moves it and no other. Taking hold of one and dragging it change nothing until it's let go over the map (desk.stet, sketch.stet).
+- **Scoring.** A map is scored if and only if it has all of the plain's landmarks, and each is scored once, where it was last put. Scoring always ends, and never overflows or panics (sketch.stet, report.stet).
+- **The fit.** No slide, turn and scaling leaves a smaller sum of squared distances than the one that's found. The marks lost for shape are exactly the error that it leaves, as rule 2 measures it (fit.stet).
+- **Full marks.** If any slide, turn and scaling brings every landmark within 2 m of the truth, the map scores 100 and has no swaps. The 2 m allow for rounding (report.stet).
+- **Each swap counts.** Every reported pair wins back 10 marks and a third of those lost, the mended map reaches 60, and no landmark is in two pairs. The mended map is yours with just those pairs exchanged. The score is its marks less 10 for each pair, and is never below what the map gets as drawn (swaps.stet, report.stet).
+- **No better swaps are missed.** No set of pairs that passes rule 3 would leave you more marks. So if one exchange takes a map from under 90 to a perfect shape, one pair is reported and the score is 90. No claim says which set wins a tie (swaps.stet, report.stet).
+
+The claims define the marks and an exchange for themselves, in `deserved_marks` and `put_right`, so a slip in the code can't change their meaning too. They stop at the report's whole numbers, and say nothing of what the page passes in or shows.
 
 ## What's only tested
 
-That an imperfect map loses the right number of marks, that real swaps are found, that no landmark is in two pairs, and the floor of 60. So is all that uses floating point or the browser: the shift, turn and size that are shown, the wording, the grid, the caravan, the journal, the controls and the drawings. Page tests play whole rounds, and read back the figures and sample pixels.
+- **Links.** Plain 42's places are written out at each level, and a hash fixes those of all 299,997 plains. That also shows that making a plain always ends. Those tests run natively, and page tests check one plain of each level in the browser.
+- **Mirror images.** On every plain, the east-west mirror image gets under 100 for shape.
+- **Real maps.** That a turned map is still near enough for full marks once it's rounded, that the pair which is named is the one that was swapped, and that merely rough maps aren't accused of swaps, are tried on samples.
+- **All that uses floating point or the browser:** the shift, turn, size and mistakes that are shown, the wording, the grid, the caravan, the journal, which landmark a press takes and where a drag carries it, the other controls and the drawings. Page tests play whole rounds, and read back the figures and sample pixels.
+
+Outside scoring, an index, a sum or a range that the compiler can't prove safe is checked at run time.
 
 ## The code
 
