@@ -26,10 +26,10 @@ The caravan walks your map as you drew it, so a shift or a turn can lose it even
 
 ## What's proved
 
-These hold for every plain and every map. The claims are in site/src/rules, and their lemmas are in its proofs/.
+These hold for every plain and every map, for calls that return. The claims are in site/src/rules, and their lemmas are in its proofs/.
 
 - **Plains.** Each has its level's number of landmarks, all over 360 m apart (plain.stet).
-- **Placing.** Putting a landmark down moves it and no other. Taking hold of one and dragging it change nothing until it's let go over the map (desk.stet, sketch.stet).
+- **Placing.** Putting a landmark down moves it and no other. Taking hold of one and dragging it leave the map as it is, until it's let go over the canvas (desk.stet, sketch.stet).
 - **Scoring.** A map is scored if and only if it has all of the plain's landmarks, and each is scored once, where it was last put. Scoring always ends, and never overflows or panics (sketch.stet, report.stet).
 - **The fit.** No slide, turn and scaling leaves a smaller sum of squared distances than the one that's found. The marks lost for shape are exactly the error that it leaves, as rule 2 measures it (fit.stet).
 - **Full marks.** If any slide, turn and scaling brings every landmark within 2 m of the truth, the map scores 100 and has no swaps. The 2 m allow for rounding (report.stet).
