@@ -46,6 +46,15 @@ test "a map that is only turned and shifted gets full marks" {
   expect widths.filter(width => width > 0.0) == [15.0, 49.0]
 }
 
+test "a map that is shifted past the ring gets full marks" {
+  set_time_limit(120s)
+  truth = Plain(42, :scout).sites.values().map(spot => Point.at(spot))
+  tab = open_results(truth.map(place => place + Point(300.0, -300.0)))
+  expect tab.texts(css(".marks")) == ["100"]
+  expect tab.texts(css(".figure"))[1..7]
+    == ["424 m southeast", "None", "True", "None", "None", "Even"]
+}
+
 test "the next round starts with another plain and a blank map" {
   set_time_limit(120s)
   tab = open_results(rough_map)
