@@ -1,4 +1,4 @@
-import test_tabs { css, role }
+import test_tabs { css, role, wait }
 import ./play { above, canvas, is_marked, mark, open_map, point_at }
 
 with test_tabs
@@ -79,4 +79,17 @@ test "Shift makes an arrow key step 10 meters and not 50" {
   tab.press("enter")
   for _ in 0..6 { tab.press("left") }
   expect is_marked(tab, here)
+}
+
+test "the keys reach past the ring as a pointer does, and stop at the canvas's edge" {
+  set_time_limit(120s)
+  tab = open_map()
+
+  // The edge is 1,264 meters east.
+  for _ in 0..30 { tab.press("right") }
+  for _ in 0..2 { tab.press("left") }
+  tab.press("enter")
+  for _ in 0..6 { tab.press("up") }
+  wait(1s)
+  expect play.has_token(tab, Point(1164.0, 0.0))
 }

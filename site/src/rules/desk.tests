@@ -1,3 +1,9 @@
+import ./plain { Level, PlainNumber }
+import ./report
+
+// As far from the middle as the paper goes on a very wide screen.
+type Meters = Int where -4000 <= it <= 4000
+
 // Its first two landmarks are the roofed well and the red tower.
 const country = Plain(42, :scout)
 
@@ -41,4 +47,33 @@ test "a second finger can't take, move or drop anything" {
   expect desk.sketch.spots.is_empty()
   desk.release(1)
   expect desk == desk_with_a_well()
+}
+
+test "a landmark lands where it's pressed or dragged, anywhere on the paper" (
+  x: Meters,
+  y: Meters,
+  is_dragged: Bool,
+) {
+  place = Point(F64(x), F64(y))
+  var desk = Desk {}
+  desk.press(country, 1, if is_dragged { Point {} } else { place }, 50.0)
+  if is_dragged { desk.drag(1, place) }
+  desk.release(1)
+  expect desk.sketch.spots.values().map(spot => Point.at(spot)) == [place]
+}
+
+test "pressing out any turned and shifted copy of a plain earns full marks" (
+  number: PlainNumber,
+  level: Level,
+  east: Meters,
+  north: Meters,
+) {
+  truth = Plain(number, level)
+  var desk = Desk {}
+  for _, spot in truth.sites {
+    desk.press(truth, 1, Point.at(spot).turned(F64(number)) + Point(F64(east), F64(north)), 50.0)
+    desk.release(1)
+  }
+
+  expect report.score(truth, desk.sketch)?.marks == 100
 }
