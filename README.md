@@ -18,7 +18,7 @@ It's written in Stet, whose pages are experimental. It has been tried only in Ch
 ## Rules
 
 1. **Every landmark is placed exactly once before scoring.** Placing one again moves it.
-2. **A map that is only shifted or turned keeps full marks for shape,** as does one that is evenly scaled. A mirror image doesn't. The fit is by least squares, from your map to the truth. One mark of 100 is lost for each whole percent that the remaining error is of the true landmarks' distance from their middle, both by root mean square. The map is marked as it was placed, and a landmark that you put outside the ring lands on the ring.
+2. **A map that is only shifted or turned keeps full marks for shape,** as does one that is evenly scaled. A mirror image doesn't. The fit is by least squares, from your map to the truth. One mark of 100 is lost for each whole percent that the remaining error is of the true landmarks' distance from their middle, both by root mean square. The map is marked as it was placed. A landmark can go anywhere on the canvas, even outside the ring, up to 5 km each way from the middle.
 3. **Two landmarks are called swapped only if exchanging them substantially improves the fit.** That means winning back at least 10 marks, and at least a third of those that were lost. If there are several pairs, each has to do that with the others already exchanged. The mended map also has to reach 60, since some exchange would improve any wild guess. Each pair is then put right, and costs 10 marks. Of the sets of pairs that pass, one that leaves you the most marks is reported, but only if that's more than the map gets as drawn. So a lone pair that wins back exactly 10 isn't reported.
 4. **A shared link always shows the same plain.** If a test in plain.tests says that a plain has moved, mend the generator and not the test.
 
@@ -28,7 +28,7 @@ The caravan walks your map as you drew it, so a shift or a turn can lose it even
 
 These hold for every plain and every map, for calls that return. The claims are in site/src/rules, and their lemmas are in its proofs/.
 
-- **Plains.** Each has its level's number of landmarks, all over 360 m apart (plain.stet).
+- **Plains.** Each has its level's number of landmarks, all over 360 m apart and within 850 m of the middle (plain.stet).
 - **Placing.** Putting a landmark down moves it and no other. Taking hold of one and dragging it leave the map as it is, until it's let go over the canvas (desk.stet, sketch.stet).
 - **Scoring.** A map is scored if and only if it has all of the plain's landmarks, and each is scored once, where it was last put. Scoring always ends, and never overflows or panics (sketch.stet, report.stet).
 - **The fit.** No slide, turn and scaling leaves a smaller sum of squared distances than the one that's found. The marks lost for shape are exactly the error that it leaves, as rule 2 measures it (fit.stet).

@@ -75,7 +75,7 @@ pub fn press_key(event: KeyEvent) {
   if game.phase is not :mapping or event.alt or event.ctrl or event.meta { return }
   here = @cursor else Spot {}
   if arrow(event.key) is some(direction) {
-    @cursor = (Point.at(here) + direction * (if event.shift { 10.0 } else { 50.0 })).nearest_spot()
+    aim_at(Point.at(here) + direction * (if event.shift { 10.0 } else { 50.0 }))
   } else if event.key is "Enter" | " " {
     if not event.repeat { place_next(here) }
   } else {
@@ -83,6 +83,15 @@ pub fn press_key(event: KeyEvent) {
   }
 
   event.prevent_default()
+}
+
+// The keys go as far as a pointer can.
+fn aim_at(place: Point) {
+  box = page.rect("#stage") else return
+  above = Camera { width: box.width, height: box.height }
+  if above.radius() > 0.0 and above.nearest_in_view(place).nearest_spot() is some(at) {
+    @cursor = at
+  }
 }
 
 fn place_next(at: Spot) {

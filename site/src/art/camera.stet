@@ -41,6 +41,11 @@ pub fn Camera.place_on_map(self, pixel: Point) -> Point {
   Point(pixel.x - @middle().x, @middle().y - pixel.y) * rim / @radius()
 }
 
+pub fn Camera.nearest_in_view(self, place: Point) -> Point {
+  corner = @place_on_map(Point(@width, 0.0))
+  Point(place.x.clamp(-corner.x, corner.x), place.y.clamp(-corner.y, corner.y))
+}
+
 pub fn Camera.horizon(self) -> F64 { @middle().y - 0.64 * @radius() }
 
 test "north is up, and far things are drawn closer together" {

@@ -46,7 +46,7 @@ pub fn Desk.drag(edit self, pointer: Int, place: Point?) {
   claim identical(@sketch, old @sketch)
 
   if edit @grip is some(grip) and grip.pointer == pointer {
-    grip.spot = place.map(at => (at + grip.offset).nearest_spot())
+    grip.spot = if place is some(at) { (at + grip.offset).nearest_spot() } else { none }
   }
 }
 

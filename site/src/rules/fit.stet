@@ -10,8 +10,8 @@ pub const full_marks = 100
 pub type Marks = Int where 0 <= it <= full_marks
 
 // The sums of nine pins stay within these limits, which keep the fit from overflowing.
-pub type CoordinateSum = Int where -9000 <= it <= 9000
-pub type ProductSum = Int where -400_000_000 <= it <= 400_000_000
+pub type CoordinateSum = Int where -45_000 <= it <= 45_000
+pub type ProductSum = Int where -10_000_000_000 <= it <= 10_000_000_000
 
 // All that the fit needs to know of the pins. The first four are sums of coordinates. The others
 // are sums of products of positions, each measured from the middle of its own map, and multiplied

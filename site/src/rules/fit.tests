@@ -55,7 +55,7 @@ test "the fit undoes a quarter turn, a halving and a slide" {
 }
 
 test "the largest numbers don't overflow" {
-  corners = List.filled_by(9, i => if i % 2 == 0 { (1000, 1000) } else { (-1000, -1000) })
+  corners = List.filled_by(9, i => if i % 2 == 0 { (5000, 5000) } else { (-5000, -5000) })
   expect shape_marks(pins_of(corners, corners)) == 100
   expect best_fit(pins_of(corners, corners)).east == 0
 }

@@ -24,6 +24,9 @@ pub type Plain {
 }
   claim @sites.size == @level.landmarks
   claim are_well_apart(@sites.values())
+  claim every site in @sites.values() { is_well_inside(site) }
+
+pub spec fn is_well_inside(site: Spot) -> Bool { squared_distance(site, Spot {}) <= 850 * 850 }
 
 // Every two are over 360 meters apart.
 pub spec fn are_well_apart(spots: [Spot]) -> Bool {
@@ -39,6 +42,7 @@ pub fn Plain.new(number: PlainNumber, level: Level) -> Plain {
   chosen = rng.sample(Landmark.all, level.landmarks)
   for at, landmark in Landmark.all {
     invariant are_well_apart(sites.values())
+    invariant every site in sites.values() { is_well_inside(site) }
     invariant every other: Landmark { sites.has(other) == (chosen.has(other) and Int(other) < at) }
 
     if chosen.has(landmark) { sites[landmark] = free_spot(edit rng, sites.values()) }
@@ -50,6 +54,7 @@ pub fn Plain.new(number: PlainNumber, level: Level) -> Plain {
 }
 
 fn free_spot(edit rng: random.Rng, taken: [Spot]) -> Spot {
+  claim is_well_inside(result)
   claim every other in taken { squared_distance(result, other) > 360 * 360 }
 
   loop {

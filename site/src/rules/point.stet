@@ -1,4 +1,4 @@
-import ./spot { Spot, plain_radius }
+import ./spot { Coordinate, Spot }
 
 // A position or a step. On the plain it's in meters east and north, and on a canvas it's in pixels
 // right and down.
@@ -25,11 +25,11 @@ pub fn Point.turned(self, radians: F64) -> Point { self * Point(radians.cos(), r
 
 pub fn Point.toward(self, other: Point, fraction: F64) -> Point { self + (other - self) * fraction }
 
-// The nearest whole meter that is on the plain.
-pub fn Point.nearest_spot(self) -> Spot {
-  inside = self / max(@length() / F64(plain_radius), 1.0)
-  Spot { x: inside.x.round().to_int_clamped(), y: inside.y.round().to_int_clamped() }
-}
+// The nearest whole meter, or none if that is off the paper.
+pub fn Point.nearest_spot(self) -> Spot? { Spot { x: try coordinate(@x), y: try coordinate(@y) } }
 
-expect Point(3000.0, -4000.0).nearest_spot() == Spot { x: 600, y: -800 }
+fn coordinate(meters: F64) -> Coordinate? { Coordinate.of(try meters.round().to_int()) }
+
+expect Point(2999.6, -5000.4).nearest_spot() == Spot { x: 3000, y: -5000 }
+expect Point(5001.0, 0.0).nearest_spot() is none
 expect Point(2.0, 0.0).turned(90.0.to_radians()).distance_to(Point(0.0, 2.0)) < 1e-9

@@ -1,7 +1,11 @@
 // The plain is a circle, and this is its radius in meters.
 pub const plain_radius = 1000
 
-pub type Coordinate = Int where -plain_radius <= it <= plain_radius
+// A shifted map runs past the plain's rim, so the paper goes this many meters each way. That fills
+// a canvas four times as wide as it's high.
+const paper_reach = 5000
+
+pub type Coordinate = Int where -paper_reach <= it <= paper_reach
 
 // A place in whole meters east (x) and north (y) of the middle of the plain. Whole numbers let the
 // marks be worked out exactly.

@@ -43,7 +43,7 @@ pub fn grid(pins: [Pin]) -> List<Cell> {
       })
 
       if square.all(corner => corner.length() >= F64(plain_radius)) { continue }
-      truth = square.map(corner => Point.at(corner.nearest_spot()))
+      truth = square.map(corner => corner / max(corner.length() / F64(plain_radius), 1.0))
       cells.push(Cell { truth, remembered: truth.map(corner => remembered(pins, corner)) })
     }
   }

@@ -109,14 +109,14 @@ proof fn sums_are_consistent(pins: [Pin]) {
 }
 
 proof fn sums_are_small(pins: [Pin]) {
-  claim pins.sum(pin => pin.drawn.x).abs() <= 1000 * pins.size
-  claim pins.sum(pin => pin.drawn.y).abs() <= 1000 * pins.size
-  claim pins.sum(pin => pin.truth.x).abs() <= 1000 * pins.size
-  claim pins.sum(pin => pin.truth.y).abs() <= 1000 * pins.size
-  claim pins.sum(pin => pin.drawn.dot(pin.drawn)).abs() <= 2_000_000 * pins.size
-  claim pins.sum(pin => pin.truth.dot(pin.truth)).abs() <= 2_000_000 * pins.size
-  claim pins.sum(pin => pin.drawn.dot(pin.truth)).abs() <= 2_000_000 * pins.size
-  claim pins.sum(pin => pin.drawn.cross(pin.truth)).abs() <= 2_000_000 * pins.size
+  claim pins.sum(pin => pin.drawn.x).abs() <= 5000 * pins.size
+  claim pins.sum(pin => pin.drawn.y).abs() <= 5000 * pins.size
+  claim pins.sum(pin => pin.truth.x).abs() <= 5000 * pins.size
+  claim pins.sum(pin => pin.truth.y).abs() <= 5000 * pins.size
+  claim pins.sum(pin => pin.drawn.dot(pin.drawn)).abs() <= 50_000_000 * pins.size
+  claim pins.sum(pin => pin.truth.dot(pin.truth)).abs() <= 50_000_000 * pins.size
+  claim pins.sum(pin => pin.drawn.dot(pin.truth)).abs() <= 50_000_000 * pins.size
+  claim pins.sum(pin => pin.drawn.cross(pin.truth)).abs() <= 50_000_000 * pins.size
 
   if pins.size > 0 { sums_are_small(pins[..pins.size - 1]) }
 }
