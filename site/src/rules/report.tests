@@ -1,5 +1,6 @@
 import ./maps { blurred, cross, moved, pins_of, report_of }
 import ./plain { Level, PlainNumber }
+import ./spot
 
 type Blur = Int where 0 <= it <= 600
 
@@ -41,6 +42,14 @@ test "a stray landmark is the largest mistake" {
   // The map's middle is 100 meters east, and the best scale is 1,000,000 / 1,200,000.
   report = report_of(pins_of(cross, [(500, 0)] + cross[1..]))
   expect report.mended.map(pin => report.mistake(pin).round()) == [333.0, 167.0, 118.0, 0.0, 118.0]
+}
+
+test "one stray landmark doesn't get the four that are right called swapped" {
+  var pins = moved(Plain(93, :scout), 0.0)
+  pins[0].drawn = spot.Spot { x: 291, y: 306 }
+  report = report_of(pins)
+  expect report.swaps == []
+  expect report.marks == 48
 }
 
 expect percents(report_of(pins_of(cross, cross))) == [0.0, 0.0, 0.0, 0.0, 0.0]
