@@ -98,6 +98,15 @@ pub proof fn a_clear_swap_is_reported(report: Report, swap: Swap) {
   }
 }
 
+// If all the landmarks but one make a perfect shape, none is called swapped, unless exchanging
+// makes a nearly perfect shape of them all.
+pub proof fn a_stray_is_not_taken_for_swaps(report: Report, stray: Int) {
+  require 0 <= stray < report.pins.size
+  require deserved_marks(report.pins[..stray] + report.pins[stray + 1..]) == 100
+
+  claim report.swaps.is_empty() or deserved_marks(report.mended) >= 90
+}
+
 // How many meters a mended pin is still out by, after the best fit.
 pub fn Report.mistake(self, pin: Pin) -> F64 { miss(pin, @alignment) }
 
