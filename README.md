@@ -19,7 +19,7 @@ It's written in Stet, whose pages are experimental. It has been tried only in Ch
 
 1. **Every landmark is placed exactly once before scoring.** Placing one again moves it.
 2. **A map that is only shifted or turned keeps full marks for shape,** as does one that is evenly scaled. A mirror image doesn't. The fit is by least squares, from your map to the truth. One mark of 100 is lost for each whole percent that the remaining error is of the true landmarks' distance from their middle, both by root mean square. The map is marked as it was placed. A landmark can go anywhere on the canvas, even outside the ring, up to 5 km each way from the middle.
-3. **Two landmarks are called swapped only if exchanging them substantially improves the fit.** That means winning back at least 10 marks, and at least a third of those that were lost. If there are several pairs, each has to do that with the others already exchanged. The mended map also has to reach 60, since some exchange would improve any wild guess. Each pair is then put right, and costs 10 marks. Of the sets of pairs that pass, one that leaves you the most marks is reported, but only if that's more than the map gets as drawn. So a lone pair that wins back exactly 10 isn't reported.
+3. **Two landmarks are called swapped only if exchanging them substantially improves the fit.** That means winning back at least 10 marks, and at least a third of those that were lost. If there are several pairs, each has to do that with the others already exchanged. The mended map also has to reach 60, since some exchange would improve any wild guess. And if leaving one landmark off your map would beat the mended one by more than 10 marks, that landmark is the mistake, and nothing is called swapped. Each reported pair is put right, and costs 10 marks. Of the sets of pairs that pass, one that leaves you the most marks is reported, but only if that's more than the map gets as drawn. So a lone pair that wins back exactly 10 isn't reported.
 4. **A shared link always shows the same plain.** If a test in plain.tests says that a plain has moved, mend the generator and not the test.
 
 The caravan walks your map as you drew it, so a shift or a turn can lose it even at full marks. It looks around only at the end of each leg, and sees 250 m. It doesn't affect the marks.
@@ -34,6 +34,7 @@ These hold for every plain and every map, for calls that return. The claims are 
 - **The fit.** No slide, turn and scaling leaves a smaller sum of squared distances than the one that's found. The marks lost for shape are exactly the error that it leaves, as rule 2 measures it (fit.stet).
 - **Full marks.** If any slide, turn and scaling brings every landmark within 2 m of the truth, the map scores 100 and has no swaps. The 2 m allow for rounding (report.stet).
 - **Each swap counts.** Every reported pair wins back 10 marks and a third of those lost, the mended map reaches 60, and no landmark is in two pairs. The mended map is yours with just those pairs exchanged. The score is its marks less 10 for each pair, and is never below what the map gets as drawn (swaps.stet, report.stet).
+- **A stray isn't taken for swaps.** If all your landmarks but one make a perfect shape, no pair is reported, unless the mended map reaches 90 (report.stet).
 - **No better swaps are missed.** No set of pairs that passes rule 3 would leave you more marks. So if one exchange takes a map from under 90 to a perfect shape, one pair is reported and the score is 90. No claim says which set wins a tie (swaps.stet, report.stet).
 
 The claims define the marks and an exchange for themselves, in `deserved_marks` and `put_right`, so a slip in the code can't change their meaning too. They stop at the report's whole numbers, and say nothing of what the page passes in or shows.

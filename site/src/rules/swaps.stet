@@ -10,12 +10,17 @@ pub const swap_cost = 10
 // Below this a map hardly resembles the plain, and some exchange will improve it by luck.
 pub const recognizable_marks = 60
 
+// One stray landmark can spoil a fit so much that exchanging others improves it. So if leaving one
+// out beats the exchanges by more than these marks, the fault is that one's, and nothing is
+// swapped.
+const stray_margin = 10
+
 // Two positions in a list of pins.
 pub data Swap { first: Size, second: Size } where first < second
 
 // Every set of pairs is tried, since each of two swaps can hide how much the other one matters.
 pub fn find_swaps(pins: [Pin]) -> List<Swap> {
-  require 1 <= pins.size <= 9
+  require 2 <= pins.size <= 9
   claim is_pairing(result, pins.size)
   claim may_report(pins, result)
   claim no_pairs_beat(pins, net_marks(pins, result))
@@ -83,10 +88,18 @@ pub spec fn no_pairs_beat(pins: [Pin], marks: Int) -> Bool {
   }
 }
 
-// Every pair matters, and if there are any, the mended map reaches 60.
+// Every pair matters, and if there are any, the mended map is good enough.
 pub spec fn may_report(pins: [Pin], swaps: [Swap]) -> Bool {
-  (swaps.is_empty() or deserved_marks(put_right(pins, swaps)) >= 60)
+  (swaps.is_empty() or is_good_enough(pins, deserved_marks(put_right(pins, swaps))))
     and every i in 0..swaps.size { pair_matters(pins, swaps, swaps[..i] + swaps[i + 1..]) }
+}
+
+// The mended map reaches 60, and leaving any one landmark off the map as it was drawn wouldn't beat
+// it by more than 10.
+pub spec fn is_good_enough(pins: [Pin], mended_marks: Int) -> Bool {
+  mended_marks >= 60 and every i in 0..pins.size {
+    deserved_marks(pins[..i] + pins[i + 1..]) <= mended_marks + 10
+  }
 }
 
 // The pair that `others` lacks wins back at least 10 marks, and at least a third of those that are
@@ -98,13 +111,24 @@ pub spec fn pair_matters(pins: [Pin], swaps: [Swap], others: [Swap]) -> Bool {
 }
 
 fn is_convincing(pins: [Pin], swaps: [Swap]) -> Bool {
-  require 1 <= pins.size <= 9
+  require 2 <= pins.size <= 9
   proved require is_pairing(swaps, pins.size)
   claim if not swaps.is_empty() { result == may_report(pins, swaps) }
 
   after = marks_after(pins, swaps)
   for i in 0..swaps.size {
     if not is_substantial(marks_without(pins, swaps, i), after) { return false }
+  }
+
+  mends_enough(pins, after)
+}
+
+fn mends_enough(pins: [Pin], after: Marks) -> Bool {
+  require 2 <= pins.size <= 9
+  claim result == is_good_enough(pins, after)
+
+  for i in 0..pins.size {
+    if shape_marks(pins[..i] + pins[i + 1..]) > after + stray_margin { return false }
   }
 
   after >= recognizable_marks
