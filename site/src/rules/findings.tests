@@ -1,4 +1,5 @@
 import ./maps { cross, pins_of, report_of }
+import ./plain { Plain }
 
 fn of(drawn: [(Int, Int)]) -> Report { report_of(pins_of(cross, drawn)) }
 fn figures(report: Report) -> List<Text> { Cause.all.map(cause => figure(report, cause)) }
@@ -47,6 +48,12 @@ test "a warp is described by area" {
   doubled = warp.grid(pins_of(cross, cross.map(((x, y)) => (2 * x, 2 * y))))
   expect warp_figure(doubled).starts_with("Stretched")
   expect explain_warp(doubled).ends_with("to 400% of its true area.")
+}
+
+test "no quarter is blamed for a map that is evenly shrunk" {
+  cells = warp.grid(maps.moved(Plain(1, :scout), 0.0, scale: 0.7))
+  expect warp_figure(cells) == "Squeezed evenly"
+  expect explain_warp(cells).ends_with("Each quarter went to about 49% of its true area.")
 }
 
 test "a map resembles its plain from 60 marks up" {
