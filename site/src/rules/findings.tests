@@ -1,5 +1,7 @@
 import ./maps { cross, pins_of, report_of }
-import ./plain { Plain }
+import ./plain { Level, Plain, PlainNumber }
+
+type Percent = Int where 0 <= it <= 115
 
 fn of(drawn: [(Int, Int)]) -> Report { report_of(pins_of(cross, drawn)) }
 fn figures(report: Report) -> List<Text> { Cause.all.map(cause => figure(report, cause)) }
@@ -54,6 +56,17 @@ test "no quarter is blamed for a map that is evenly shrunk" {
   cells = warp.grid(maps.moved(Plain(1, :scout), 0.0, scale: 0.7))
   expect warp_figure(cells) == "Squeezed evenly"
   expect explain_warp(cells).ends_with("Each quarter went to about 49% of its true area.")
+}
+
+test "a map that is only turned and scaled has no part of it singled out" (
+  number: PlainNumber,
+  level: Level,
+  percent: Percent,
+) {
+  pins = maps.moved(Plain(number, level), F64(number % 360), scale: F64(percent) / 100.0)
+  cells = warp.grid(pins)
+  words = warp_figure(cells) + explain_warp(cells)
+  expect not warp.Quarter.all.any(quarter => words.contains(quarter.name))
 }
 
 test "a map resembles its plain from 60 marks up" {
