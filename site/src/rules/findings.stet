@@ -120,17 +120,19 @@ fn explain_mistakes(report: Report) -> Text {
 
 pub fn warp_figure(cells: [Cell]) -> Text {
   (quarter, percent) = notable_warp(cells) else return "Even"
-  "{if percent < 100 { "Squeezed" } else { "Stretched" }} {quarter.name}"
+  change = if percent < 100 { "Squeezed" } else { "Stretched" }
+  if quarter is some(worst) { "{change} {worst.name}" } else { "{change} evenly" }
 }
 
 pub fn explain_warp(cells: [Cell]) -> Text {
   grid = "This grid was square before you remembered it."
   (quarter, percent) =
     notable_warp(cells) else return "{grid} Each quarter has kept about its true area."
-  "{grid} The {quarter.name} changed most, to {percent}% of its true area."
+  worst = quarter else return "{grid} Each quarter went to about {percent}% of its true area."
+  "{grid} The {worst.name} changed most, to {percent}% of its true area."
 }
 
-fn notable_warp(cells: [Cell]) -> (warp.Quarter, Int)? {
+fn notable_warp(cells: [Cell]) -> (warp.Quarter?, Int)? {
   (quarter, stretch) = warp.most_warped(cells)
   if stretch.is_near(1.0, 0.05) { none } else { (quarter, whole(100.0 * max(stretch, 0.0))) }
 }

@@ -48,8 +48,11 @@ test "the worst mistake is named" {
 test "a warp is described by area" {
   expect warp_figure(warp.grid(pins_of(cross, cross))) == "Even"
   doubled = warp.grid(pins_of(cross, cross.map(((x, y)) => (2 * x, 2 * y))))
-  expect warp_figure(doubled).starts_with("Stretched")
-  expect explain_warp(doubled).ends_with("to 400% of its true area.")
+  expect warp_figure(doubled) == "Stretched evenly"
+  expect explain_warp(doubled).ends_with("Each quarter went to about 400% of its true area.")
+  corners: List<(Int, Int)> = [(600, 600), (-600, 600), (-600, -600), (600, -600), (0, 0)]
+  dented = warp.grid(pins_of(corners, [(300, 300)] + corners[1..]))
+  expect explain_warp(dented).contains("The northeast changed most")
 }
 
 test "no quarter is blamed for a map that is evenly shrunk" {

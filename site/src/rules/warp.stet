@@ -67,9 +67,14 @@ fn Cell.quarter(self) -> Quarter {
   Quarter.all[(angle / (pi / 2.0)).floor().to_int_clamped().floor_mod(4)]
 }
 
-// The quarter of the plain whose area changed most, and its stretch.
-pub fn most_warped(cells: [Cell]) -> (Quarter, F64) {
+// The quarter of the plain whose area changed most, and its stretch. If all four changed alike,
+// there is no such quarter, and the stretch is the whole plain's.
+pub fn most_warped(cells: [Cell]) -> (Quarter?, F64) {
+  overall = stretch(cells)
   quarters =
     Quarter.all.map(quarter => (quarter, stretch(cells.filter(cell => cell.quarter() == quarter))))
-  quarters.max_by(((_, amount)) => (amount - 1.0).abs()) else panic("there are four quarters")
+  if quarters.all(((_, amount)) => amount.is_near(overall, 0.01)) { return (none, overall) }
+  worst =
+    quarters.max_by(((_, amount)) => (amount - 1.0).abs()) else panic("there are four quarters")
+  (worst.0, worst.1)
 }
