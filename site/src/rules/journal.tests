@@ -45,3 +45,8 @@ test "habits come from exactly the latest ten maps that resembled their plains" 
   entries = [wild] + List.filled(9, even) + [tenth, eleventh]
   expect Journal { entries }.habits() == some(["You enlarge the country by 10%."])
 }
+
+test "maps that are all upside down are said to be so" {
+  entries = [178, -178, 177].map(degrees => Entry { ..even, degrees_clockwise: degrees })
+  expect Journal { entries }.habits() == some(["You turn the country 179° clockwise."])
+}
