@@ -1,5 +1,8 @@
 import ./maps { cross, pins_of, report_of }
 
+type Lean = Int where 4 <= it <= 179
+type Wobble = Int where 0 <= it <= 60
+
 const even = Entry { number: 1, level: :scout, marks: 80, found: 4 }
 
 expect Journal { entries: [even, even] }.habits() is none
@@ -49,4 +52,22 @@ test "habits come from exactly the latest ten maps that resembled their plains" 
 test "maps that are all upside down are said to be so" {
   entries = [178, -178, 177].map(degrees => Entry { ..even, degrees_clockwise: degrees })
   expect Journal { entries }.habits() == some(["You turn the country 179° clockwise."])
+}
+
+test "turns that fall evenly to each side of an angle have that angle as their habit" (
+  lean: Lean,
+  wobble: Wobble,
+) {
+  (sign, way) = each((1, "clockwise"), (-1, "counterclockwise"))
+  entries = [lean - wobble, lean, lean + wobble].map(degrees => {
+    Entry { ..even, degrees_clockwise: (sign * degrees + 180).floor_mod(360) - 180 }
+  })
+
+  expect Journal { entries }.habits() == some(["You turn the country {lean}° {way}."])
+}
+
+test "turns that go every way are no habit" (lean: Lean) {
+  entries =
+    [-180, -90, 0, 90].map(degrees => Entry { ..even, degrees_clockwise: degrees + lean % 90 })
+  expect Journal { entries }.habits() == some([])
 }
