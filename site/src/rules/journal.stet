@@ -70,9 +70,15 @@ fn shift_habit(entries: [Entry]) -> Text? {
   if drift.length() < 40.0 { none } else { "You shift the country {findings.direction(drift)}." }
 }
 
+// Turns are averaged as arrows, since 179° one way is next to 179° the other. If they disagree,
+// their mean arrow is short, and where it points is chance.
 fn turn_habit(entries: [Entry]) -> Text? {
-  degrees = whole(mean(entries, entry => F64(entry.degrees_clockwise)))
-  if degrees.abs() < 4 { return none }
+  lean = Point(
+    mean(entries, entry => F64(entry.degrees_clockwise).to_radians().cos()),
+    mean(entries, entry => F64(entry.degrees_clockwise).to_radians().sin()),
+  )
+  degrees = whole(lean.angle().to_degrees())
+  if lean.length() < 0.5 or degrees.abs() < 4 { return none }
   "You turn the country {degrees.abs()}° {if degrees > 0 { "clockwise" } else { "counterclockwise" }}."
 }
 
