@@ -23,6 +23,14 @@ test "a damaged journal opens as an empty one" {
   expect tab.count(role(:dialog)) == 0
 }
 
+test "a journal that was edited to have absurd sizes still opens" {
+  tab = open_game()
+  entry = `{"number":7,"level":"guide","marks":80,"found":6,"percent_size":-9223372036854775808}`
+  tab.store(:local, "journal", "\{\"entries\":[{entry},{entry},{entry}]}")
+  tab.click("Journal")
+  expect tab.count(css("tbody tr", showing: "Guide")) == 3
+}
+
 test "the journal shows habits, including those from another tab" {
   tab = open_game()
   entry = `{"number":7,"level":"guide","marks":80,"found":6,"percent_size":88}`
