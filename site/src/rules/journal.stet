@@ -52,6 +52,8 @@ pub fn Journal.add(edit self, entry: Entry) {
 
 // A sentence for each way in which the maps lean on average, or none if there are too few to tell.
 pub fn Journal.habits(self) -> List<Text>? {
+  claim never panics  // The entries are read from storage, so they may hold any numbers.
+
   var recent = @entries.filter(entry => entry.is_recognizable)
   recent.truncate(most_for_habits)
   if recent.size < fewest_for_habits { return none }
