@@ -61,9 +61,10 @@ pub fn Journal.habits(self) -> List<Text>? {
 }
 
 fn size_habit(entries: [Entry]) -> Text? {
-  change = whole(mean(entries, entry => F64(entry.percent_size) - 100.0))
-  if change.abs() < 4 { return none }
-  "You {if change < 0 { "shrink" } else { "enlarge" }} the country by {change.abs()}%."
+  change = mean(entries, entry => F64(entry.percent_size) - 100.0)
+  percent = whole(change.abs())
+  if percent < 4 { return none }
+  "You {if change < 0.0 { "shrink" } else { "enlarge" }} the country by {percent}%."
 }
 
 fn shift_habit(entries: [Entry]) -> Text? {
@@ -75,14 +76,15 @@ fn shift_habit(entries: [Entry]) -> Text? {
 // Turns are averaged as arrows, since 179° one way is next to 179° the other. If they disagree,
 // their mean arrow is short, and where it points is chance.
 fn turn_habit(entries: [Entry]) -> Text? {
-  lean = Point(
-    mean(entries, entry => F64(entry.degrees_clockwise).to_radians().cos()),
-    mean(entries, entry => F64(entry.degrees_clockwise).to_radians().sin()),
-  )
-  degrees = whole(lean.angle().to_degrees())
-  if lean.length() < 0.5 or degrees.abs() < 4 { return none }
-  "You turn the country {degrees.abs()}° {if degrees > 0 { "clockwise" } else { "counterclockwise" }}."
+  lean =
+    Point(mean(entries, entry => entry.turn().cos()), mean(entries, entry => entry.turn().sin()))
+  degrees = whole(lean.angle().abs().to_degrees())
+  if lean.length() < 0.5 or degrees < 4 { return none }
+  "You turn the country {degrees}° {if lean.y > 0.0 { "clockwise" } else { "counterclockwise" }}."
 }
+
+// In radians, clockwise.
+fn Entry.turn(self) -> F64 { F64(@degrees_clockwise % 360).to_radians() }
 
 fn mean(entries: [Entry], measure: fn(Entry) -> F64) -> F64 {
   math.sum_of(entries, measure) / F64(entries.size)

@@ -71,3 +71,8 @@ test "turns that go every way are no habit" (lean: Lean) {
     [-180, -90, 0, 90].map(degrees => Entry { ..even, degrees_clockwise: degrees + lean % 90 })
   expect Journal { entries }.habits() == some([])
 }
+
+test "a stored turn of many full circles counts for what is left over" {
+  entries = List.filled(3, Entry { ..even, degrees_clockwise: 360_000_000_000_000_045 })
+  expect Journal { entries }.habits() == some(["You turn the country 45° clockwise."])
+}
