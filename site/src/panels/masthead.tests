@@ -12,6 +12,20 @@ test "a finished map is in the journal once, even after a reload" {
   expect tab.texts(css("tbody tr", showing: "Scout")) == ["42 Scout 73 1 of 5"]
 }
 
+test "two tabs that play at the same time both get their maps into the journal" {
+  set_time_limit(120s)
+  tabs = [play.open_map(), play.open_map()]
+  for place in rough_map {
+    for tab in tabs { mark(tab, place) }
+  }
+
+  for tab in tabs { tab.click("Compare with the truth") }
+  for tab in tabs {
+    tab.click("Journal")
+    expect tab.count(css("tbody tr", text: "42 Scout 73 1 of 5")) == 2
+  }
+}
+
 test "a damaged journal opens as an empty one" {
   tab = open_game()
   tab.store(:local, "journal", "sand")
