@@ -21,7 +21,8 @@ pub view Logbook() {
     }
   </ol>
   <p class="hint">
-    "The caravan follows your map as you drew it, and can see {findings.meters(caravan.sight)}. "
+    "The caravan follows your map as you drew it. "
+    "It looks around only at the end of each leg, and can see {findings.meters(caravan.sight)}. "
     "Each landmark that it finds puts it back on course."
   </p>
 }
