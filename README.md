@@ -13,7 +13,7 @@ It's written in Stet, whose pages are experimental. It has been tried only in Ch
 The spec doesn't settle these. The rates are from simulated maps, of 1,000 or more plains at each level.
 
 1. **Must each of several swapped pairs improve the fit by itself?** Today each is weighed with the others already exchanged, so one may be named whose exchange alone makes the fit worse. Asking each to pass alone would have found none of the real double swaps.
-2. **Should swaps be harder to report?** Chance passes rule 3 on 11% of wild guesses at Scout, and on 11 to 16% of maps with two strays. About nine in ten mirror images are explained as a turn and swaps. Those maps also count toward habits. A floor above 60 would accuse fewer, and miss more real swaps.
+2. **Should swaps be harder to report?** Chance passes rule 3 on 11% of wild guesses at Scout, and on 11 to 16% of maps with two strays. Most mirror images are explained as a turn and swaps. Those maps also count toward habits. A floor above 60 would accuse fewer, and miss more real swaps.
 3. **Should a lone pair that wins back exactly 10 marks be named?** It isn't, and the score would be the same. And where two sets of pairs tie, as on 0.1% of Scout's double swaps, the first that's found is named, though it could be neither.
 4. **Should a round outlast a reload?** A half-drawn map and an open report are lost without a warning. Only the journal's line is saved, and the 51st map pushes out the oldest.
 5. **Should the caravan look around as it walks?** On about half of rough maps, it misses a goal that its lantern lit on the way. It can also walk out of the picture, where only the logbook follows it.
