@@ -8,19 +8,6 @@ It's written in Stet, whose pages are experimental. It has been tried only in Ch
     stet prove
     stet test           # the page's tests need Chromium
 
-## Questions for the owner
-
-The spec doesn't settle these. The rates are from simulated maps, of 1,000 or more plains at each level.
-
-1. **Must each of several swapped pairs improve the fit by itself?** Today each is weighed with the others already exchanged, so one may be named whose exchange alone makes the fit worse. Asking each to pass alone would have found none of the real double swaps.
-2. **Should swaps be harder to report?** Chance passes rule 3 on 11% of wild guesses at Scout, and on 11 to 16% of maps with two strays. Most mirror images are explained as a turn and swaps. Those maps also count toward habits. A floor above 60 would accuse fewer, and miss more real swaps.
-3. **Should a lone pair that wins back exactly 10 marks be named?** It isn't, and the score would be the same. And where two sets of pairs tie, as on 0.1% of Scout's double swaps, the first that's found is named, though it could be neither.
-4. **Should a round outlast a reload?** A half-drawn map and an open report are lost without a warning. Only the journal's line is saved, and the 51st map pushes out the oldest.
-5. **Should the caravan look around as it walks?** On about half of rough maps, it misses a goal that its lantern lit on the way. It can also walk out of the picture, where only the logbook follows it.
-6. **Should a shared link lock the level?** Someone who chooses another level gets a different plain with the same number.
-7. **Should a press on a placed landmark put the next one there?** It picks up the placed one. So to put two close together, within 125 m on a small phone, you have to drag one.
-8. **Should the keys have a finer step than 10 m?** On 268 of the 299,997 plains, the nearest such steps lose a mark. A phone's pixels lose none.
-
 ## Playing
 
 - Choose 5, 7 or 9 landmarks, and climb the lookout. The storm waits while the tab is hidden.
@@ -32,12 +19,19 @@ The spec doesn't settle these. The rates are from simulated maps, of 1,000 or mo
 
 1. **Every landmark is placed exactly once before scoring.** Placing one again moves it.
 2. **A map that is only shifted or turned keeps full marks for shape,** as does one that is evenly scaled. A mirror image doesn't. The fit is by least squares, from your map to the truth. One mark of 100 is lost for each whole percent that the remaining error is of the true landmarks' distance from their middle, both by root mean square. The map is marked as it was placed. A landmark can go anywhere on the canvas, even outside the ring, up to 5 km each way from the middle.
-3. **Two landmarks are called swapped only if exchanging them substantially improves the fit.** That means winning back at least 10 marks, and at least a third of those that were lost. If there are several pairs, each has to do that with the others already exchanged. The mended map also has to reach 60, since some exchange would improve any wild guess. And if leaving one landmark off your map would beat the mended one by more than 10 marks, that landmark is the mistake, and nothing is called swapped. Each reported pair is put right, and costs 10 marks. Of the sets of pairs that pass, one that leaves you the most marks is reported, but only if that's more than the map gets as drawn. So a lone pair that wins back exactly 10 isn't reported.
-4. **A shared link always shows the same plain.** If a test in plain.tests says that a plain has moved, mend the generator and not the test.
+3. **Two landmarks are called swapped only if exchanging them substantially improves the fit.** That means winning back at least 10 marks, and at least a third of those that were lost. Each of several pairs is weighed with the others already exchanged. The mended map also has to reach 60, since some exchange would improve any wild guess. And if leaving one landmark off your map would beat the mended one by more than 10 marks, that landmark is the mistake, and nothing is called swapped. Each reported pair is put right, and costs 10 marks. Of the sets of pairs that pass, one that leaves you the most marks is reported, but only if that's more than the map gets as drawn. So a lone pair that wins back exactly 10 isn't reported. Where sets of pairs tie, either may be named, but the same map always names the same one.
+4. **A shared link always shows the same plain.** A plain is its number and its level together. A link doesn't lock the level, so choosing another gives another plain. If a test in plain.tests says that a plain has moved, mend the generator and not the test.
 
 The grid's summary names the quarter whose area changed most, unless all four changed alike. One that is folded over counts as 0%. Turns that are scattered round the compass aren't a habit.
 
 The caravan walks your map as you drew it, so a shift or a turn can lose it even at full marks. It looks around only at the end of each leg, and sees 250 m. It doesn't affect the marks.
+
+## Limits
+
+- Chance can pass rule 3's floor of 60 and its margin of 10 for a stray, so a wild guess is sometimes told of a swap.
+- A reload abandons the round, and the journal keeps 50 maps.
+- A press on a placed landmark picks it up, so to put two close together, drag one. The keys' finest step is 10 m.
+- A landmark that a narrowed window hides can be placed again from the tray.
 
 ## What's proved
 
