@@ -57,6 +57,11 @@ pub const rough_map: List<Point> = [
   Point(350.0, -100.0),
 ]
 
+// A map of plain 42 that is exact but for the roofed well.
+pub fn with_well_at(place: Point) -> List<Point> {
+  [place, Point(-356.0, 512.0), Point(354.0, -693.0), Point(-546.0, -109.0), Point(174.0, -316.0)]
+}
+
 pub fn open_results(map: [Point], is_still: Bool = false) -> BrowserTab {
   tab = open_map(is_still: is_still)
   for place in map { mark(tab, place) }

@@ -126,6 +126,17 @@ test "the caravan reports each leg when it gets there" {
   expect tab.texts(role(:timer)) == ["7"]
 }
 
+test "the caravan finds a well that its leg runs through" {
+  set_time_limit(120s)
+  tab = open_results(play.with_well_at(Point(800.0, 315.0)), is_still: true)
+  play.show_step(tab, "Caravan")
+  expect tab.texts(css(".logbook span"))[4] == "1,173 m east to the roofed well"
+  expect tab.texts(css(".logbook b"))[4] == "Found"
+  expect tab.is_visible("Finds 5 of 5")
+  tab.click("Journal")
+  expect tab.texts(css("tbody tr", showing: "Scout")) == ["42 Scout 82 5 of 5"]
+}
+
 test "a double click on the last Next doesn't throw the report away" {
   set_time_limit(120s)
   tab = open_results(rough_map)
