@@ -31,7 +31,7 @@ pub fn paint(pen: Pen, camera: Camera, pins: [Pin], legs: [Leg], time: F64) {
 
 // Turns day to night everywhere but within sight of the lantern.
 fn darken_around(pen: Pen, camera: Camera, lantern: Point) {
-  reach = caravan.sight / rim * camera.radius() * camera.nearness(lantern)
+  reach = F64(caravan.sight) / rim * camera.radius() * camera.nearness(lantern)
   placed(pen, camera.show(lantern), 1.0, () => {
     pen.scale(1, camera.flatness() * camera.nearness(lantern))
     light = pen.create_radial_gradient(0, 0, 0, 0, 0, reach * 1.05)
@@ -71,19 +71,19 @@ fn draw_trail(pen: Pen, camera: Camera, trail: [Point]) {
 }
 
 fn draw_outcome(pen: Pen, camera: Camera, leg: Leg) {
-  size = camera.text_size()
-  at = camera.show(leg.stop) + Point(0.0, size)
+  (size, stop) = (camera.text_size(), leg.stop().point())
+  at = camera.show(stop) + Point(0.0, size)
   is_found = leg.outcome == :found
 
   // A landmark that has been found stays lit.
   if is_found {
-    desert.stand(pen, camera, leg.stop, figures.of(leg.landmark), shadow: "transparent")
+    desert.stand(pen, camera, stop, figures.of(leg.goal.landmark), shadow: "transparent")
   }
 
   disc(pen, at, size * 0.8, if is_found { "#1f9d62" } else { "#d8402c" })
   placed(pen, at, size / 14.0, () => figures.draw(pen, if is_found { tick } else { cross }))
   if not is_found {
-    words = "No {leg.landmark.label.lower_ascii()}"
+    words = "No {leg.goal.landmark.label.lower_ascii()}"
     brush.caption(pen, words, at + Point(0.0, size * 1.6), size, color: "#ffe9dc", edge: "#3a2c50")
   }
 }

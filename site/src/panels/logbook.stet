@@ -7,7 +7,9 @@ pub view Logbook() {
   <ol class="logbook" aria-live="off">
     for i, leg in review.legs key i {
       <li class.ahead={review.journey_time < F64(i)}>
-        <span>"{findings.direction(leg.heading)} to {findings.the(leg.landmark)}"</span>
+        <span>
+          "{findings.direction(leg.heading.point())} to {findings.the(leg.goal.landmark)}"
+        </span>
         if caravan.has_arrived(i, review.journey_time) {
           <b class.found={leg.outcome == :found}>
             match leg.outcome {
@@ -22,7 +24,7 @@ pub view Logbook() {
   </ol>
   <p class="hint">
     "The caravan follows your map as you drew it. "
-    "It looks around only at the end of each leg, and can see {findings.meters(caravan.sight)}. "
+    "It looks around only at the end of each leg, and can see {findings.meters(F64(caravan.sight))}. "
     "Each landmark that it finds puts it back on course."
   </p>
 }

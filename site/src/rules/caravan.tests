@@ -27,15 +27,15 @@ test "a swap leads the caravan to the wrong landmarks" {
 test "every landmark is sought once, on an unbroken path" (number: PlainNumber, level: Level) {
   pins = blurred(Plain(number, level), 300.0)
   legs = journey(pins)
-  expect pins.all(pin => legs.count(leg => leg.landmark == pin.landmark) == 1)
+  expect pins.all(pin => legs.count(leg => leg.goal.landmark == pin.landmark) == 1)
   for i, leg in legs {
-    expect leg.start == if i == 0 { camp } else { legs[i - 1].stop }
+    expect leg.start == if i == 0 { camp } else { legs[i - 1].stop() }
   }
 }
 
 test "the trail follows the heading, and then turns to the landmark" {
   legs = journey(pins_of(road, [(200, -500), (0, 0), (0, 500)]))
-  expect trail(legs, 0.0) == [camp]
-  expect trail(legs, 0.3) == [camp, Point(100.0, -750.0)]
-  expect trail(legs, 1.0) == [camp, Point(200.0, -500.0), Point(0.0, -500.0)]
+  expect trail(legs, 0.0) == [camp.point()]
+  expect trail(legs, 0.3) == [camp.point(), Point(100.0, -750.0)]
+  expect trail(legs, 1.0) == [camp.point(), Point(200.0, -500.0), Point(0.0, -500.0)]
 }
