@@ -14,12 +14,33 @@ pub const sight = 250
 
 pub type Outcome = found | other(Landmark) | nothing
 
-pub data Leg {
-  goal: Pin,
-  start: Offset,
+pub type Leg {
+  pub readonly goal: Pin,
+  pub readonly start: Offset,
   // The step that the map tells it to take.
+  pub readonly heading: Offset,
+  pub readonly outcome: Outcome,
+}
+  // The goal is found if and only if it's within 250 meters of some point of the leg.
+  claim (@outcome == :found) == passes_within_250(@start, @heading, @goal.truth)
+
+pub spec fn passes_within_250(start: Offset, heading: Offset, site: Spot) -> Bool {
+  any parts: Int {
+    any walked: Int { is_within_250_after(start, heading, site, walked, parts) }
+  }
+}
+
+// The heading is cut into equal parts, and this many of them have been walked.
+pub spec fn is_within_250_after(
+  start: Offset,
   heading: Offset,
-  outcome: Outcome,
+  site: Spot,
+  walked: Int,
+  parts: Int,
+) -> Bool {
+  east = (start.x - site.x) * parts + heading.x * walked
+  north = (start.y - site.y) * parts + heading.y * walked
+  0 < parts and 0 <= walked <= parts and east * east + north * north <= 250 * 250 * parts * parts
 }
 
 pub fn Leg.stop(self) -> Offset {
@@ -28,6 +49,11 @@ pub fn Leg.stop(self) -> Offset {
 
 // Visits every landmark, always making for whichever the map says is nearest.
 pub fn journey(pins: [Pin]) -> List<Leg> {
+  // Every landmark is tried exactly once, and nothing else is.
+  claim every pin in pins { result.count(leg => leg.goal.landmark == pin.landmark) == 1 }
+  claim every leg in result { pins.has(leg.goal) }
+  claim follows_the_map(result)
+
   var legs = List<Leg>()
   var waiting: List<Pin> = copy pins
   var believed = camp, actual = camp
@@ -41,7 +67,18 @@ pub fn journey(pins: [Pin]) -> List<Leg> {
   legs
 }
 
+// Each leg starts where the last one stopped, and is the step between their marks on the map.
+pub spec fn follows_the_map(legs: [Leg]) -> Bool {
+  every i, leg in legs {
+    last_stop = if i == 0 { camp } else { legs[i - 1].stop() }
+    last_mark = if i == 0 { camp } else { Offset.at(legs[i - 1].goal.drawn) }
+    leg.start == last_stop and leg.heading == Offset.at(leg.goal.drawn).minus(last_mark)
+  }
+}
+
 fn walk(pins: [Pin], goal: Pin, start: Offset, heading: Offset) -> Leg {
+  proved require pins.has(goal)
+
   Leg { goal, start, heading, outcome: look_around(pins, goal, start.plus(heading)) }
 }
 

@@ -1,3 +1,4 @@
+import math
 import ./maps { blurred, cross, pins_of }
 import ./plain { Level, Plain, PlainNumber }
 
@@ -38,4 +39,21 @@ test "the trail follows the heading, and then turns to the landmark" {
   expect trail(legs, 0.0) == [camp.point()]
   expect trail(legs, 0.3) == [camp.point(), Point(100.0, -750.0)]
   expect trail(legs, 1.0) == [camp.point(), Point(200.0, -500.0), Point(0.0, -500.0)]
+}
+
+fn place_at(legs: [Leg], time: F64) -> Point { trail(legs, time).last() else panic("no trail") }
+
+test "from the first sight of its goal, it goes straight there" (
+  number: PlainNumber,
+  level: Level,
+) {
+  legs = journey(blurred(Plain(number, level), 200.0))
+  for i, leg in legs {
+    goal = Point.at(leg.goal.truth)
+    places = List.filled_by(101, moment => place_at(legs, F64(i) + F64(moment) / 100.0))
+    first = places.find_where(place => place.distance_to(goal) < 249.999) else continue
+    walked = math.sum_of_pairs(places[first..100], places[first + 1..], (a, b) => a.distance_to(b))
+    expect places[100].distance_to(goal) < 0.001
+    expect walked < places[first].distance_to(goal) + 0.001
+  }
 }
