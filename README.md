@@ -21,10 +21,10 @@ It's written in Stet, whose pages are experimental. It has been tried only in Ch
 2. **A map that is only shifted or turned keeps full marks for shape,** as does one that is evenly scaled. A mirror image doesn't. The fit is by least squares, from your map to the truth. One mark of 100 is lost for each whole percent that the remaining error is of the true landmarks' distance from their middle, both by root mean square. The map is marked as it was placed. A landmark can go anywhere on the canvas, even outside the ring, up to 5 km each way from the middle.
 3. **Two landmarks are called swapped only if exchanging them substantially improves the fit.** That means winning back at least 10 marks, and at least a third of those that were lost. Each of several pairs is weighed with the others already exchanged. The mended map also has to reach 60, since some exchange would improve any wild guess. And if leaving one landmark off your map would beat the mended one by more than 10 marks, that landmark is the mistake, and nothing is called swapped. Each reported pair is put right, and costs 10 marks. Of the sets of pairs that pass, one that leaves you the most marks is reported, but only if that's more than the map gets as drawn. So a lone pair that wins back exactly 10 isn't reported. Where sets of pairs tie, either may be named, but the same map always names the same one.
 4. **A shared link always shows the same plain.** A plain is its number and its level together. A link doesn't lock the level, so choosing another gives another plain. If a test in plain.tests says that a plain has moved, mend the generator and not the test.
+5. **The caravan tries every landmark exactly once.** The order of its legs, and their distances and bearings, come from your map as you drew it. So a shift or a turn can lose it even at full marks. It doesn't affect the marks, swaps, shift, turn, size or mistakes.
+6. **The caravan finds a landmark if and only if it comes within 250 m of it while making for it.** Any point of the leg counts, including both ends, and so does exactly 250 m. At the first such point, it leaves its heading and goes straight to the landmark, where the next leg starts. "Found" isn't shown before then. Passing another landmark neither finds it nor corrects the course. A leg that fails is walked to its end, and reads as the nearest landmark in sight from there, or "Only sand". A line in the journal keeps the count that it was saved with.
 
 The grid's summary names the quarter whose area changed most, unless all four changed alike. One that is folded over counts as 0%. Turns that are scattered round the compass aren't a habit.
-
-The caravan walks your map as you drew it, so a shift or a turn can lose it even at full marks. It looks around only at the end of each leg, and sees 250 m. It doesn't affect the marks.
 
 ## Limits
 
@@ -45,16 +45,17 @@ These hold for every plain and every map, for calls that return. The claims are 
 - **Each swap counts.** Every reported pair wins back 10 marks and a third of those lost, the mended map reaches 60, and no landmark is in two pairs. The mended map is yours with just those pairs exchanged. The score is its marks less 10 for each pair, and is never below what the map gets as drawn (swaps.stet, report.stet).
 - **A stray isn't taken for swaps.** If all your landmarks but one make a perfect shape, no pair is reported, unless the mended map reaches 90 (report.stet).
 - **No better swaps are missed.** No set of pairs that passes rule 3 would leave you more marks. So if one exchange takes a map from under 90 to a perfect shape, one pair is reported and the score is 90. No claim says which set wins a tie (swaps.stet, report.stet).
+- **The caravan.** It has exactly one leg for each landmark, and finds that landmark if and only if it's within 250 m of some point of the leg. Each leg starts where the last one stopped, and is the step between their marks on your map. Their order, where each turns off and stops, and when its outcome is shown are only tested (caravan.stet).
 - **Habits.** Working them out never panics, whatever numbers the stored journal holds. What they say is only tested (journal.stet).
 
-The claims define the marks and an exchange for themselves, in `deserved_marks` and `put_right`, so a slip in the code can't change their meaning too. They stop at the report's whole numbers, and say nothing of what the page passes in or shows.
+The claims define the marks, an exchange and coming into sight for themselves, in `deserved_marks`, `put_right` and `passes_within_250`, so a slip in the code can't change their meaning too. They stop at the report's whole numbers, and say nothing of what the page passes in or shows.
 
 ## What's only tested
 
 - **Links.** Plain 42's places are written out at each level, and a hash fixes those of all 299,997 plains. That also shows that making a plain always ends. Those tests run natively, and page tests check one plain of each level in the browser.
 - **Mirror images.** On every plain, the east-west mirror image gets under 100 for shape.
 - **Real maps.** That a landmark lands where it's pressed, that a turned map is still near enough for full marks once it's rounded, that the pair which is named is the one that was swapped, and that merely rough maps aren't accused of swaps, are tried on samples.
-- **All that uses floating point or the browser:** the shift, turn, size and mistakes that are shown, the wording, the grid, the caravan, the journal, which landmark a press takes and where a drag carries it, the other controls and the drawings. Page tests play whole rounds, and read back the figures and sample pixels.
+- **All that uses floating point or the browser:** the shift, turn, size and mistakes that are shown, the wording, the grid, the caravan's trail, the journal, which landmark a press takes and where a drag carries it, the other controls and the drawings. Page tests play whole rounds, and read back the figures and sample pixels.
 
 Outside scoring, an index, a sum or a range that the compiler can't prove safe is checked at run time.
 

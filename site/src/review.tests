@@ -133,6 +133,16 @@ test "the caravan finds a well that its leg runs through" {
   expect tab.texts(css(".logbook span"))[4] == "1,173 m east to the roofed well"
   expect tab.texts(css(".logbook b"))[4] == "Found"
   expect tab.is_visible("Finds 5 of 5")
+
+  // The well comes into sight between these two notches of the slider.
+  tick = play.slanted.show(Point(459.0, 373.0)) + Point(0.0, 22.0)
+  for (notch, is_seen) in [("0.859", false), ("0.86", true)] {
+    tab.type("The caravan's journey", notch)
+    wait(250ms)
+    expect tab.count(css(".logbook b")) == if is_seen { 5 } else { 4 }
+    expect (play.color_at(tab, tick).r == 0x1f) == is_seen
+  }
+
   tab.click("Journal")
   expect tab.texts(css("tbody tr", showing: "Scout")) == ["42 Scout 82 5 of 5"]
 }

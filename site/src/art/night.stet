@@ -23,7 +23,7 @@ pub fn paint(pen: Pen, camera: Camera, pins: [Pin], legs: [Leg], time: F64) {
   draw_stars(pen, camera)
   draw_trail(pen, camera, trail)
   for i, leg in legs {
-    if caravan.has_arrived(i, time) { draw_outcome(pen, camera, leg) }
+    if leg.is_decided(i, time) { draw_outcome(pen, camera, leg) }
   }
 
   camels.draw(pen, camera, trail)

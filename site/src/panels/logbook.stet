@@ -10,7 +10,7 @@ pub view Logbook() {
         <span>
           "{findings.direction(leg.heading.point())} to {findings.the(leg.goal.landmark)}"
         </span>
-        if caravan.has_arrived(i, review.journey_time) {
+        if leg.is_decided(i, review.journey_time) {
           <b class.found={leg.outcome == :found}>
             match leg.outcome {
               :found => "Found"
@@ -24,7 +24,7 @@ pub view Logbook() {
   </ol>
   <p class="hint">
     "The caravan follows your map as you drew it. "
-    "It looks around only at the end of each leg, and can see {findings.meters(F64(caravan.sight))}. "
-    "Each landmark that it finds puts it back on course."
+    "As soon as the landmark that it's making for is within {caravan.sight} m, it goes straight there. "
+    "Each landmark that it finds puts it back on course, but passing another doesn't."
   </p>
 }

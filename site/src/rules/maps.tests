@@ -2,6 +2,7 @@
 import random
 import ./landmark { Landmark }
 import ./plain { Plain }
+import ./point { Point }
 import ./report { Report }
 import ./sketch { Pin, Sketch }
 import ./spot { Spot }
@@ -15,6 +16,16 @@ pub fn pins_of(truth: [(Int, Int)], drawn: [(Int, Int)]) -> List<Pin> {
     truth: Spot { x: truth[i].0, y: truth[i].1 },
     drawn: Spot { x: drawn[i].0, y: drawn[i].1 },
   })
+}
+
+// A map of plain 42 at Scout, with its places in the tray's order.
+pub fn pins_on_42(map: [Point]) -> List<Pin> {
+  var pins = moved(Plain(42, :scout), 0.0)
+  for i, place in map {
+    pins[i].drawn = place.nearest_spot() else panic("the map is on the paper")
+  }
+
+  pins
 }
 
 pub fn redrawn(plain: Plain, draw: fn(F64, F64) -> (F64, F64)) -> List<Pin> {

@@ -12,6 +12,7 @@ pub fn Offset.point(self) -> Point { Point(F64(@x), F64(@y)) }
 pub fn Offset.plus(self, other: Offset) -> Offset { Offset(@x + other.x, @y + other.y) }
 pub fn Offset.minus(self, other: Offset) -> Offset { Offset(@x - other.x, @y - other.y) }
 pub fn Offset.dot(self, other: Offset) -> Int { @x * other.x + @y * other.y }
+pub fn Offset.cross(self, other: Offset) -> Int { @x * other.y - @y * other.x }
 
 pub fn Offset.squared_distance_to(self, spot: Spot) -> Int {
   step = Offset.at(spot).minus(self)
