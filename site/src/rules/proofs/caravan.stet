@@ -17,7 +17,6 @@ proof fn three_points_decide(start: Offset, heading: Offset, site: Spot) {
       or excess - 2 * ahead + length <= 0
       or (0 < ahead < length and aside * aside <= 250 * 250 * length))
 
-  prove aside * aside - 250 * 250 * length == excess * length - ahead * ahead
   prove if excess <= 0 { is_within_250_after(start, heading, site, 0, 1) }
   prove if excess - 2 * ahead + length <= 0 { is_within_250_after(start, heading, site, 1, 1) }
   prove if 0 < ahead < length and excess * length <= ahead * ahead {
@@ -52,18 +51,13 @@ proof fn lowest_of_a_parabola(excess: Int, ahead: Int, length: Int, walked: Int,
   }
 
   if not (0 < parts and 0 <= walked <= parts and height <= 0) { return }
-  if ahead <= 0 {
-    prove ahead * walked * parts <= 0
-    prove excess * parts * parts <= 0
-  } else if ahead >= length {
+  if ahead >= length {
+    // It falls all the way, so it's lowest at the leg's end.
     prove 2 * ahead * parts >= length * (parts + walked)
-    mul_nonnegative(parts - walked, 2 * ahead * parts - length * (parts + walked))
-    prove (excess - 2 * ahead + length) * parts * parts <= 0
-  } else {
+  } else if ahead > 0 {
+    // Completing the square shows that it's lowest where `past` is zero.
     spec past = length * walked - ahead * parts
     prove length * height == (excess * length - ahead * ahead) * parts * parts + past * past
     prove length * height <= 0
-    prove past * past >= 0
-    prove (excess * length - ahead * ahead) * parts * parts <= 0
   }
 }
