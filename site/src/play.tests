@@ -57,6 +57,12 @@ pub const rough_map: List<Point> = [
   Point(350.0, -100.0),
 ]
 
+// A map of plain 42 whose last leg fails at (-1350, -100).
+pub const westward_map: List<Point> = [
+  Point(659.0, 373.0), Point(-156.0, 512.0), Point(354.0, -693.0), Point(-1150.0, -100.0),
+  Point(374.0, -316.0),
+]
+
 // A map of plain 42 that is exact but for the roofed well.
 pub fn with_well_at(place: Point) -> List<Point> {
   [place, Point(-356.0, 512.0), Point(354.0, -693.0), Point(-546.0, -109.0), Point(174.0, -316.0)]
