@@ -73,12 +73,21 @@ pub fn caption(
   edge: Str = "#f8e3b9",
   align: CanvasTextAlign = :center,
 ) {
-  pen.font = "600 {size}px system-ui, sans-serif"
+  set_lettering(pen, size)
   pen.text_align = align
   pen.text_baseline = :middle
-  pen.line_width = 4
   pen.stroke_style = edge
   pen.stroke_text(words, at.x, at.y)
   pen.fill_style = color
   pen.fill_text(words, at.x, at.y)
+}
+
+pub fn caption_width(pen: Pen, words: Str, size: F64) -> F64 {
+  set_lettering(pen, size)
+  pen.measure_text(words).width + pen.line_width
+}
+
+fn set_lettering(pen: Pen, size: F64) {
+  pen.font = "600 {size}px system-ui, sans-serif"
+  pen.line_width = 4
 }

@@ -5,6 +5,7 @@ import ../rules/point { Point }
 import ./brush { Pen }
 import ./camera { Camera }
 import ./figures { Shape, line, solid }
+import ./rect { Rect }
 
 const meters_apart = 115.0
 const hide: Literal = "#7d4a2a"
@@ -32,13 +33,21 @@ pub fn draw(pen: Pen, camera: Camera, trail: [Point]) {
     walked = length(trail) - meters_apart * F64(rank)
     if walked < 0.0 { continue }
     (place, faces_west) = along(trail, walked)
-    brush.placed(pen, camera.show(place), camera.radius() * camera.nearness(place) * 0.0014, () => {
+    brush.placed(pen, camera.show(place), scale(camera, place), () => {
       if faces_west { pen.scale(-1, 1) }
       draw_legs(pen, walked / 28.0)
       figures.draw(pen, body)
       if rank == 0 { figures.draw(pen, rider) }
     })
   }
+}
+
+fn scale(camera: Camera, place: Point) -> F64 { camera.radius() * camera.nearness(place) * 0.0014 }
+
+// What a camel that stands there covers, with its rider and lantern, whichever way it faces.
+pub fn bounds(camera: Camera, place: Point) -> Rect {
+  (feet, unit) = (camera.show(place), scale(camera, place))
+  Rect.around(feet - Point(0.0, 49.5 * unit), 76.0 * unit, 99.0 * unit)
 }
 
 fn draw_legs(pen: Pen, stride: F64) {

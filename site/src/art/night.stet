@@ -8,12 +8,15 @@ import ./camels
 import ./camera { Camera, rim }
 import ./desert
 import ./figures { Shape, line, solid }
+import ./framing { Framing, Sign }
 
 const moon: List<Shape> = [solid("#fdf3d4", "M0-25a25 25 0 1 0 22 37a22.5 22.5 0 0 1-22-37z")]
 const tick: List<Shape> = [line("white", 2.5, "M-5 0l3.5 4l6.5-8")]
 const cross: List<Shape> = [line("white", 2.5, "M-4-4l8 8M4-4l-8 8")]
 
-pub fn paint(pen: Pen, camera: Camera, pins: [Pin], legs: [Leg], time: F64) {
+pub fn paint(pen: Pen, usual: Camera, pins: [Pin], legs: [Leg], time: F64) {
+  Framing { camera, signs } =
+    Framing(usual, legs, words => brush.caption_width(pen, words, usual.text_size()))
   trail = caravan.trail(legs, time)
   pen.fill_style = brush.wash(pen, 0.0, camera.horizon(), ["#2a2c44", "#6a6488", "#ffc0b0"])
   pen.fill_rect(0, 0, camera.width, camera.height)
@@ -23,7 +26,7 @@ pub fn paint(pen: Pen, camera: Camera, pins: [Pin], legs: [Leg], time: F64) {
   draw_stars(pen, camera)
   draw_trail(pen, camera, trail)
   for i, leg in legs {
-    if leg.is_decided(i, time) { draw_outcome(pen, camera, leg) }
+    if leg.is_decided(i, time) { draw_outcome(pen, camera, leg, signs[i]) }
   }
 
   camels.draw(pen, camera, trail)
@@ -70,20 +73,21 @@ fn draw_trail(pen: Pen, camera: Camera, trail: [Point]) {
   pen.set_line_dash(List<F64>())
 }
 
-fn draw_outcome(pen: Pen, camera: Camera, leg: Leg) {
-  (size, stop) = (camera.text_size(), leg.stop().point())
-  at = camera.show(stop) + Point(0.0, size)
-  is_found = leg.outcome == :found
-
+fn draw_outcome(pen: Pen, camera: Camera, leg: Leg, sign: Sign) {
   // A landmark that has been found stays lit.
-  if is_found {
-    desert.stand(pen, camera, stop, figures.of(leg.goal.landmark), shadow: "transparent")
+  if leg.outcome == :found {
+    figure = figures.of(leg.goal.landmark)
+    desert.stand(pen, camera, leg.stop().point(), figure, shadow: "transparent")
   }
 
-  disc(pen, at, size * 0.8, if is_found { "#1f9d62" } else { "#d8402c" })
-  placed(pen, at, size / 14.0, () => figures.draw(pen, if is_found { tick } else { cross }))
-  if not is_found {
-    words = "No {leg.goal.landmark.label.lower_ascii()}"
-    brush.caption(pen, words, at + Point(0.0, size * 1.6), size, color: "#ffe9dc", edge: "#3a2c50")
-  }
+  draw_sign(pen, sign)
+}
+
+fn draw_sign(pen: Pen, sign: Sign) {
+  is_found = sign.label is none
+  disc(pen, sign.at, sign.radius(), if is_found { "#1f9d62" } else { "#d8402c" })
+  badge = if is_found { tick } else { cross }
+  placed(pen, sign.at, sign.size / 14.0, () => figures.draw(pen, badge))
+  label = sign.label else return
+  brush.caption(pen, label.words, sign.label_middle(), sign.size, color: "#ffe9dc", edge: "#3a2c50")
 }

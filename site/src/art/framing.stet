@@ -1,0 +1,34 @@
+// Where the caravan's journey goes on the canvas. It's settled for the whole night at once, so that
+// nothing jumps as the journey plays.
+import ../rules/caravan { Leg }
+import ../rules/point { Point }
+import ./camera { Camera }
+import ./rect { Rect }
+
+// There's a sign for each leg.
+pub data Framing { camera: Camera, signs: List<Sign> }
+
+// `measure` gives the width of a label in pixels.
+pub fn Framing.new(usual: Camera, legs: [Leg], measure: fn(Str) -> F64) -> Framing {
+  Framing { camera: usual, signs: legs.map(leg => Sign(usual, leg, measure)) }
+}
+
+// How a leg ended: a tick, or a cross with a label under it. All of its measures are in pixels.
+pub data Sign { at: Point, size: F64, label: Label? }
+pub data Label { words: Text, width: F64 }
+
+// A sign's usual place is just under the leg's end.
+fn Sign.new(camera: Camera, leg: Leg, measure: fn(Str) -> F64) -> Sign {
+  (size, words) = (camera.text_size(), "No {leg.goal.landmark.label.lower_ascii()}")
+  label: Label? = if leg.outcome == :found { none } else { Label { words, width: measure(words) } }
+  Sign { at: camera.show(leg.stop().point()) + Point(0.0, size), size, label }
+}
+
+pub fn Sign.radius(self) -> F64 { @size * 0.8 }
+pub fn Sign.label_middle(self) -> Point { @at + Point(0.0, @size * 1.6) }
+
+fn Sign.bounds(self) -> List<Rect> {
+  badge = Rect.around(@at, 2.0 * @radius(), 2.0 * @radius())
+  label = @label else return [badge]
+  [badge, Rect.around(@label_middle(), label.width, @size * 1.4)]
+}

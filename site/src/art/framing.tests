@@ -1,0 +1,77 @@
+import random
+import ../rules/maps
+import ../rules/plain { Level, Plain, PlainNumber }
+import ../rules/spot { Coordinate, Spot }
+import ./camels
+
+table Canvas        | width: F64 | height: F64 {
+  desktop           | 880.0      | 800.0
+  wide              | 3040.0     | 760.0
+  tall              | 500.0      | 1400.0
+  phone             | 390.0      | 390.0
+  small_phone       | 320.0      | 295.0
+  phone_on_its_side | 267.0      | 375.0
+}
+
+fn Canvas.camera(self) -> Camera { Camera { width: @width, height: @height, is_slanted: true } }
+
+type Blunder = rough | shifted(Spot) | heaped(Spot) | wild
+
+data Round { number: PlainNumber, level: Level, blunder: Blunder }
+
+fn Round.legs(self) -> List<Leg> {
+  var pins = maps.blurred(Plain(@number, @level), 200.0), rng = random.new(@number)
+  for edit pin in pins {
+    pin.drawn = match @blunder {
+      :rough => pin.drawn
+      :shifted(by) => on_paper(pin.drawn.x + by.x, pin.drawn.y + by.y)
+      :heaped(spot) => spot
+      :wild => on_paper(rng.below(14_000) - 7000, rng.below(14_000) - 7000)
+    }
+  }
+
+  caravan.journey(pins)
+}
+
+fn on_paper(x: Int, y: Int) -> Spot { Spot { x: x.clamp(-5000, 5000), y: y.clamp(-5000, 5000) } }
+
+// The letters are as wide as those of a broad font.
+fn framed(canvas: Canvas, legs: [Leg]) -> Framing {
+  Framing(canvas.camera(), legs, words => 0.62 * canvas.camera().text_size() * F64(words.size))
+}
+
+fn is_on_the_sand(canvas: Canvas, drawn: Rect) -> Bool {
+  0.0 <= drawn.left < drawn.right <= canvas.width
+    and canvas.camera().horizon() <= drawn.top < drawn.bottom <= canvas.height
+}
+
+test "the caravan is in the picture all night, and under the horizon" (
+  round: Round,
+  canvas: Canvas,
+) {
+  legs = round.legs()
+  camera = framed(canvas, legs).camera
+  expect camera.horizon() == canvas.camera().horizon()
+  for moment in 0..=10 * legs.size {
+    trail = caravan.trail(legs, F64(moment) / 10.0)
+    expect is_on_the_sand(canvas, camels.bounds(camera, trail[trail.size - 1]))
+  }
+}
+
+test "each sign is all on the sand, and covers neither another nor the rider at dawn" (
+  round: Round,
+  canvas: Canvas,
+) {
+  legs = round.legs()
+  Framing { camera, signs } = framed(canvas, legs)
+  expect signs.map(sign => sign.label is none) == legs.map(leg => leg.outcome == :found)
+  var others: List<Rect> = [camels.bounds(camera, legs[legs.size - 1].stop().point())]
+  for sign in signs {
+    for part in sign.bounds() {
+      expect is_on_the_sand(canvas, part)
+      expect not others.any(other => other.overlaps(part))
+    }
+
+    others += sign.bounds()
+  }
+}
