@@ -23,6 +23,7 @@ It's written in Stet, whose pages are experimental. It has been tried only in Ch
 4. **A shared link always shows the same plain.** A plain is its number and its level together. A link doesn't lock the level, so choosing another gives another plain. If a test in plain.tests says that a plain has moved, mend the generator and not the test.
 5. **The caravan tries every landmark exactly once.** The order of its legs, and their distances and bearings, come from your map as you drew it. So a shift or a turn can lose it even at full marks. It doesn't affect the marks, swaps, shift, turn, size or mistakes.
 6. **The caravan finds a landmark if and only if it comes within 250 m of it while making for it.** Any point of the leg counts, including both ends, and so does exactly 250 m. At the first such point, it leaves its heading and goes straight to the landmark, where the next leg starts. "Found" isn't shown before then. Passing another landmark neither finds it nor corrects the course. A leg that fails is walked to its end, and reads as the nearest landmark in sight from there, or "Only sand". A line in the journal keeps the count that it was saved with.
+7. **The caravan is always in the picture, and nothing of its journey is in the sky.** If it would cross an edge, or its rider would rise above the horizon, the view is drawn back for the whole night. The camels and the signs keep their size. Any other journey has the lookout's view.
 
 The grid's summary names the quarter whose area changed most, unless all four changed alike. One that is folded over counts as 0%. Turns that are scattered round the compass aren't a habit.
 

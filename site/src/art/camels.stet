@@ -28,21 +28,24 @@ const rider: List<Shape> = [
   solid("#fffbe0", "M22-92h8v11h-8z"),
 ]
 
+// They keep their size and spacing when the view is drawn back, so that they can still be seen.
 pub fn draw(pen: Pen, camera: Camera, trail: [Point]) {
   for rank in reverse 0..3 {
-    walked = length(trail) - meters_apart * F64(rank)
+    walked = length(trail) - meters_apart * F64(rank) / camera.zoom
     if walked < 0.0 { continue }
     (place, faces_west) = along(trail, walked)
     brush.placed(pen, camera.show(place), scale(camera, place), () => {
       if faces_west { pen.scale(-1, 1) }
-      draw_legs(pen, walked / 28.0)
+      draw_legs(pen, walked * camera.zoom / 28.0)
       figures.draw(pen, body)
       if rank == 0 { figures.draw(pen, rider) }
     })
   }
 }
 
-fn scale(camera: Camera, place: Point) -> F64 { camera.radius() * camera.nearness(place) * 0.0014 }
+fn scale(camera: Camera, place: Point) -> F64 {
+  camera.radius() * camera.perspective(place) * 0.0014
+}
 
 // What a camel that stands there covers, with its rider and lantern, whichever way it faces.
 pub fn bounds(camera: Camera, place: Point) -> Rect {

@@ -5,9 +5,10 @@ import ../rules/spot { plain_radius }
 pub const rim = F64(plain_radius)
 
 // The size is the canvas's, in CSS pixels. A map is seen from above, and the desert at a slant.
-pub data Camera { width: F64, height: F64, is_slanted: Bool = false }
+// A zoom under 1 draws the view back, which shrinks the plain and leaves the sky as it is.
+pub data Camera { width: F64, height: F64, is_slanted: Bool = false, zoom: F64 = 1.0 }
 
-// The plain's radius in pixels, which everything else is sized by.
+// The plain's radius in pixels before any zoom, which everything else is sized by.
 pub fn Camera.radius(self) -> F64 {
   if @is_slanted { min(@width * 0.475, @height * 0.52) } else { min(@width, @height) * 0.435 }
 }
@@ -22,9 +23,12 @@ pub fn Camera.middle(self) -> Point {
 
 // How large something looks there, where 1 is how it would look in the middle. The perspective is
 // slight, since a strong one would shift everyone's map to the north.
-pub fn Camera.nearness(self, place: Point) -> F64 {
-  if @is_slanted { 1.0 / (1.0 + 0.1 * place.y / rim) } else { 1.0 }
+pub fn Camera.perspective(self, place: Point) -> F64 {
+  if @is_slanted { 1.0 / (1.0 + 0.1 * @zoom * place.y / rim) } else { 1.0 }
 }
+
+// The same, but shrunk by the zoom.
+pub fn Camera.nearness(self, place: Point) -> F64 { @zoom * @perspective(place) }
 
 // How tall a circle on the ground looks, for its width.
 pub fn Camera.flatness(self) -> F64 {
@@ -36,7 +40,7 @@ pub fn Camera.show(self, place: Point) -> Point {
 }
 
 pub fn Camera.place_on_map(self, pixel: Point) -> Point {
-  require not @is_slanted
+  require not @is_slanted, @zoom == 1.0
 
   Point(pixel.x - @middle().x, @middle().y - pixel.y) * rim / @radius()
 }

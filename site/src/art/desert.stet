@@ -72,7 +72,7 @@ fn draw_plain(pen: Pen, camera: Camera) {
   brush.outline(pen, edge.map(place => camera.show(place)))
   pen.fill_style = wash(pen, camera.horizon(), camera.height, ["#f9dcaa", "#efbf80"])
   pen.fill()
-  placed(pen, camera.middle(), camera.radius() * 0.002, () => {
+  placed(pen, camera.middle(), camera.radius() * camera.zoom * 0.002, () => {
     pen.scale(1, camera.flatness())
     figures.draw(pen, figures.middle_mark)
   })

@@ -2,6 +2,7 @@
 // nothing jumps as the journey plays.
 import ../rules/caravan { Leg }
 import ../rules/point { Point }
+import ./camels
 import ./camera { Camera }
 import ./rect { Rect }
 
@@ -10,7 +11,29 @@ pub data Framing { camera: Camera, signs: List<Sign> }
 
 // `measure` gives the width of a label in pixels.
 pub fn Framing.new(usual: Camera, legs: [Leg], measure: fn(Str) -> F64) -> Framing {
-  Framing { camera: usual, signs: legs.map(leg => Sign(usual, leg, measure)) }
+  camera = drawn_back(usual, caravan.trail(legs, F64(legs.size)))
+  Framing { camera, signs: legs.map(leg => Sign(camera, leg, measure)) }
+}
+
+// Keeps the usual view if the caravan stays in it. Otherwise it leaves some room at the edges too.
+fn drawn_back(usual: Camera, trail: [Point]) -> Camera {
+  (all, margin) = (sand(usual), 0.2 * usual.radius())
+  if stays_in(all, usual, trail) { return usual }
+  room = Rect { ..all, left: margin, right: all.right - margin, bottom: all.bottom - margin }
+
+  // This ends, since every place nears the middle, where there's room for a camel.
+  var camera = usual
+  while not stays_in(room, camera, trail) { camera.zoom *= 0.99 }
+  camera
+}
+
+// The corners are enough, since a straight line on the plain is straight in the picture.
+fn stays_in(room: Rect, camera: Camera, trail: [Point]) -> Bool {
+  trail.all(corner => room.holds(camels.bounds(camera, corner)))
+}
+
+fn sand(camera: Camera) -> Rect {
+  Rect { left: 0.0, top: camera.horizon(), right: camera.width, bottom: camera.height }
 }
 
 // How a leg ended: a tick, or a cross with a label under it. All of its measures are in pixels.

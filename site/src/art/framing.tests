@@ -58,6 +58,19 @@ test "the caravan is in the picture all night, and under the horizon" (
   }
 }
 
+test "the view is drawn back only if the caravan would leave it" (round: Round, canvas: Canvas) {
+  (legs, usual) = (round.legs(), canvas.camera())
+  trail = caravan.trail(legs, F64(legs.size))
+  fits = trail.all(corner => is_on_the_sand(canvas, camels.bounds(usual, corner)))
+  expect (framed(canvas, legs).camera == usual) == fits
+}
+
+test "a caravan that is 10 km south, level with the usual camera or behind it, is in the picture" {
+  (canvas, south) = (each(Canvas.desktop, :phone), each(10_000, 10_400))
+  trail = [Point(0.0, -F64(south))]
+  expect is_on_the_sand(canvas, camels.bounds(drawn_back(canvas.camera(), trail), trail[0]))
+}
+
 test "each sign is all on the sand, and covers neither another nor the rider at dawn" (
   round: Round,
   canvas: Canvas,

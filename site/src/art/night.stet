@@ -36,7 +36,7 @@ pub fn paint(pen: Pen, usual: Camera, pins: [Pin], legs: [Leg], time: F64) {
 fn darken_around(pen: Pen, camera: Camera, lantern: Point) {
   reach = F64(caravan.sight) / rim * camera.radius() * camera.nearness(lantern)
   placed(pen, camera.show(lantern), 1.0, () => {
-    pen.scale(1, camera.flatness() * camera.nearness(lantern))
+    pen.scale(1, camera.flatness() * camera.perspective(lantern))
     light = pen.create_radial_gradient(0, 0, 0, 0, 0, reach * 1.05)
     light.add_color_stop(0, "#fff6dc")
     light.add_color_stop(0.85, "#dcb69c")
