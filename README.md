@@ -24,6 +24,7 @@ It's written in Stet, whose pages are experimental. It has been tried only in Ch
 5. **The caravan tries every landmark exactly once.** The order of its legs, and their distances and bearings, come from your map as you drew it. So a shift or a turn can lose it even at full marks. It doesn't affect the marks, swaps, shift, turn, size or mistakes.
 6. **The caravan finds a landmark if and only if it comes within 250 m of it while making for it.** Any point of the leg counts, including both ends, and so does exactly 250 m. At the first such point, it leaves its heading and goes straight to the landmark, where the next leg starts. "Found" isn't shown before then. Passing another landmark neither finds it nor corrects the course. A leg that fails is walked to its end, and reads as the nearest landmark in sight from there, or "Only sand". A line in the journal keeps the count that it was saved with.
 7. **The caravan is always in the picture, and nothing of its journey is in the sky.** If it would cross an edge, or its rider would rise above the horizon, the view is drawn back for the whole night. The camels and the signs keep their size. Any other journey has the lookout's view.
+8. **Each finished leg shows how it ended,** by a tick, or by a cross with its whole label. A sign that would be cut off, or would cover another sign or the rider at a stop, moves to a free place nearby, with a line back to where its leg ended.
 
 The grid's summary names the quarter whose area changed most, unless all four changed alike. One that is folded over counts as 0%. Turns that are scattered round the compass aren't a habit.
 
@@ -33,6 +34,7 @@ The grid's summary names the quarter whose area changed most, unless all four ch
 - A reload abandons the round, and the journal keeps 50 maps.
 - A press on a placed landmark picks it up, so to put two close together, drag one. The keys' finest step is 10 m.
 - A landmark that a narrowed window hides can be placed again from the tray.
+- On a canvas that has no free place left for one of the caravan's signs, that sign stays under its stop. The tests find room for all nine down to 320 by 295 pixels, and 267 by 375.
 
 ## What's proved
 
@@ -56,6 +58,7 @@ The claims define the marks, an exchange and coming into sight for themselves, i
 - **Links.** Plain 42's places are written out at each level, and a hash fixes those of all 299,997 plains. That also shows that making a plain always ends. Those tests run natively, and page tests check one plain of each level in the browser.
 - **Mirror images.** On every plain, the east-west mirror image gets under 100 for shape.
 - **Real maps.** That a landmark lands where it's pressed, that a turned map is still near enough for full marks once it's rounded, that the pair which is named is the one that was swapped, and that merely rough maps aren't accused of swaps, are tried on samples.
+- **The caravan's picture.** Rules 7 and 8 are tried on the layouts of rough, shifted, heaped and wild maps, on six sizes of canvas. Page tests read the pixels of two such journeys.
 - **All that uses floating point or the browser:** the shift, turn, size and mistakes that are shown, the wording, the grid, the caravan's trail, the journal, which landmark a press takes and where a drag carries it, the other controls and the drawings. Page tests play whole rounds, and read back the figures and sample pixels.
 
 Outside scoring, an index, a sum or a range that the compiler can't prove safe is checked at run time.

@@ -1,5 +1,6 @@
 // Where the caravan's journey goes on the canvas. It's settled for the whole night at once, so that
 // nothing jumps as the journey plays.
+import math { tau }
 import ../rules/caravan { Leg }
 import ../rules/point { Point }
 import ./camels
@@ -12,7 +13,15 @@ pub data Framing { camera: Camera, signs: List<Sign> }
 // `measure` gives the width of a label in pixels.
 pub fn Framing.new(usual: Camera, legs: [Leg], measure: fn(Str) -> F64) -> Framing {
   camera = drawn_back(usual, caravan.trail(legs, F64(legs.size)))
-  Framing { camera, signs: legs.map(leg => Sign(camera, leg, measure)) }
+  var signs = List<Sign>()
+  for i, leg in legs {
+    // A sign stays up once it's there, so it has to leave room for the rider at each later stop.
+    riders = legs[i..].map(later => camels.bounds(camera, later.stop().point()))
+    taken = riders + signs.flat_map(sign => sign.bounds())
+    signs.push(Sign(camera, leg, measure).moved_clear(taken, sand(camera)))
+  }
+
+  Framing { camera, signs }
 }
 
 // Keeps the usual view if the caravan stays in it. Otherwise it leaves some room at the edges too.
@@ -37,7 +46,7 @@ fn sand(camera: Camera) -> Rect {
 }
 
 // How a leg ended: a tick, or a cross with a label under it. All of its measures are in pixels.
-pub data Sign { at: Point, size: F64, label: Label? }
+pub data Sign { at: Point, size: F64, label: Label?, is_moved: Bool = false }
 pub data Label { words: Text, width: F64 }
 
 // A sign's usual place is just under the leg's end.
@@ -54,4 +63,24 @@ fn Sign.bounds(self) -> List<Rect> {
   badge = Rect.around(@at, 2.0 * @radius(), 2.0 * @radius())
   label = @label else return [badge]
   [badge, Rect.around(@label_middle(), label.width, @size * 1.4)]
+}
+
+// Looks in widening circles for a free place. If the canvas has none, the sign stays put.
+fn Sign.moved_clear(self, taken: [Rect], room: Rect) -> Sign {
+  if @is_clear(taken, room) { return self }
+  var reach = 0.0
+  while reach < Point(room.right - room.left, room.bottom - room.top).length() {
+    reach += @size / 2.0
+    for turn in 0..32 {
+      at = @at + Point(0.0, reach).turned(tau * F64(turn) / 32.0)
+      moved = Sign { ..self, at, is_moved: true }
+      if moved.is_clear(taken, room) { return moved }
+    }
+  }
+
+  self
+}
+
+fn Sign.is_clear(self, taken: [Rect], room: Rect) -> Bool {
+  @bounds().all(part => room.holds(part) and not taken.any(other => other.overlaps(part)))
 }

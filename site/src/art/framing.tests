@@ -1,4 +1,5 @@
 import random
+import ../play
 import ../rules/maps
 import ../rules/plain { Level, Plain, PlainNumber }
 import ../rules/spot { Coordinate, Spot }
@@ -71,20 +72,31 @@ test "a caravan that is 10 km south, level with the usual camera or behind it, i
   expect is_on_the_sand(canvas, camels.bounds(drawn_back(canvas.camera(), trail), trail[0]))
 }
 
-test "each sign is all on the sand, and covers neither another nor the rider at dawn" (
+test "each sign is all on the sand, and covers neither another nor the rider at a stop" (
   round: Round,
   canvas: Canvas,
 ) {
   legs = round.legs()
   Framing { camera, signs } = framed(canvas, legs)
   expect signs.map(sign => sign.label is none) == legs.map(leg => leg.outcome == :found)
-  var others: List<Rect> = [camels.bounds(camera, legs[legs.size - 1].stop().point())]
-  for sign in signs {
+  var others = List<Rect>()
+  for i, sign in signs {
     for part in sign.bounds() {
       expect is_on_the_sand(canvas, part)
       expect not others.any(other => other.overlaps(part))
     }
 
     others += sign.bounds()
+    expect not others.any(other => other.overlaps(camels.bounds(camera, legs[i].stop().point())))
+  }
+}
+
+test "signs that are in nothing's way stay just under their stops" {
+  canvas = each(Canvas.desktop, :phone)
+  legs = caravan.journey(maps.pins_on_42(play.with_well_at(Point(800.0, 680.0))))
+  for i, sign in framed(canvas, legs).signs {
+    expect sign.at == canvas.camera().show(legs[i].stop().point()) + Point(0.0, sign.size)
+    expect not sign.is_moved
+    expect sign.label?.words == if i == 4 { "No roofed well" } else { none }
   }
 }

@@ -26,10 +26,15 @@ pub fn paint(pen: Pen, usual: Camera, pins: [Pin], legs: [Leg], time: F64) {
   draw_stars(pen, camera)
   draw_trail(pen, camera, trail)
   for i, leg in legs {
-    if leg.is_decided(i, time) { draw_outcome(pen, camera, leg, signs[i]) }
+    if leg.is_decided(i, time) { draw_stop(pen, camera, leg, signs[i]) }
   }
 
   camels.draw(pen, camera, trail)
+
+  // The signs come last, so that no camel or landmark hides one.
+  for i, leg in legs {
+    if leg.is_decided(i, time) { draw_sign(pen, signs[i]) }
+  }
 }
 
 // Turns day to night everywhere but within sight of the lantern.
@@ -73,20 +78,26 @@ fn draw_trail(pen: Pen, camera: Camera, trail: [Point]) {
   pen.set_line_dash(List<F64>())
 }
 
-fn draw_outcome(pen: Pen, camera: Camera, leg: Leg, sign: Sign) {
+fn draw_stop(pen: Pen, camera: Camera, leg: Leg, sign: Sign) {
+  stop = leg.stop().point()
+
   // A landmark that has been found stays lit.
   if leg.outcome == :found {
-    figure = figures.of(leg.goal.landmark)
-    desert.stand(pen, camera, leg.stop().point(), figure, shadow: "transparent")
+    desert.stand(pen, camera, stop, figures.of(leg.goal.landmark), shadow: "transparent")
   }
 
-  draw_sign(pen, sign)
+  if sign.is_moved {
+    brush.polyline(pen, [camera.show(stop), sign.at], color(sign), 1.5)
+  }
+}
+
+fn color(sign: Sign) -> Str {
+  if sign.label is none { "#1f9d62" } else { "#d8402c" }
 }
 
 fn draw_sign(pen: Pen, sign: Sign) {
-  is_found = sign.label is none
-  disc(pen, sign.at, sign.radius(), if is_found { "#1f9d62" } else { "#d8402c" })
-  badge = if is_found { tick } else { cross }
+  disc(pen, sign.at, sign.radius(), color(sign))
+  badge = if sign.label is none { tick } else { cross }
   placed(pen, sign.at, sign.size / 14.0, () => figures.draw(pen, badge))
   label = sign.label else return
   brush.caption(pen, label.words, sign.label_middle(), sign.size, color: "#ffe9dc", edge: "#3a2c50")
