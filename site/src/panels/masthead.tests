@@ -26,6 +26,17 @@ test "two tabs that play at the same time both get their maps into the journal" 
   }
 }
 
+test "a line that is already in the journal keeps its count" {
+  set_time_limit(120s)
+  tab = play.open_map()
+  tab.store(:local, "journal", `{"entries":[{"number":42,"level":"scout","marks":82,"found":4}]}`)
+  for place in play.with_well_at(Point(800.0, 315.0)) { mark(tab, place) }
+  tab.click("Compare with the truth")
+  tab.click("Journal")
+  expect tab.texts(css("tbody tr", showing: "Scout"))
+    == ["42 Scout 82 5 of 5", "42 Scout 82 4 of 5"]
+}
+
 test "a damaged journal opens as an empty one" {
   tab = open_game()
   tab.store(:local, "journal", "sand")
