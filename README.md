@@ -1,6 +1,6 @@
 # Before the Dust Arrives
 
-A memory game on a 2D canvas. From a lookout, you have a few seconds to learn where a desert's wells, towers and lone trees stand. A sandstorm covers them, and you put each on a blank map. The page then takes your errors apart into shift, turn, size, swapped pairs and real mistakes, bends a grid as your memory bent the country, and sends a caravan out by night on your directions.
+A memory game on a 2D canvas. From a lookout, you have a few seconds to learn where a desert's wells, towers and lone trees stand. A sandstorm covers them, and you put each on a blank map. The page then takes your errors apart into shift, turn, size, swapped pairs, strays and real mistakes, bends a grid as your memory bent the country, and sends a caravan out by night on your directions.
 
 It's written in Stet, whose pages are experimental. It has been tried only in Chromium.
 
@@ -13,24 +13,38 @@ It's written in Stet, whose pages are experimental. It has been tried only in Ch
 - Choose 5, 7 or 9 landmarks, and climb the lookout. The storm waits while the tab is hidden.
 - Click or tap the map to place the landmark that's asked for, or choose or drag another from the tray. Drag a placed one to move it, and press Escape to abandon a drag. On the map, the arrow keys aim, Shift makes them finer, and Enter places.
 - Step through the report. The grid and the caravan have sliders to wind them back.
-- Share copies a link to the same plain and level. Journal has your last 50 maps, which stay in this browser, and says how the latest ten that resembled their plains tend to lean.
+- Share copies a link to the same plain and level. Journal has your last 50 maps, which stay in this browser, and says how the latest ten that resembled their plains tend to lean, and which kinds of landmark strayed in them.
 
 ## Rules
 
 1. **Every landmark is placed exactly once before scoring.** Placing one again moves it.
 2. **A map that is only shifted or turned keeps full marks for shape,** as does one that is evenly scaled. A mirror image doesn't. The fit is by least squares, from your map to the truth. One mark of 100 is lost for each whole percent that the remaining error is of the true landmarks' distance from their middle, both by root mean square. The map is marked as it was placed. A landmark can go anywhere on the canvas, even outside the ring, up to 5 km each way from the middle.
-3. **Two landmarks are called swapped only if exchanging them substantially improves the fit.** That means winning back at least 10 marks, and at least a third of those that were lost. Each of several pairs is weighed with the others already exchanged. The mended map also has to reach 60, since some exchange would improve any wild guess. And if leaving one landmark off your map would beat the mended one by more than 10 marks, that landmark is the mistake, and nothing is called swapped. Each reported pair is put right, and costs 10 marks. Of the sets of pairs that pass, one that leaves you the most marks is reported, but only if that's more than the map gets as drawn. So a lone pair that wins back exactly 10 isn't reported. Where sets of pairs tie, either may be named, but the same map always names the same one.
+3. **Two landmarks are called swapped only if exchanging them substantially improves the fit.** That means winning back at least 10 marks, and at least a third of those that were lost. Each of several pairs is weighed with the others already exchanged. The mended map also has to reach 60, since some exchange would improve any wild guess. And if leaving one landmark off your map would beat the mended one by more than 10 marks, that landmark is the mistake, and nothing is called swapped. Each reported pair is put right, and costs 10 marks. Of the sets of pairs that pass, one that leaves you the most marks is reported, but only if that's more than the map gets as drawn. So a lone pair that wins back exactly 10 isn't reported. Where sets of pairs tie, either may be named, but the same map always names the same one. Rules 9 and 10 say when strays are named instead, or as well.
 4. **A shared link always shows the same plain.** A plain is its number and its level together. A link doesn't lock the level, so choosing another gives another plain. If a test in plain.tests says that a plain has moved, mend the generator and not the test.
-5. **The caravan tries every landmark exactly once.** The order of its legs, and their distances and bearings, come from your map as you drew it. So a shift or a turn can lose it even at full marks. It doesn't affect the marks, swaps, shift, turn, size or mistakes.
+5. **The caravan tries every landmark exactly once.** The order of its legs, and their distances and bearings, come from your map as you drew it. So a shift or a turn can lose it even at full marks. It doesn't affect the marks, swaps, strays, shift, turn, size or mistakes.
 6. **The caravan finds a landmark if and only if it comes within 250 m of it while making for it.** Any point of the leg counts, including both ends, and so does exactly 250 m. At the first such point, it leaves its heading and goes straight to the landmark, where the next leg starts. "Found" isn't shown before then. Passing another landmark neither finds it nor corrects the course. A leg that fails is walked to its end, and reads as the nearest landmark in sight from there, or "Only sand". A line in the journal keeps the count that it was saved with.
 7. **The caravan is always in the picture, and nothing of its journey is in the sky.** If it would cross an edge, or its rider would rise above the horizon, the view is drawn back for the whole night. The camels and the signs keep their size. Any other journey has the lookout's view.
 8. **Each finished leg shows how it ended,** by a tick, or by a cross with its whole label. A sign that would be cut off, or would cover another sign or the rider at a stop, moves to a free place nearby, with a line back to where its leg ended.
+9. **A landmark is called a stray only in a reading that passes.** A reading is some strays, and some swapped pairs among the other landmarks, which are kept. Its shape is what the kept ones earn with the pairs exchanged, as if the plain had no others. One without strays passes by rule 3. One with strays passes when all of these hold:
+   - It has at most one stray at Scout, and two at the other levels.
+   - More than half of the plain's landmarks are neither strays nor swapped.
+   - Its shape reaches 70.
+   - The kept landmarks' best fit leaves each stray more than 300 m from its true place. That's the stray's distance.
+   - Setting each stray aside lifts the shape by more than 15, with any other already aside and the pairs exchanged.
+   - Its pairs meet rule 3's 10 marks, third, 60 and margin for leaving one more out, as if the strays were on neither the plain nor the map.
+10. **No passing reading has more marks than the one that's reported.** A reading's marks are its shape, less 15 for each stray and 10 for each pair. So looking for strays never lowers a score, and a map that's only shifted, turned or scaled gets 100, with no strays or swaps. In a tie, fewer strays win, and then no pairs beats some. Past that either may be named, but the same map always reads the same way.
+11. **A stray has no part in the others' fit or marks.** Shift, Turn, Size, Swaps, Mistakes, the grid, the warning about mere chance and the journal's habits come from the kept landmarks alone. So do those steps' squared errors, which share the bars with the strays' squared distances. The costs under Swaps, Strays and Mistakes add up to the marks lost. "As drawn" and the caravan use every landmark, where it was placed.
+12. **The Strays step joins each stray to its true place, and labels the whole of its distance.** If the fit carries a stray out of view, a sign at the edge points to it. On Strays and Mistakes a stray is dark, with a dashed line, and Mistakes labels only the kept landmarks.
 
 The grid's summary names the quarter whose area changed most, unless all four changed alike. One that is folded over counts as 0%. Turns that are scattered round the compass aren't a habit.
 
+A map with strays resembles its plain. Below the habits, the journal counts the strays in the same maps by kind. It leaves out a kind that has none, and the line if all have none or it's too soon for habits. A map that was saved before there were strays keeps its marks, and has none.
+
 ## Limits
 
-- Chance can pass rule 3's floor of 60 and its margin of 10 for a stray, so a wild guess is sometimes told of a swap.
+- Chance can pass rule 3's floor of 60 and its margin of 10 for leaving one out, so a wild guess is sometimes told of a swap.
+- Chance can pass rule 9 too, so a wild guess is sometimes told of a stray, and then counts as resembling its plain.
+- At Scout, a stray and a swap are never named together, since that would leave only two of the five. At the other levels, strays come with one pair at most, and two strays at Guide come with none.
 - A reload abandons the round, and the journal keeps 50 maps.
 - A press on a placed landmark picks it up, so to put two close together, drag one. The keys' finest step is 10 m.
 - A landmark that a narrowed window hides can be placed again from the tray.
