@@ -74,6 +74,16 @@ pub fn best_fit(pins: [Pin]) -> Fit {
   }
 }
 
+// Whether the fit leaves the pin more than this many meters from the truth.
+pub fn Fit.misses_by_over(self, meters: Int, pin: Pin) -> Bool {
+  claim result == (squared_miss(pin, as_move(self)) > square(meters * @unit))
+
+  x = i128(@cos * pin.drawn.x - @sin * pin.drawn.y + @east - @unit * pin.truth.x)
+  y = i128(@sin * pin.drawn.x + @cos * pin.drawn.y + @north - @unit * pin.truth.y)
+  limit = i128(meters * @unit)
+  x * x + y * y > limit * limit
+}
+
 // A mark is lost for each whole percent that the error left by the best fit is of the true
 // landmarks' distance from their middle, taking the root mean square of each.
 pub fn shape_marks(pins: [Pin]) -> Marks {

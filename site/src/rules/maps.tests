@@ -1,11 +1,12 @@
 // Maps for the tests of the rules.
 import random
 import ./landmark { Landmark }
-import ./plain { Plain }
+import ./plain { Level, Plain }
 import ./point { Point }
 import ./report { Report }
 import ./sketch { Pin, Sketch }
 import ./spot { Spot }
+import ./swaps { Swap }
 
 // A cross whose arms are 500 meters long: its middle, and then east, north, west and south.
 pub const cross: List<(Int, Int)> = [(0, 0), (500, 0), (0, 500), (-500, 0), (0, -500)]
@@ -26,6 +27,32 @@ pub fn pins_on_42(map: [Point]) -> List<Pin> {
   }
 
   pins
+}
+
+// A map of plain 42, at the level that has this many landmarks.
+pub fn drawn_on_42(map: [(Int, Int)]) -> List<Pin> {
+  level = Level.all.first_where(level => level.landmarks == map.size) else panic("no such level")
+  var pins = moved(Plain(42, level), 0.0)
+  for i, (x, y) in map { pins[i].drawn = Spot { x, y } }
+  pins
+}
+
+// A map of plain 42 that is exact but for these landmarks.
+pub fn exact_but(level: Level, misplaced: [(Landmark, Int, Int)]) -> List<Pin> {
+  spots = Map.of(misplaced, ((landmark, x, y)) => (landmark, Spot { x, y }))
+  moved(Plain(42, level), 0.0).map(pin => Pin { ..pin, drawn: spots.get(pin.landmark) else pin.truth })
+}
+
+// A rough map on which up to three landmarks are guesses, and two may be in each other's places.
+pub fn forgetful(plain: Plain) -> List<Pin> {
+  var rng = random.stream(plain.number, 9)
+  var pins = blurred(plain, F64(rng.below(120)))
+  for _ in 0..rng.below(4) {
+    pins[rng.below(pins.size)].drawn = Spot { x: rng.below(2001) - 1000, y: rng.below(2001) - 1000 }
+  }
+
+  (first, second) = (rng.below(pins.size), rng.below(pins.size))
+  if first < second { swaps.exchanged(pins, [Swap { first, second }]) } else { pins }
 }
 
 pub fn redrawn(plain: Plain, draw: fn(F64, F64) -> (F64, F64)) -> List<Pin> {

@@ -110,7 +110,7 @@ pub spec fn pair_matters(pins: [Pin], swaps: [Swap], others: [Swap]) -> Bool {
   gain >= 10 and 3 * gain >= 100 - without
 }
 
-fn is_convincing(pins: [Pin], swaps: [Swap]) -> Bool {
+pub fn is_convincing(pins: [Pin], swaps: [Swap]) -> Bool {
   require 2 <= pins.size <= 9
   proved require is_pairing(swaps, pins.size)
   claim if not swaps.is_empty() { result == may_report(pins, swaps) }
