@@ -63,6 +63,12 @@ pub const westward_map: List<Point> = [
   Point(374.0, -316.0),
 ]
 
+// A map of plain 42 whose roofed well is a guess. The rest are within 51 meters of the truth.
+pub const forgetful_map: List<Point> = [
+  Point(-700.0, -600.0), Point(-330.0, 540.0), Point(380.0, -650.0), Point(-570.0, -80.0),
+  Point(150.0, -340.0),
+]
+
 // A map of plain 42 that is exact but for the roofed well.
 pub fn with_well_at(place: Point) -> List<Point> {
   [place, Point(-356.0, 512.0), Point(354.0, -693.0), Point(-546.0, -109.0), Point(174.0, -316.0)]

@@ -13,6 +13,7 @@ pub table Step | label: Str | cause: Cause? {
   turn         | "Turn"     | Cause.turn
   size         | "Size"     | Cause.size
   swaps        | "Swaps"    | Cause.swaps
+  strays       | "Strays"   | Cause.strays
   mistakes     | "Mistakes" | Cause.mistakes
   warp         | "Warp"     | none
   caravan      | "Caravan"  | none

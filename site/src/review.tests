@@ -20,7 +20,7 @@ test "each figure of a rough map is shown" {
   tab = open_results(rough_map)
   expect tab.texts(css(".marks")) == ["73"]
   expect tab.texts(css(".figure")) == [
-    "346 m out", "169 m northeast", "12° clockwise", "23% too small", "1 pair", "94 m out",
+    "346 m out", "169 m northeast", "12° clockwise", "23% too small", "1 pair", "None", "94 m out",
     "Squeezed northeast", "Finds 1 of 5",
   ]
   for name in ["Shift", "Turn", "Size"] { tab.click("Next: {name}") }
@@ -30,16 +30,65 @@ test "each figure of a rough map is shown" {
     role(:tabpanel),
     "the red tower with the palm. Exchanging them lifts the fit from 37 to 83",
   )
+  tab.click("Next: Strays")
+  expect tab.texts(role(:tabpanel)) == ["No landmark is set aside as a stray."]
   tab.click("Next: Mistakes")
   expect tab.has_text(role(:tabpanel), "185 m for the dead tree. That costs 17 marks.")
+}
+
+test "a guess is named as a stray, and the rest are judged without it" {
+  set_time_limit(120s)
+  tab = open_results(play.forgetful_map)
+  expect tab.texts(css(".marks")) == ["79"] and tab.is_visible("A map to trust")
+  figures = tab.texts(css(".figure"))
+  expect figures[..7]
+    == ["335 m out", "19 m north", "1° clockwise", "1% too large", "None", "1 stray", "33 m out"]
+  expect figures[8] == "Finds 4 of 5"
+  play.show_step(tab, "Strays")
+  expect tab.has_text(
+    role(:tabpanel),
+    "The roofed well is a stray, 1,518 m out, which costs 15 marks.",
+  )
+  expect not tab.has_text(role(:tabpanel), "may be mere chance")
+  tab.click("Next: Mistakes")
+  expect tab.has_text(role(:tabpanel), "That costs 6 marks.")
+}
+
+test "a lone stray fills its own bar, and doesn't bend the grid" {
+  set_time_limit(120s)
+  tab = open_results(play.with_well_at(each(Point(800.0, 315.0), Point(-700.0, -600.0))))
+  expect tab.texts(css(".marks")) == ["85"]
+  expect tab.texts(css(".figure"))[1..8]
+    == ["None", "None", "True", "None", "1 stray", "None", "Even"]
+  play.show_step(tab, "Strays")
+  expect tab.bounding_box(css("[aria-selected=true] .share span")).width == 64.0
+  expect tab.bounding_boxes(css(".share span")).count(bar => bar.width > 0.0) == 1
+  play.show_step(tab, "Warp")
+  expect tab.is_visible("Strays have been left out.")
+}
+
+test "on a phone, the nine steps fill three rows of three" {
+  set_time_limit(120s)
+  tab = open_results(rough_map)
+  for (width, height) in [(390, 844), (320, 568)] {
+    tab.resize(width, height)
+    steps = tab.bounding_boxes(role(:tab))
+    expect steps.size == 9
+    for step in steps {
+      expect steps.count(other => other.x == step.x) == 3
+      expect steps.count(other => other.y == step.y) == 3
+    }
+
+    expect not tab.overflows_horizontally(css("html, #panel, [role=tab]"))
+  }
 }
 
 test "a map that is only turned and shifted gets full marks" {
   truth = Plain(42, :scout).sites.values().map(spot => Point.at(spot))
   tab = open_results(truth.map(place => place.turned(30.0.to_radians()) + Point(0.0, 150.0)))
   expect tab.texts(css(".marks")) == ["100"]
-  expect tab.texts(css(".figure"))[1..6]
-    == ["166 m north", "30° counterclockwise", "True", "None", "None"]
+  expect tab.texts(css(".figure"))[1..7]
+    == ["166 m north", "30° counterclockwise", "True", "None", "None", "None"]
 
   // The shift is 23% of the squared error and the turn is the rest, on bars of 64 pixels.
   widths = tab.bounding_boxes(css(".share span")).map(bar => bar.width.round())
@@ -51,8 +100,8 @@ test "a map that is shifted past the ring gets full marks" {
   truth = Plain(42, :scout).sites.values().map(spot => Point.at(spot))
   tab = open_results(truth.map(place => place + Point(300.0, -300.0)))
   expect tab.texts(css(".marks")) == ["100"]
-  expect tab.texts(css(".figure"))[1..7]
-    == ["424 m southeast", "None", "True", "None", "None", "Even"]
+  expect tab.texts(css(".figure"))[1..8]
+    == ["424 m southeast", "None", "True", "None", "None", "None", "Even"]
 }
 
 test "the next round starts with another plain and a blank map" {
@@ -144,7 +193,7 @@ test "the caravan finds a well that its leg runs through" {
   }
 
   tab.click("Journal")
-  expect tab.texts(css("tbody tr", showing: "Scout")) == ["42 Scout 82 5 of 5"]
+  expect tab.texts(css("tbody tr", showing: "Scout")) == ["42 Scout 85 5 of 5"]
 }
 
 test "a double click on the last Next doesn't throw the report away" {

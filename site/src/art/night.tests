@@ -43,7 +43,7 @@ fn is_lettering(color: TestColor) -> Bool {
 test "a caravan that is lost far to the west is in the picture, with its cross and its label" {
   set_time_limit(180s)
   tab = open_dawn(play.westward_map)
-  expect tab.texts(css(".marks")) == ["65"] and tab.is_visible("Finds 4 of 5")
+  expect tab.texts(css(".marks")) == ["74"] and tab.is_visible("Finds 4 of 5")
   for screen in Screen.all {
     show_on(tab, screen)
     size = screen.camera.text_size()

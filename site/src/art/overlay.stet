@@ -1,6 +1,6 @@
 // The player's map as a sheet of tracing paper, which is slid, turned and scaled over the truth.
-// Its `progress` is 3 once those are done, 4 once swaps are put right, and 5 with mistakes
-// measured.
+// Its `progress` is 3 once those are done, 4 once swaps are put right, 5 with strays set aside,
+// and 6 with mistakes measured.
 import math { pi }
 import ../rules/findings
 import ../rules/point { Point }
@@ -17,26 +17,28 @@ const swap_color: Literal = "#8b3fb5"
 pub fn paint(pen: Pen, camera: Camera, report: Report, progress: F64) {
   chart.draw_paper(pen, camera)
   draw_sheet(pen, camera, report.alignment.up_to(progress))
-  places = List.filled_by(report.pins.size, i => token_place(report, i, progress))
+  pins = report.kept + report.stray_pins()
+  ends = report.mended + report.stray_pins()
+  places = List.filled_by(pins.size, i => token_place(report, pins[i], ends[i], progress))
   for pin in report.pins { draw_truth(pen, camera, pin) }
-  for i, pin in report.pins {
+  for i, pin in pins {
     truth = camera.show(Point.at(pin.truth))
     brush.polyline(pen, [truth, camera.show(places[i])], error_color, 2.5)
     brush.disc(pen, truth, 3.5, error_color)
   }
 
-  for i, pin in report.pins {
+  for i, pin in pins {
     is_swapped = progress > 3.0 and report.swaps.any(swap => swap.has(i))
     edge = if is_swapped { swap_color } else { chart.ink }
     chart.draw_token(pen, camera, pin.landmark, places[i], edge: edge)
   }
 
-  brush.faded(pen, progress - 4.0, () => draw_distances(pen, camera, report, places))
+  brush.faded(pen, progress - 5.0, () => draw_distances(pen, camera, report, places))
   chart.draw_key(pen, camera, [(chart.ink, "Your map"), (truth_color, "Truth")])
 }
 
-fn token_place(report: Report, index: Size, progress: F64) -> Point {
-  (from, to) = (Point.at(report.pins[index].drawn), Point.at(report.mended[index].drawn))
+fn token_place(report: Report, pin: Pin, mended: Pin, progress: F64) -> Point {
+  (from, to) = (Point.at(pin.drawn), Point.at(mended.drawn))
   exchanged = (progress - 3.0).clamp(0.0, 1.0)
 
   // Each of a swapped pair swings out to its own left, so that they pass one another.
@@ -66,7 +68,7 @@ pub fn draw_truth(pen: Pen, camera: Camera, pin: Pin) {
 
 fn draw_distances(pen: Pen, camera: Camera, report: Report, places: [Point]) {
   for i, words in distances(report) {
-    pin = report.pins[i]
+    pin = report.kept[i]
 
     // The true places are never crowded, so the words go there, on the side away from the token.
     side = if places[i].y > F64(pin.truth.y) { 1.0 } else { -1.0 }

@@ -34,7 +34,7 @@ test "a line that is already in the journal keeps its count" {
   tab.click("Compare with the truth")
   tab.click("Journal")
   expect tab.texts(css("tbody tr", showing: "Scout"))
-    == ["42 Scout 82 5 of 5", "42 Scout 82 4 of 5"]
+    == ["42 Scout 85 5 of 5", "42 Scout 82 4 of 5"]
 }
 
 test "a damaged journal opens as an empty one" {

@@ -34,7 +34,7 @@
 
 @media (max-width: 860px) and (orientation: portrait) {
   .marks { font-size: 2.6rem }
-  .ledger :global([role="tablist"]) { grid-template-columns: repeat(4, minmax(0, 1fr)); gap: 3px }
+  .ledger :global([role="tablist"]) { grid-template-columns: repeat(3, minmax(0, 1fr)); gap: 3px }
 
   .ledger :global([role="tab"]) {
     grid-template: auto 6px 1fr / minmax(0, 1fr);

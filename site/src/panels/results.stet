@@ -61,6 +61,7 @@ view Explanation(report: Report) {
     if not report.swaps.is_empty() {
       <p class="hint">"Swapped pairs have been put right first."</p>
     }
+    if not report.strays.is_empty() { <p class="hint">"Strays have been left out."</p> }
   } else if review.step == :caravan {
     <Scrubber label="The caravan's journey" from="Dusk" to="Dawn"/>
     <Logbook/>

@@ -63,9 +63,9 @@ test "a leg that would run through its goal stops there" {
 }
 
 test "a goal that is passed at 248 meters is found, and at 255 it isn't" {
-  expect found_and_marks(with_well_at(Point(800.0, 670.0))) == (5, 78)
+  expect found_and_marks(with_well_at(Point(800.0, 670.0))) == (5, 85)
   too_far = with_well_at(Point(800.0, 680.0))
-  expect found_and_marks(too_far) == (4, 78)
+  expect found_and_marks(too_far) == (4, 85)
   expect journey_on_42(too_far)[4].outcome == :nothing
   expect place_at(journey_on_42(too_far), 5.0) == Point(800.0, 680.0)
 }

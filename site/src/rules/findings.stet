@@ -4,6 +4,7 @@ import math
 import ./fit
 import ./landmark { Landmark }
 import ./point { Point }
+import ./reading { stray_cost }
 import ./report { Cause, Report }
 import ./swaps { recognizable_marks, swap_cost }
 import ./warp { Cell }
@@ -28,6 +29,8 @@ pub fn figure(report: Report, cause: Cause) -> Text {
     :size => size(report) else "True"
     :swaps if report.swaps.is_empty() => "None"
     :swaps => report.swaps.size.with_noun("pair", "pairs")
+    :strays if report.strays.is_empty() => "None"
+    :strays => report.strays.size.with_noun("stray", "strays")
     :mistakes if is_flawless(report) => "None"
     :mistakes => "{meters(mean_mistake(report))} out"
   }
@@ -39,6 +42,7 @@ pub fn explanation(report: Report, cause: Cause) -> Text {
     :turn => explain_turn(report)
     :size => explain_size(report)
     :swaps => explain_swaps(report)
+    :strays => explain_strays(report)
     :mistakes => explain_mistakes(report)
   }
 }
@@ -82,7 +86,7 @@ fn explain_size(report: Report) -> Text {
   "{drawn} It fits best when reduced by {-change}%, {reason_to_reduce(report)}."
 }
 
-// A fit also pulls stray landmarks inward, which mustn't be taken for a map that is too large.
+// A fit also pulls misplaced landmarks inward, which mustn't be taken for a map that is too large.
 fn reason_to_reduce(report: Report) -> Str {
   if whole(100.0 * report.drawn_size()) <= 100 {
     "but only since that lessens its mistakes"
@@ -99,17 +103,28 @@ fn explain_swaps(report: Report) -> Text {
   }
 
   pairs = report.swaps.map(swap => {
-    "{the(report.pins[swap.first].landmark)} with {the(report.pins[swap.second].landmark)}"
+    "{the(report.kept[swap.first].landmark)} with {the(report.kept[swap.second].landmark)}"
   })
 
-  (before, after) = (fit.shape_marks(report.pins), fit.shape_marks(report.mended))
+  (before, after) = (fit.shape_marks(report.kept), fit.shape_marks(report.mended))
   "You swapped {pairs.join(", and ")}. Exchanging them lifts the fit from {before} to {after}, "
     + "and each pair costs {swap_cost} marks."
 }
 
+fn explain_strays(report: Report) -> Text {
+  if report.strays.is_empty() { return "No landmark is set aside as a stray." }
+  each_stray = report.stray_pins().map(pin => {
+    "The {pin.landmark.label.lower_ascii()} is a stray, {meters(report.mistake(pin))} out, "
+      + "which costs {stray_cost} marks."
+  })
+
+  "{each_stray.join(" ")} The other {report.kept.size} landmarks are judged by themselves."
+}
+
 fn explain_mistakes(report: Report) -> Text {
   if is_flawless(report) {
-    return "Nothing is left over. Every landmark falls into its place."
+    subject = if report.strays.is_empty() { "Every landmark" } else { "Every kept landmark" }
+    return "Nothing is left over. {subject} falls into its place."
   }
 
   ranked = report.mended.sorted_by(pin => -report.mistake(pin))
@@ -145,7 +160,7 @@ pub fn is_recognizable(report: Report) -> Bool {
 fn is_flawless(report: Report) -> Bool { fit.shape_marks(report.mended) == fit.full_marks }
 
 fn mean_mistake(report: Report) -> F64 {
-  math.sum_of(report.mended, pin => report.mistake(pin)) / F64(report.pins.size)
+  math.sum_of(report.mended, pin => report.mistake(pin)) / F64(report.mended.size)
 }
 
 // How far out the landmarks were on average, before anything was mended.

@@ -1,4 +1,4 @@
-import ./maps { cross, pins_of, report_of }
+import ./maps { cross, drawn_on_42, exact_but, pins_of, report_of }
 import ./plain { Level, Plain, PlainNumber }
 
 type Percent = Int where 0 <= it <= 115
@@ -6,17 +6,18 @@ type Percent = Int where 0 <= it <= 115
 fn of(drawn: [(Int, Int)]) -> Report { report_of(pins_of(cross, drawn)) }
 fn figures(report: Report) -> List<Text> { Cause.all.map(cause => figure(report, cause)) }
 
-expect figures(of(cross)) == ["None", "None", "True", "None", "None"]
+expect figures(of(cross)) == ["None", "None", "True", "None", "None", "None"]
 
 expect direction(Point(-30.0, -40.0)) == "50 m southwest"
 expect direction(Point(-1200.0, -1.0)) == "1,200 m west"
 
 test "the figures say what the player did, and not what undoes it" {
   small = of(cross.map(((x, y)) => (500 - y / 2, x / 2)))
-  expect figures(small) == ["500 m east", "90° counterclockwise", "50% too small", "None", "None"]
+  expect figures(small)
+    == ["500 m east", "90° counterclockwise", "50% too small", "None", "None", "None"]
   expect explanation(small, :size).contains("enlarged by 100%")
   large = of(cross.map(((x, y)) => (y * 5 / 4, 80 - x * 5 / 4)))
-  expect figures(large) == ["80 m north", "90° clockwise", "25% too large", "None", "None"]
+  expect figures(large) == ["80 m north", "90° clockwise", "25% too large", "None", "None", "None"]
   expect explanation(large, :size).contains("reduced by 20%, which costs no marks")
 }
 
@@ -41,8 +42,8 @@ test "a swap is named" {
 }
 
 test "the worst mistake is named" {
-  text = explanation(of([(500, 0)] + cross[1..]), :mistakes)
-  expect text.ends_with("147 m on average, and 333 m for the roofed well. That costs 40 marks.")
+  text = explanation(of([(300, 0)] + cross[1..]), :mistakes)
+  expect text.ends_with("93 m on average, and 224 m for the roofed well. That costs 25 marks.")
 }
 
 test "a warp is described by area" {
@@ -73,7 +74,72 @@ test "a map that is only turned and scaled has no part of it singled out" (
 }
 
 test "a map resembles its plain from 60 marks up" {
-  (at, below) = (of([(500, 0)] + cross[1..]), of([(510, 0)] + cross[1..]))
+  at = of([(0, 0), (500, 0), (0, 190), (-500, 0), (0, -190)])
+  below = of([(0, 0), (500, 0), (0, 189), (-500, 0), (0, -189)])
   expect (at.marks, below.marks) == (60, 59)
   expect is_recognizable(at) and not is_recognizable(below)
+}
+
+test "a stray leaves no trace in the other figures, wherever it is" {
+  (x, y, distance) = each((800, 315, "346 m"), (-700, -600, "1,513 m"))
+  report = report_of(exact_but(:scout, [(:roofed_well, x, y)]))
+  expect figures(report) == ["None", "None", "True", "None", "1 stray", "None"]
+  expect explanation(report, :strays).starts_with("The roofed well is a stray, {distance} out,")
+  expect warp_figure(warp.grid(report.mended)) == "Even" and is_recognizable(report)
+}
+
+test "a stray's distance is measured after the kept landmarks' fit" {
+  report = report_of(drawn_on_42([(-800, -400), (-178, 256), (177, -346), (-273, -54), (87, -158)]))
+  expect figures(report) == ["89 m northeast", "None", "50% too small", "None", "1 stray", "None"]
+  expect explanation(report, :strays).starts_with("The roofed well is a stray, 2,371 m out,")
+}
+
+test "a pair is weighed without the stray" {
+  report = report_of(exact_but(:guide, [
+    (:roofed_well, 717, -86), (:palm, -509, 283), (:dead_tree, 300, 700),
+  ]))
+  expect explanation(report, :swaps)
+    .contains("the roofed well with the palm. Exchanging them lifts the fit from 1 to 100")
+  expect explanation(report, :strays).starts_with("The dead tree is a stray, 1,440 m out,")
+}
+
+test "a pair that comes after a stray is named rightly" {
+  report = report_of(exact_but(:guide, [
+    (:roofed_well, 400, -700), (:sweep_well, 717, -86), (:palm, -131, 443),
+  ]))
+  expect explanation(report, :swaps).starts_with("You swapped the sweep well with the palm.")
+}
+
+test "each of two strays is named, with its distance and its cost" {
+  report = report_of(exact_but(:guide, [(:domed_well, -700, -100), (:dead_tree, 300, 700)]))
+  expect figures(report)[3..] == ["None", "2 strays", "None"]
+  expect explanation(report, :strays)
+    == "The domed well is a stray, 1,426 m out, which costs 15 marks. "
+      + "The dead tree is a stray, 1,440 m out, which costs 15 marks. "
+      + "The other 5 landmarks are judged by themselves."
+}
+
+test "the costs that are given add up to the marks that are lost" (
+  number: PlainNumber,
+  level: Level,
+) {
+  report = report_of(maps.forgetful(Plain(number, level)))
+  expect report.swaps.size * costs(report, :swaps)
+      + costs(report, :strays)
+      + costs(report, :mistakes)
+    == 100 - report.marks
+}
+
+// The sum of the numbers that follow the word "costs".
+fn costs(report: Report, cause: Cause) -> Int {
+  text = explanation(report, cause)
+  words = text.words().list()
+  var total = 0
+  for i, word in words {
+    if word == "costs" {
+      total += words[i + 1].to_int() else panic("a cost is a number")
+    }
+  }
+
+  total
 }

@@ -40,7 +40,8 @@ pub fn drawn_on_42(map: [(Int, Int)]) -> List<Pin> {
 // A map of plain 42 that is exact but for these landmarks.
 pub fn exact_but(level: Level, misplaced: [(Landmark, Int, Int)]) -> List<Pin> {
   spots = Map.of(misplaced, ((landmark, x, y)) => (landmark, Spot { x, y }))
-  moved(Plain(42, level), 0.0).map(pin => Pin { ..pin, drawn: spots.get(pin.landmark) else pin.truth })
+  moved(Plain(42, level), 0.0)
+    .map(pin => Pin { ..pin, drawn: spots.get(pin.landmark) else pin.truth })
 }
 
 // A rough map on which up to three landmarks are guesses, and two may be in each other's places.

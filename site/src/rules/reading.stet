@@ -20,10 +20,7 @@ pub data Reading { strays: List<Size> = [], swaps: List<Swap> = [] }
 // Every reading is tried, since a stray can hide a swap or another stray, or be taken for one.
 pub fn best_reading(pins: [Pin]) -> Reading {
   require 5 <= pins.size <= 9
-  claim passes(pins, result)
-  claim every rival: Reading {
-    if passes(pins, rival) { not outranks(pins, rival, result) }
-  }
+  claim is_best(pins, result)
 
   var best = Reading { swaps: swaps.find_swaps(pins) }
   for reading in readings_with_strays(pins.size) {
@@ -31,6 +28,13 @@ pub fn best_reading(pins: [Pin]) -> Reading {
   }
 
   best
+}
+
+// The reading passes, and none that passes outranks it.
+pub spec fn is_best(pins: [Pin], reading: Reading) -> Bool {
+  passes(pins, reading) and every rival: Reading {
+    if passes(pins, rival) { not outranks(pins, rival, reading) }
+  }
 }
 
 pub spec fn is_reading(reading: Reading, count: Int) -> Bool {

@@ -1,10 +1,11 @@
-// Takes a finished map's error apart, into shift, turn, size, swaps and real mistakes.
+// Takes a finished map's error apart, into shift, turn, size, swaps, strays and real mistakes.
 import math
 import ./fit { Move, deserved_marks }
 import ./plain { Plain }
 import ./point { Point }
+import ./reading { Reading, best_reading }
 import ./sketch { Pin, Sketch }
-import ./swaps { Swap, exchanged, find_swaps, swap_cost }
+import ./swaps { Swap, exchanged }
 
 part proofs/report
 
@@ -41,15 +42,22 @@ pub fn Alignment.apply(self, drawn: Point) -> Point {
 
 pub type Report {
   pub readonly pins: List<Pin>,
+  // Positions in `pins`, and the pins that are left without them.
+  pub readonly strays: List<Size>,
+  pub readonly kept: List<Pin>,
+  // Pairs of positions in `kept`.
   pub readonly swaps: List<Swap>,
-  // The pins once each swapped pair has been put right.
+  // The kept pins once each swapped pair has been put right.
   pub readonly mended: List<Pin>,
   pub readonly alignment: Alignment,
   pub readonly marks: Int,
 }
-  claim swaps.is_pairing(@swaps, @pins.size) and swaps.may_report(@pins, @swaps)
-  claim @mended == swaps.put_right(@pins, @swaps)
-  claim @marks == deserved_marks(@mended) - 10 * @swaps.size
+  claim reading.is_best(@pins, Reading { strays: @strays, swaps: @swaps })
+  claim @kept == reading.kept_pins(@pins, @strays)
+  claim swaps.is_pairing(@swaps, @kept.size) and swaps.may_report(@kept, @swaps)
+  claim @mended == swaps.put_right(@kept, @swaps)
+  claim @marks == deserved_marks(@mended) - 15 * @strays.size - 10 * @swaps.size
+  // Nobody is worse off than if only swaps had been looked for.
   claim swaps.no_pairs_beat(@pins, @marks)
   // The marks are never less than the shape earns as it was drawn.
   claim deserved_marks(@pins) <= @marks <= 100
@@ -61,19 +69,30 @@ pub fn score(plain: Plain, map: Sketch) -> Report? {
   claim (result is not none) == every landmark, _ in plain.sites { map.spots.has(landmark) }
   claim if result is some(report) { sketch.has_each_once(report.pins, plain, map) }
 
-  // On any plain, a map that is only shifted, turned or scaled gets 100, and has no swaps.
+  // On any plain, a map that is only shifted, turned or scaled gets 100, with no strays or swaps.
   claim every move: Move {
     if is_moved_copy(map, plain, move) {
-      result is some(report) and report.marks == 100 and report.swaps.is_empty()
+      result is some(report)
+        and report.marks == 100
+        and report.strays.is_empty()
+        and report.swaps.is_empty()
     }
   }
 
   pins = try map.pins(plain)
   proof moved_copies_deserve_100(pins, plain, map)
-  found = find_swaps(pins)
-  mended = exchanged(pins, found)
-  marks = swaps.marks_after(pins, found) - swap_cost * found.size
-  Report { pins, swaps: found, mended, alignment: Alignment(mended), marks }
+  best = best_reading(pins)
+  (kept, marks) = (best.kept(pins), best.marks(pins))
+  mended = exchanged(kept, best.swaps)
+  Report {
+    pins,
+    strays: best.strays,
+    kept,
+    swaps: best.swaps,
+    mended,
+    alignment: Alignment(mended),
+    marks,
+  }
 }
 
 // Every landmark is on the map, and the move brings it to within two meters of the truth.
@@ -98,19 +117,21 @@ pub proof fn a_clear_swap_is_reported(report: Report, swap: Swap) {
   }
 }
 
-// If all the landmarks but one make a perfect shape, none is called swapped, unless exchanging
+// If all the kept landmarks but one make a perfect shape, none is called swapped, unless exchanging
 // makes a nearly perfect shape of them all.
 pub proof fn a_stray_is_not_taken_for_swaps(report: Report, stray: Int) {
-  require 0 <= stray < report.pins.size
-  require deserved_marks(report.pins[..stray] + report.pins[stray + 1..]) == 100
+  require 0 <= stray < report.kept.size
+  require deserved_marks(report.kept[..stray] + report.kept[stray + 1..]) == 100
 
   claim report.swaps.is_empty() or deserved_marks(report.mended) >= 90
 }
 
-// How many meters a mended pin is still out by, after the best fit.
+pub fn Report.stray_pins(self) -> List<Pin> { @strays.map(at => @pins[at]) }
+
+// How many meters a mended pin or a stray is still out by, after the best fit.
 pub fn Report.mistake(self, pin: Pin) -> F64 { miss(pin, @alignment) }
 
-pub type Cause = shift | turn | size | swaps | mistakes
+pub type Cause = shift | turn | size | swaps | strays | mistakes
 
 // The fraction of the map's squared error that a cause accounts for.
 pub fn Report.share(self, cause: Cause) -> F64 {
@@ -124,7 +145,8 @@ fn Report.error_from(self, cause: Cause) -> F64 {
     :shift => @error_after(0.0) - @error_after(1.0)
     :turn => @error_after(1.0) - @error_after(2.0)
     :size => @error_after(2.0) - @error_after(3.0)
-    :swaps => squared_error(@pins, @alignment) - @error_after(3.0)
+    :swaps => squared_error(@kept, @alignment) - @error_after(3.0)
+    :strays => squared_error(@stray_pins(), @alignment)
     :mistakes => @error_after(3.0)
   }
 }
@@ -142,6 +164,6 @@ fn miss(pin: Pin, alignment: Alignment) -> F64 {
 // How widely the landmarks were drawn, where 1 is as widely as they stand. The fit's scale can't
 // say that, since a fit also shrinks a map to lessen its mistakes.
 pub fn Report.drawn_size(self) -> F64 {
-  sums = fit.Sums(@pins)
+  sums = fit.Sums(@kept)
   (F64(sums.drawn_spread) / F64(sums.true_spread)).sqrt()
 }

@@ -16,19 +16,19 @@ test "a map that is halved, turned a quarter and shifted is taken apart" {
   expect (report.alignment.scale, report.drawn_size()) == (2.0, 0.5)
 
   // The squared errors are 5 × 500², 4 × (500² + 250²) - 4 × 250², and 4 × 250².
-  expect percents(report) == [50.0, 40.0, 10.0, 0.0, 0.0]
+  expect percents(report) == [50.0, 40.0, 10.0, 0.0, 0.0, 0.0]
 }
 
 test "a turned and shifted map of any plain scores 100" (number: PlainNumber, level: Level) {
   report = report_of(moved(Plain(number, level), F64(number % 360), east: 100.0, north: -100.0))
-  expect report.marks == 100 and report.swaps.is_empty()
+  expect report.marks == 100 and report.strays.is_empty() and report.swaps.is_empty()
 }
 
 test "a swap costs ten marks, and doesn't disturb the fit" {
   report = report_of(exchanged(pins_of(cross, cross), [Swap { first: 1, second: 2 }]))
   expect report.marks == 90
   expect (report.alignment.turn, report.alignment.scale) == (0.0, 1.0)
-  expect percents(report) == [0.0, 0.0, 0.0, 100.0, 0.0]
+  expect percents(report) == [0.0, 0.0, 0.0, 100.0, 0.0, 0.0]
 }
 
 test "two swaps are both put right, and cost twenty marks" {
@@ -38,10 +38,10 @@ test "two swaps are both put right, and cost twenty marks" {
   expect report.marks == 80
 }
 
-test "a stray landmark is the largest mistake" {
-  // The map's middle is 100 meters east, and the best scale is 1,000,000 / 1,200,000.
-  report = report_of(pins_of(cross, [(500, 0)] + cross[1..]))
-  expect report.mended.map(pin => report.mistake(pin).round()) == [333.0, 167.0, 118.0, 0.0, 118.0]
+test "a landmark that is too near to be a stray is the largest mistake" {
+  // The map's middle is 60 meters east, and the best scale is 1,000,000 / 1,072,000.
+  report = report_of(pins_of(cross, [(300, 0)] + cross[1..]))
+  expect report.mended.map(pin => report.mistake(pin).round()) == [224.0, 90.0, 65.0, 22.0, 65.0]
 }
 
 test "one stray landmark doesn't get the four that are right called swapped" {
@@ -49,10 +49,19 @@ test "one stray landmark doesn't get the four that are right called swapped" {
   pins[0].drawn = spot.Spot { x: 291, y: 306 }
   report = report_of(pins)
   expect report.swaps == []
-  expect report.marks == 48
+  expect report.strays == [0] and report.marks == 85
 }
 
-expect percents(report_of(pins_of(cross, cross))) == [0.0, 0.0, 0.0, 0.0, 0.0]
+test "a stray's share is its squared distance" {
+  alone = report_of(pins_of(cross, [(500, 500)] + cross[1..]))
+  expect percents(alone) == [0.0, 0.0, 0.0, 0.0, 100.0, 0.0]
+
+  // The squared errors are 4 × 150² and 600².
+  shifted = report_of(pins_of(cross, [(750, 0)] + cross[1..].map(((x, y)) => (x + 150, y))))
+  expect percents(shifted) == [20.0, 0.0, 0.0, 0.0, 80.0, 0.0]
+}
+
+expect percents(report_of(pins_of(cross, cross))) == [0.0, 0.0, 0.0, 0.0, 0.0, 0.0]
 expect score(Plain(1, :scout), Sketch {}) is none
 
 test "the shares of a bad map add up to the whole" (number: PlainNumber) {
@@ -65,12 +74,14 @@ test "the mistakes that are shown account for the marks that are lost" (
   level: Level,
   meters: Blur,
 ) {
-  report = report_of(blurred(Plain(number, level), F64(meters)))
-  places = report.pins.map(pin => Point.at(pin.truth))
+  report = report_of(
+    each(blurred(Plain(number, level), F64(meters)), maps.forgetful(Plain(number, level)))
+  )
+  places = report.kept.map(pin => Point.at(pin.truth))
   var middle = Point {}
   for place in places { middle += place / F64(places.size) }
   error = math.sum_of(report.mended, pin => report.mistake(pin).powi(2))
   percent = 100.0 * (error / math.sum_of(places, place => place.distance_to(middle).powi(2))).sqrt()
-  lost = F64(100 - report.marks - 10 * report.swaps.size)
+  lost = F64(100 - report.marks - 15 * report.strays.size - 10 * report.swaps.size)
   expect lost - 1e-9 <= percent < lost + 1.0 + 1e-9
 }
