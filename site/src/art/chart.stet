@@ -6,6 +6,7 @@ import ../rules/point { Point }
 import ./brush { Pen, disc, placed, ring, scatter }
 import ./camera { Camera, rim }
 import ./figures
+import ./rect { Rect }
 
 pub const ink: Literal = "#6b4630"
 
@@ -79,6 +80,12 @@ pub fn draw_emblem(pen: Pen, landmark: Landmark, at: Point, radius: F64, tint: L
     radius * 0.0152,
     () => figures.draw(pen, figures.of(landmark), tint: tint),
   )
+}
+
+// The corner that a key covers, if it has this many entries of a word or two.
+pub fn key_bounds(camera: Camera, entries: Int) -> Rect {
+  size = camera.text_size() * 1.1
+  Rect { left: 0.0, top: 0.0, right: size * 7.5, bottom: size * (0.7 + 1.6 * F64(entries)) }
 }
 
 // Says in the top corner what each color means.

@@ -1,6 +1,5 @@
 // Where the caravan's journey goes on the canvas. It's settled for the whole night at once, so that
 // nothing jumps as the journey plays.
-import math { tau }
 import ../rules/caravan { Leg }
 import ../rules/point { Point }
 import ./camels
@@ -68,17 +67,12 @@ fn Sign.bounds(self) -> List<Rect> {
 // Looks in widening circles for a free place. If the canvas has none, the sign stays put.
 fn Sign.moved_clear(self, taken: [Rect], room: Rect) -> Sign {
   if @is_clear(taken, room) { return self }
-  var reach = 0.0
-  while reach < Point(room.right - room.left, room.bottom - room.top).length() {
-    reach += @size / 2.0
-    for turn in 0..32 {
-      at = @at + Point(0.0, reach).turned(tau * F64(turn) / 32.0)
-      moved = Sign { ..self, at, is_moved: true }
-      if moved.is_clear(taken, room) { return moved }
-    }
-  }
-
-  self
+  at = room.search_around(
+    @at,
+    @size / 2.0,
+    place => Sign { ..self, at: place }.is_clear(taken, room),
+  ) else return self
+  Sign { ..self, at, is_moved: true }
 }
 
 fn Sign.is_clear(self, taken: [Rect], room: Rect) -> Bool {

@@ -5,7 +5,7 @@ import ../rules/plain { Level, Plain, PlainNumber }
 import ../rules/spot { Coordinate, Spot }
 import ./camels
 
-table Canvas        | width: F64 | height: F64 {
+pub table Canvas    | width: F64 | height: F64 {
   desktop           | 880.0      | 800.0
   wide              | 3040.0     | 760.0
   tall              | 500.0      | 1400.0

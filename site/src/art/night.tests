@@ -6,9 +6,9 @@ with test_tabs
 const cross_red = TestColor { r: 0xd8, g: 0x40, b: 0x2c, a: 255 }
 
 // A window, and its canvas.
-table Screen | width: Int | height: Int | camera: Camera {
-  desktop    | 1280       | 800         | play.slanted
-  phone      | 390        | 844         | Camera { width: 390.0, height: 390.0, is_slanted: true }
+pub table Screen | width: Int | height: Int | camera: Camera {
+  desktop        | 1280       | 800         | play.slanted
+  phone          | 390        | 844         | Camera { width: 390.0, height: 390.0, is_slanted: true }
 }
 
 fn open_dawn(map: [Point]) -> BrowserTab {
@@ -17,13 +17,13 @@ fn open_dawn(map: [Point]) -> BrowserTab {
   tab
 }
 
-fn show_on(tab: BrowserTab, screen: Screen) {
+pub fn show_on(tab: BrowserTab, screen: Screen) {
   tab.resize(screen.width, screen.height)
   wait(500ms)
 }
 
 // Tries a grid of pixels, whose top left is `corner`, and returns those that have the right color.
-fn search(
+pub fn search(
   tab: BrowserTab,
   corner: Point,
   columns: Int,

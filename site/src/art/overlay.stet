@@ -9,6 +9,7 @@ import ../rules/sketch { Pin }
 import ./brush { Pen }
 import ./camera { Camera, rim }
 import ./chart
+import ./strays
 
 const truth_color: Literal = "#1f7391"
 const error_color: Literal = "#cf3a24"
@@ -17,24 +18,52 @@ const swap_color: Literal = "#8b3fb5"
 pub fn paint(pen: Pen, camera: Camera, report: Report, progress: F64) {
   chart.draw_paper(pen, camera)
   draw_sheet(pen, camera, report.alignment.up_to(progress))
-  pins = report.kept + report.stray_pins()
-  ends = report.mended + report.stray_pins()
-  places = List.filled_by(pins.size, i => token_place(report, pins[i], ends[i], progress))
   for pin in report.pins { draw_truth(pen, camera, pin) }
-  for i, pin in pins {
-    truth = camera.show(Point.at(pin.truth))
-    brush.polyline(pen, [truth, camera.show(places[i])], error_color, 2.5)
-    brush.disc(pen, truth, 3.5, error_color)
-  }
 
-  for i, pin in pins {
+  // A stray looks like any other landmark until it's set aside.
+  (stray_pins, aside) = (report.stray_pins(), (progress - 4.0).clamp(0.0, 1.0))
+  stray_places = stray_pins.map(pin => token_place(report, pin, pin, progress))
+  places = List.filled_by(
+    report.kept.size,
+    i => token_place(report, report.kept[i], report.mended[i], progress),
+  )
+  tethers = strays.lay_out(camera, report, (words, size) => brush.caption_width(pen, words, size))
+
+  brush.faded(pen, 1.0 - aside, () => draw_errors(pen, camera, stray_pins, stray_places))
+  brush.faded(pen, aside, () => for tether in tethers { tether.draw_line(pen) })
+  draw_errors(pen, camera, report.kept, places)
+  for i, pin in report.kept {
     is_swapped = progress > 3.0 and report.swaps.any(swap => swap.has(i))
     edge = if is_swapped { swap_color } else { chart.ink }
     chart.draw_token(pen, camera, pin.landmark, places[i], edge: edge)
   }
 
+  for i, pin in stray_pins {
+    brush.faded(
+      pen,
+      1.0 - aside,
+      () => chart.draw_token(pen, camera, pin.landmark, stray_places[i]),
+    )
+    brush.faded(pen, aside, () => tethers[i].draw_token(pen))
+  }
+
+  brush.faded(
+    pen,
+    min(aside, 6.0 - progress),
+    () => for tether in tethers { tether.label.draw(pen) },
+  )
   brush.faded(pen, progress - 5.0, () => draw_distances(pen, camera, report, places))
-  chart.draw_key(pen, camera, [(chart.ink, "Your map"), (truth_color, "Truth")])
+  var key: List<(Literal, Literal)> = [(chart.ink, "Your map"), (truth_color, "Truth")]
+  if aside > 0.0 and not tethers.is_empty() { key.push((strays.color, "Stray")) }
+  chart.draw_key(pen, camera, key)
+}
+
+fn draw_errors(pen: Pen, camera: Camera, pins: [Pin], places: [Point]) {
+  for i, pin in pins {
+    truth = camera.show(Point.at(pin.truth))
+    brush.polyline(pen, [truth, camera.show(places[i])], error_color, 2.5)
+    brush.disc(pen, truth, 3.5, error_color)
+  }
 }
 
 fn token_place(report: Report, pin: Pin, mended: Pin, progress: F64) -> Point {
