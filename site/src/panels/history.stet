@@ -26,6 +26,7 @@ pub view History(journal: Journal, on.close) {
     if journal.habits() is some(habits) {
       if habits.is_empty() { <p>"Your recent maps don't lean any one way."</p> }
       for habit in habits { <p class="habit">{habit}</p> }
+      if journal.stray_counts() is some(counts) { <p>{counts}</p> }
     } else {
       <p>
         "Draw {fewest_for_habits} maps that resemble their plains, and any habits will show here."

@@ -64,6 +64,41 @@ test "the journal shows habits, including those from another tab" {
   expect tab.texts(css(".habit")) == ["You shrink the country by 12%."]
 }
 
+test "the journal counts strays from the third map on, even after a reload" {
+  set_time_limit(180s)
+  for round in 1..=3 {
+    tab = open_results(play.with_well_at(Point(800.0, 315.0)), is_still: true)
+    for _ in 0..2 {
+      tab.click("Journal")
+      expect tab.texts(css("dialog p"))
+        == if round < 3 {
+          ["Draw 3 maps that resemble their plains, and any habits will show here."]
+        } else {
+          ["Your recent maps don't lean any one way.", "Strays: 3 wells"]
+        }
+
+      tab.reload()
+    }
+
+    tab.close()
+  }
+}
+
+test "a journal from before there were strays has the same lines and habits, and no strays" {
+  tab = open_game()
+  entry = `{"number":42,"level":"scout","marks":82,"found":5,"is_recognizable":true,`
+    + `"meters_east":68,"meters_north":-12,"degrees_clockwise":6,"percent_size":108}`
+  tab.store(:local, "journal", "\{\"entries\":[{entry},{entry},{entry}]}")
+  tab.reload()
+  tab.click("Journal")
+  expect tab.count(css("tbody tr", text: "42 Scout 82 5 of 5")) == 3
+  expect tab.texts(css("dialog p")) == [
+    "You enlarge the country by 8%.",
+    "You shift the country 69 m east.",
+    "You turn the country 6° clockwise.",
+  ]
+}
+
 test "Share copies a link to the plain that was just played" {
   set_time_limit(120s)
   tab = open_results(rough_map)

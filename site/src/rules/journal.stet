@@ -3,6 +3,7 @@ import json { Json }
 import math
 import ./caravan
 import ./findings { whole }
+import ./landmark { Kind, Landmark }
 import ./plain { Level, Plain, PlainNumber }
 import ./point { Point }
 import ./report { Report }
@@ -23,6 +24,7 @@ pub data Entry {
   meters_north: Int = 0,
   degrees_clockwise: Int = 0,
   percent_size: Int = 100,
+  strays: List<Landmark> = [],
 }
 
 pub Entry is Json
@@ -38,6 +40,7 @@ pub fn Entry.new(plain: Plain, report: Report) -> Entry {
     meters_north: whole(-report.alignment.slide.y),
     degrees_clockwise: whole(report.alignment.turn.to_degrees()),
     percent_size: whole(100.0 * report.drawn_size()),
+    strays: report.stray_pins().map(pin => pin.landmark),
   }
 }
 
@@ -54,10 +57,29 @@ pub fn Journal.add(edit self, entry: Entry) {
 pub fn Journal.habits(self) -> List<Text>? {
   claim never panics  // The entries are read from storage, so they may hold any numbers.
 
+  recent = try @recent()
+  [size_habit(recent), shift_habit(recent), turn_habit(recent)].filter_map(habit => habit)
+}
+
+// Counts the strays by kind, in the maps that the habits come from. It's none if they have none.
+pub fn Journal.stray_counts(self) -> Text? {
+  claim never panics
+
+  strays = (try @recent()).flat_map(entry => entry.strays)
+  counts = Kind.all.filter_map(kind => count_of_kind(strays, kind))
+  if counts.is_empty() { none } else { "Strays: {counts.join(", ")}" }
+}
+
+fn count_of_kind(strays: [Landmark], kind: Kind) -> Text? {
+  count = strays.count(stray => stray.kind == kind)
+  if count == 0 { none } else { count.with_noun(kind.name, "{kind.name}s") }
+}
+
+// The maps that habits are judged from, or none if there are too few.
+fn Journal.recent(self) -> List<Entry>? {
   var recent = @entries.filter(entry => entry.is_recognizable)
   recent.truncate(most_for_habits)
-  if recent.size < fewest_for_habits { return none }
-  [size_habit(recent), shift_habit(recent), turn_habit(recent)].filter_map(habit => habit)
+  if recent.size < fewest_for_habits { none } else { recent }
 }
 
 fn size_habit(entries: [Entry]) -> Text? {

@@ -76,3 +76,32 @@ test "a stored turn of many full circles counts for what is left over" {
   entries = List.filled(3, Entry { ..even, degrees_clockwise: 360_000_000_000_000_045 })
   expect Journal { entries }.habits() == some(["You turn the country 45° clockwise."])
 }
+
+test "a map with a stray resembles its plain, and leans as its kept landmarks do" {
+  report =
+    report_of(maps.drawn_on_42([(-800, -400), (-178, 256), (177, -346), (-273, -54), (87, -158)]))
+  journal = Journal { entries: List.filled(3, Entry(Plain(42, :scout), report)) }
+  expect journal.habits()
+    == some(["You shrink the country by 50%.", "You shift the country 89 m northeast."])
+  expect journal.stray_counts() == "Strays: 3 wells"
+}
+
+test "strays are counted by kind" {
+  entries: List<Entry> = [
+    Entry { ..even, strays: [:acacia, :broken_tower] },
+    even,
+    Entry { ..even, strays: [:sweep_well, :domed_well] },
+  ]
+  expect Journal { entries }.stray_counts() == "Strays: 2 wells, 1 tower, 1 tree"
+  one_each = Landmark.all.map(landmark => Entry { ..even, strays: [landmark] })
+  expect Journal { entries: one_each }.stray_counts() == "Strays: 3 wells, 3 towers, 3 trees"
+}
+
+test "strays are counted in just the maps that habits come from" {
+  wild = Entry { ..even, is_recognizable: false }
+  (tenth, eleventh) = (Entry { ..even, strays: [:palm] }, Entry { ..even, strays: [:red_tower] })
+  expect Journal { entries: [wild] + List.filled(9, even) + [tenth, eleventh] }.stray_counts()
+    == "Strays: 1 tree"
+  expect Journal { entries: List.filled(10, even) + [eleventh] }.stray_counts() is none
+  expect Journal { entries: [wild, tenth, eleventh] }.stray_counts() is none
+}
