@@ -36,8 +36,9 @@ pub fn lay_out(camera: Camera, report: Report, measure: fn(Str, F64) -> F64) -> 
     [key(camera)] + tethers.map(tether => tether.token.bounds()) + landmarks(camera, report)
   for i in 0..tethers.size {
     // A label on the other stray's line could be read as that one's.
-    lines = (tethers[..i] + tethers[i + 1..]).flat_map(other => other.line_bounds())
-    tethers[i].place_label(lines + taken, canvas(camera))
+    var in_the_way = (tethers[..i] + tethers[i + 1..]).flat_map(other => other.line_bounds())
+    in_the_way.extend(taken)
+    tethers[i].place_label(in_the_way, canvas(camera))
     taken.push(tethers[i].label.bounds())
   }
 
