@@ -4,6 +4,8 @@ import ./plain { Level }
 import ./sketch { Pin }
 import ./swaps { Swap, exchanged, is_pairing, put_right, swap_cost }
 
+part proofs/reading
+
 // What a stray costs, once it has been set aside.
 pub const stray_cost = 15
 
@@ -23,16 +25,24 @@ pub fn best_reading(pins: [Pin]) -> Reading {
   claim is_best(pins, result)
 
   var best = Reading { swaps: swaps.find_swaps(pins) }
-  for reading in readings_with_strays(pins.size) {
+  candidates = readings_with_strays(pins.size)
+  for at, reading in candidates {
+    invariant passes(pins, best)
+    invariant beats_all_without_strays(pins, best)
+    invariant every tried in candidates[..at] {
+      if passes(pins, tried) { not outranks(pins, tried, best) }
+    }
+
     if reading.rank(pins) > best.rank(pins) and reading.is_convincing(pins) { best = reading }
   }
 
+  proof the_best_candidate_is_best(pins, candidates, best)
   best
 }
 
 // The reading passes, and none that passes outranks it.
 pub spec fn is_best(pins: [Pin], reading: Reading) -> Bool {
-  passes(pins, reading) and every rival: Reading {
+  pins.size <= 9 and passes(pins, reading) and every rival: Reading {
     if passes(pins, rival) { not outranks(pins, rival, reading) }
   }
 }
@@ -50,17 +60,35 @@ pub spec fn are_positions(strays: [Size], count: Int) -> Bool {
 
 // The pins that are left when the strays are taken out, starting from the last.
 pub spec fn kept_pins(pins: [Pin], strays: [Size]) -> [Pin] {
+  require are_positions(strays, pins.size)
+  claim result.size == pins.size - strays.size
+  claim if strays.first() is some(lowest) { lowest <= result.size }
+
   first = strays.first() else return pins
   kept_pins(pins, strays[1..]).without(first)
 }
 
+// The kept pins are just those that aren't strays.
+pub proof fn only_strays_are_left_out(pins: [Pin], strays: [Size]) {
+  require are_positions(strays, pins.size), strays.size <= 2
+
+  claim every pin: Pin {
+    kept_pins(pins, strays).has(pin)
+      == any at in 0..pins.size { pins[at] == pin and not strays.has(at) }
+  }
+}
+
 // The marks of the kept landmarks' shape, less 10 for each pair and 15 for each stray.
 pub spec fn earned_marks(pins: [Pin], reading: Reading) -> Int {
+  require is_reading(reading, pins.size)
+
   swaps.net_marks(kept_pins(pins, reading.strays), reading.swaps) - 15 * reading.strays.size
 }
 
 // More marks win, then fewer strays, and then no pairs over some.
 pub spec fn outranks(pins: [Pin], a: Reading, b: Reading) -> Bool {
+  require is_reading(a, pins.size), is_reading(b, pins.size)
+
   if earned_marks(pins, a) != earned_marks(pins, b) {
     earned_marks(pins, a) > earned_marks(pins, b)
   } else if a.strays.size != b.strays.size {
@@ -73,13 +101,15 @@ pub spec fn outranks(pins: [Pin], a: Reading, b: Reading) -> Bool {
 // The pairs are held to the rules for swaps, as if the strays were on neither the plain nor the
 // map.
 pub spec fn passes(pins: [Pin], reading: Reading) -> Bool {
+  require pins.size <= 9
+
   is_reading(reading, pins.size)
     and swaps.may_report(kept_pins(pins, reading.strays), reading.swaps)
     and (reading.strays.is_empty() or may_set_aside(pins, reading))
 }
 
 pub spec fn may_set_aside(pins: [Pin], reading: Reading) -> Bool {
-  require is_reading(reading, pins.size)
+  require pins.size <= 9, is_reading(reading, pins.size)
 
   mended = put_right(kept_pins(pins, reading.strays), reading.swaps)
   leaves_enough(reading, pins.size)
@@ -97,6 +127,8 @@ pub spec fn leaves_enough(reading: Reading, count: Int) -> Bool {
 // The others' best fit leaves the pin over 300 meters out, and they do over 15 marks better without
 // it.
 pub spec fn is_astray(pin: Pin, others: [Pin]) -> Bool {
+  require others.size <= 9
+
   best = fit.as_move(fit.best_fit(others))
   fit.squared_miss(pin, best) > fit.square(300 * best.unit)
     and deserved_marks(others) - deserved_marks(others + [pin]) > 15
@@ -107,7 +139,12 @@ pub fn Reading.kept(self, pins: [Pin]) -> List<Pin> {
   claim result == kept_pins(pins, @strays)
 
   var kept: List<Pin> = pins
-  for at in reverse @strays { _ = kept.remove(at) }
+  for i, at in reverse @strays {
+    invariant kept == kept_pins(pins, @strays[i..])
+
+    _ = kept.remove(at)
+  }
+
   kept
 }
 
@@ -153,13 +190,48 @@ fn is_forgotten(pin: Pin, others: [Pin]) -> Bool {
 // Every reading with one stray or two, and at most one pair. A stray and two pairs would be over
 // half of any plain.
 fn readings_with_strays(count: Size) -> List<Reading> {
-  var found = List<Reading>()
-  for stray in 0..count { found.append(readings_with([stray], count)) }
-  for two in pairs(count) { found.append(readings_with([two.first, two.second], count)) }
-  found
+  claim every reading in result { is_reading(reading, count) and not reading.strays.is_empty() }
+  claim has_all_small_readings(result, count)
+
+  stray_sets(count).flat_map(strays => readings_with(strays, count))
+}
+
+fn stray_sets(count: Size) -> List<List<Size>> {
+  claim every strays in result { are_positions(strays, count) and 1 <= strays.size <= 2 }
+  claim every strays: List<Size> {
+    if are_positions(strays, count) and 1 <= strays.size <= 2 { result.has(strays) }
+  }
+
+  ones: List<List<Size>> = List.filled_by(count, at => [at])
+  couples = pairs(count)
+  twos: List<List<Size>> = couples.map(pair => [pair.first, pair.second])
+  prove every strays: List<Size> {
+    if are_positions(strays, count) and strays.size == 1 { ones.has(strays) }
+  } by {
+    prove ones[strays[0]] == strays
+  }
+
+  prove every strays: List<Size> {
+    if are_positions(strays, count) and strays.size == 2 { twos.has(strays) }
+  } by {
+    prove couples.has(Swap { first: strays[0], second: strays[1] })
+  }
+
+  ones + twos
 }
 
 fn readings_with(strays: [Size], count: Size) -> List<Reading> {
+  require strays.size <= count
+  claim every reading in result {
+    reading.strays == strays and is_pairing(reading.swaps, count - strays.size)
+  }
+
+  claim every reading: Reading {
+    if reading.strays == strays and is_reading(reading, count) and reading.swaps.size <= 1 {
+      result.has(reading)
+    }
+  }
+
   [Reading { strays }] + pairs(count - strays.size).map(pair => Reading { strays, swaps: [pair] })
 }
 
@@ -168,7 +240,13 @@ fn pairs(count: Size) -> List<Swap> {
 
   var found = List<Swap>()
   for second in 0..count {
-    for first in 0..second { found.push(Swap { first, second }) }
+    for first in 0..second {
+      invariant every pair: Swap {
+        found.has(pair) == (pair.second < second or (pair.second == second and pair.first < first))
+      }
+
+      found.push(Swap { first, second })
+    }
   }
 
   found

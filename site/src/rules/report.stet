@@ -56,6 +56,7 @@ pub type Report {
   claim @kept == reading.kept_pins(@pins, @strays)
   claim swaps.is_pairing(@swaps, @kept.size) and swaps.may_report(@kept, @swaps)
   claim @mended == swaps.put_right(@kept, @swaps)
+  claim @mended.size <= 9 and identical(@alignment, Alignment(@mended))
   claim @marks == deserved_marks(@mended) - 15 * @strays.size - 10 * @swaps.size
   // Nobody is worse off than if only swaps had been looked for.
   claim swaps.no_pairs_beat(@pins, @marks)
@@ -82,6 +83,7 @@ pub fn score(plain: Plain, map: Sketch) -> Report? {
   pins = try map.pins(plain)
   proof moved_copies_deserve_100(pins, plain, map)
   best = best_reading(pins)
+  proof reading.the_best_reading_loses_nothing(pins, best)
   (kept, marks) = (best.kept(pins), best.marks(pins))
   mended = exchanged(kept, best.swaps)
   Report {
@@ -124,6 +126,21 @@ pub proof fn a_stray_is_not_taken_for_swaps(report: Report, stray: Int) {
   require deserved_marks(report.kept[..stray] + report.kept[stray + 1..]) == 100
 
   claim report.swaps.is_empty() or deserved_marks(report.mended) >= 90
+}
+
+// If all the landmarks but one make a perfect shape, and that one is astray, it costs no more than
+// its 15 marks, however far out it is.
+pub proof fn one_guess_does_not_spoil_the_map(report: Report, guess: Size) {
+  require 5 <= report.pins.size <= 9, guess < report.pins.size
+  require deserved_marks(report.pins.without(guess)) == 100
+  require reading.is_astray(report.pins[guess], report.pins.without(guess))
+
+  claim report.marks >= 85
+
+  // This stray alone is one of the readings that the report has to do as well as.
+  swaps.no_pairs_change_nothing(report.pins.without(guess))
+  prove reading.kept_pins(report.pins, [guess]) == report.pins.without(guess)
+  prove reading.passes(report.pins, Reading { strays: [guess] })
 }
 
 pub fn Report.stray_pins(self) -> List<Pin> { @strays.map(at => @pins[at]) }
