@@ -139,11 +139,7 @@ pub fn Reading.kept(self, pins: [Pin]) -> List<Pin> {
   claim result == kept_pins(pins, @strays)
 
   var kept: List<Pin> = pins
-  for i, at in reverse @strays {
-    invariant kept == kept_pins(pins, @strays[i..])
-
-    _ = kept.remove(at)
-  }
+  for at in reverse @strays { _ = kept.remove(at) }
 
   kept
 }
@@ -207,8 +203,6 @@ fn stray_sets(count: Size) -> List<List<Size>> {
   twos: List<List<Size>> = couples.map(pair => [pair.first, pair.second])
   prove every strays: List<Size> {
     if are_positions(strays, count) and strays.size == 1 { ones.has(strays) }
-  } by {
-    prove ones[strays[0]] == strays
   }
 
   prove every strays: List<Size> {

@@ -35,7 +35,6 @@ pub proof fn the_best_reading_loses_nothing(pins: [Pin], best: Reading) {
   claim earned_marks(pins, best) >= deserved_marks(pins)
 
   swaps.no_pairs_change_nothing(pins)
-  prove passes(pins, Reading {})
   prove every rival: List<Swap> {
     if is_pairing(rival, pins.size) and swaps.may_report(pins, rival) {
       swaps.net_marks(pins, rival) <= earned_marks(pins, best)
