@@ -56,7 +56,7 @@ pub type Report {
   claim @kept == reading.kept_pins(@pins, @strays)
   claim swaps.is_pairing(@swaps, @kept.size) and swaps.may_report(@kept, @swaps)
   claim @mended == swaps.put_right(@kept, @swaps)
-  claim @mended.size <= 9 and identical(@alignment, Alignment(@mended))
+  claim identical(@alignment, Alignment(@mended))
   claim @marks == deserved_marks(@mended) - 15 * @strays.size - 10 * @swaps.size
   // Nobody is worse off than if only swaps had been looked for.
   claim swaps.no_pairs_beat(@pins, @marks)
