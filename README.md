@@ -34,7 +34,7 @@ It's written in Stet, whose pages are experimental. It has been tried only in Ch
    - Its pairs meet rule 3's 10 marks, third, 60 and margin for leaving one more out, as if the strays were on neither the plain nor the map.
 10. **No passing reading has more marks than the one that's reported.** A reading's marks are its shape, less 15 for each stray and 10 for each pair. So looking for strays never lowers a score, and a map that's only shifted, turned or scaled gets 100, with no strays or swaps. In a tie, fewer strays win, and then no pairs beats some. Past that either may be named, but the same map always reads the same way.
 11. **A stray has no part in the others' fit or marks.** Shift, Turn, Size, Swaps, Mistakes, the grid, the warning about mere chance and the journal's habits come from the kept landmarks alone. So do those steps' squared errors, which share the bars with the strays' squared distances. The costs under Swaps, Strays and Mistakes add up to the marks lost. "As drawn" and the caravan use every landmark, where it was placed.
-12. **The Strays step joins each stray to its true place, and labels the whole of its distance.** If the fit carries a stray out of view, a sign at the edge points to it. On Strays and Mistakes a stray is dark, with a dashed line, and Mistakes labels only the kept landmarks.
+12. **The Strays step joins each stray to its true place, and labels the whole of its distance.** If the fit carries a stray out of view, a sign at the edge points to it. So does a sign beside the key or the other stray, if it lands on one of those. On Strays and Mistakes a stray is dark, with a dashed line, and Mistakes labels only the kept landmarks.
 
 The grid's summary names the quarter whose area changed most, unless all four changed alike. One that is folded over counts as 0%. Turns that are scattered round the compass aren't a habit.
 
@@ -45,6 +45,7 @@ A map with strays resembles its plain. Below the habits, the journal counts the 
 - Chance can pass rule 3's floor of 60 and its margin of 10 for leaving one out, so a wild guess is sometimes told of a swap.
 - Chance can pass rule 9 too, so a wild guess is sometimes told of a stray, and then counts as resembling its plain.
 - At Scout, a stray and a swap are never named together, since that would leave only two of the five. At the other levels, strays come with one pair at most, and two strays at Guide come with none.
+- A stray or its sign can cover another landmark, or on a small canvas its own true place. A label with no room on its line goes to the nearest free place, which on a crowded phone may be some way off.
 - A reload abandons the round, and the journal keeps 50 maps.
 - A press on a placed landmark picks it up, so to put two close together, drag one. The keys' finest step is 10 m.
 - A landmark that a narrowed window hides can be placed again from the tray.
@@ -58,14 +59,17 @@ These hold for every plain and every map, for calls that return. The claims are 
 - **Placing.** Putting a landmark down moves it and no other. Taking hold of one and dragging it leave the map as it is, until it's let go over the canvas (desk.stet, sketch.stet).
 - **Scoring.** A map is scored if and only if it has all of the plain's landmarks, and each is scored once, where it was last put. Scoring always ends, and never overflows or panics (sketch.stet, report.stet).
 - **The fit.** No slide, turn and scaling leaves a smaller sum of squared distances than the one that's found. The marks lost for shape are exactly the error that it leaves, as rule 2 measures it (fit.stet).
-- **Full marks.** If any slide, turn and scaling brings every landmark within 2 m of the truth, the map scores 100 and has no swaps. The 2 m allow for rounding (report.stet).
-- **Each swap counts.** Every reported pair wins back 10 marks and a third of those lost, the mended map reaches 60, and no landmark is in two pairs. The mended map is yours with just those pairs exchanged. The score is its marks less 10 for each pair, and is never below what the map gets as drawn (swaps.stet, report.stet).
-- **A stray isn't taken for swaps.** If all your landmarks but one make a perfect shape, no pair is reported, unless the mended map reaches 90 (report.stet).
+- **Full marks.** If any slide, turn and scaling brings every landmark within 2 m of the truth, the map scores 100 and has no strays or swaps. The 2 m allow for rounding (report.stet).
+- **Each stray counts.** The reported reading passes all of rule 9. A stray's distance is by the fit above, in whole numbers, so exactly 300 m isn't enough (reading.stet, report.stet).
+- **The rest are judged alone.** The kept landmarks are just those that aren't strays. The mended map is those, with just the reported pairs exchanged, and the fit is worked out from it alone. The score is its marks, less 15 for each stray and 10 for each pair, and is never below what the map gets as drawn (reading.stet, report.stet).
+- **No better reading is missed.** No reading that passes has more marks, or wins rule 10's tie. So if all your landmarks but one make a perfect shape, and that one is over 300 m out and lowers the shape by over 15, you get at least 85 (reading.stet, report.stet).
+- **Each swap counts.** Among the kept landmarks, every reported pair wins back 10 marks and a third of those lost, the mended map reaches 60, and no landmark is in two pairs (swaps.stet, report.stet).
+- **A stray isn't taken for swaps.** If all the kept landmarks but one make a perfect shape, no pair is reported, unless the mended map reaches 90 (report.stet).
 - **No better swaps are missed.** No set of pairs that passes rule 3 would leave you more marks. So if one exchange takes a map from under 90 to a perfect shape, one pair is reported and the score is 90. No claim says which set wins a tie (swaps.stet, report.stet).
 - **The caravan.** It has exactly one leg for each landmark, and finds that landmark if and only if it's within 250 m of some point of the leg. Each leg starts where the last one stopped, and is the step between their marks on your map. Their order, where each turns off and stops, and when its outcome is shown are only tested (caravan.stet).
-- **Habits.** Working them out never panics, whatever numbers the stored journal holds. What they say is only tested (journal.stet).
+- **Habits.** Working them out, and counting strays, never panics, whatever numbers the stored journal holds. What they say is only tested (journal.stet).
 
-The claims define the marks, an exchange and coming into sight for themselves, in `deserved_marks`, `put_right` and `passes_within_250`, so a slip in the code can't change their meaning too. They stop at the report's whole numbers, and say nothing of what the page passes in or shows.
+The claims define the marks, an exchange, a reading that passes and coming into sight for themselves, in `deserved_marks`, `put_right`, `passes` and `passes_within_250`, so a slip in the code can't change their meaning too. `passes` does use the code's fit, which has its own proof. They stop at the report's whole numbers, and say nothing of what the page passes in or shows.
 
 ## What's only tested
 
@@ -73,7 +77,8 @@ The claims define the marks, an exchange and coming into sight for themselves, i
 - **Mirror images.** On every plain, the east-west mirror image gets under 100 for shape.
 - **Real maps.** That a landmark lands where it's pressed, that a turned map is still near enough for full marks once it's rounded, that the pair which is named is the one that was swapped, and that merely rough maps aren't accused of swaps, are tried on samples.
 - **The caravan's picture.** Rules 7 and 8 are tried on the layouts of rough, shifted, heaped and wild maps, on six sizes of canvas. Page tests read the pixels of two such journeys.
-- **All that uses floating point or the browser:** the shift, turn, size and mistakes that are shown, the wording, the grid, the caravan's trail, the journal, which landmark a press takes and where a drag carries it, the other controls and the drawings. Page tests play whole rounds, and read back the figures and sample pixels.
+- **The strays' picture.** Rule 12 is tried on the layouts of maps with near, far and heaped guesses, on the same six canvases. Page tests read the pixels of a stray, a sign and a label.
+- **All that uses floating point or the browser:** the shift, turn, size, mistakes and strays' distances that are shown, the bars, the wording and the costs that it gives, the grid, the caravan's trail, the journal, which landmark a press takes and where a drag carries it, the other controls and the drawings. Page tests play whole rounds, and read back the figures and sample pixels.
 
 Outside scoring, an index, a sum or a range that the compiler can't prove safe is checked at run time.
 
