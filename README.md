@@ -12,6 +12,7 @@ It's written in Stet, whose pages are experimental. It has been tried only in Ch
 
 - Choose 5, 7 or 9 landmarks, and climb the lookout. The storm waits while the tab is hidden.
 - Click or tap the map to place the landmark that's asked for, or choose or drag another from the tray. Drag a placed one to move it, and press Escape to abandon a drag. On the map, the arrow keys aim, Shift makes them finer, and Enter places.
+- Once they're all down, you can move the whole map. Drag bare paper or press the arrow keys to slide it, and press "Turn left" or "Turn right" to turn it.
 - Step through the report. The grid and the caravan have sliders to wind them back.
 - Share copies a link to the same plain and level. Journal has your last 50 maps, which stay in this browser, and says how the latest ten that resembled their plains tend to lean, and which kinds of landmark strayed in them.
 
@@ -34,7 +35,11 @@ It's written in Stet, whose pages are experimental. It has been tried only in Ch
    - Its pairs meet rule 3's 10 marks, third, 60 and margin for leaving one more out, as if the strays were on neither the plain nor the map.
 10. **No passing reading has more marks than the one that's reported.** A reading's marks are its shape, less 15 for each stray and 10 for each pair. So looking for strays never lowers a score, and a map that's only shifted, turned or scaled gets 100, with no strays or swaps. In a tie, fewer strays win, and then no pairs beats some. Past that either may be named, but the same map always reads the same way.
 11. **A stray has no part in the others' fit or marks.** Shift, Turn, Size, Swaps, Mistakes, the grid, the warning about mere chance and the journal's habits come from the kept landmarks alone. So do those steps' squared errors, which share the bars with the strays' squared distances. The costs under Swaps, Strays and Mistakes add up to the marks lost. "As drawn" and the caravan use every landmark, where it was placed.
-12. **The Strays step joins each stray to its true place, and labels the whole of its distance.** If the fit carries a stray out of view, a sign at the edge points to it. So does a sign beside the key or the other stray, if it lands on one of those. On Strays and Mistakes a stray is dark, with a dashed line, and Mistakes labels only the kept landmarks.
+12. **The Strays step joins each stray to its true place, and labels the whole of its distance.** If the fit carries a stray out of view, a sign at the edge points to it. So does a sign beside the key or the other stray, if it lands on one of those. On Strays and Mistakes a stray is dark, with a dashed line, and Mistakes labels only the kept landmarks. In the key, "Your map" has a pale dot with an outline and "Stray" a dark one, like their tokens.
+13. **The whole map can be moved once every landmark is placed, and none is chosen in the tray.** A hint then says so. Dragging bare paper slides all the landmarks with the pointer, and they settle when it's let go. Escape abandons the drag, as does letting go away from the canvas. An arrow key slides them 50 m, or 10 m with Shift. A button turns them 2° about the average of their places, and right is clockwise. During any drag the buttons are disabled, and the keys slide nothing. Placing or dragging one landmark moves no other.
+14. **Sliding or turning never carries a landmark's center off the canvas.** A slide stops for all of them when the first reaches an edge, and can go on along that edge. A turn that has no room isn't made, and a message says why. A landmark that a narrowed window already hides can be brought back, but goes no farther out.
+15. **Sliding or turning never bends the map.** A slide moves every landmark by the same whole meters. Turns are rounded to the meter, but the rounding doesn't add up, so as many presses the other way put the map back exactly.
+16. **The report, the caravan and the journal use the map as it stands when it's compared.** That's what "as drawn" and "as placed" mean above. A drag that hasn't been let go is no part of it.
 
 The grid's summary names the quarter whose area changed most, unless all four changed alike. One that is folded over counts as 0%. Turns that are scattered round the compass aren't a habit.
 
