@@ -9,6 +9,9 @@ import ./figures
 import ./rect { Rect }
 
 pub const ink: Literal = "#6b4630"
+pub const token_color: Literal = "#fde9bd"
+
+pub data KeyEntry { meaning: Literal, color: Literal, edge: Literal? = none }
 
 pub fn draw_paper(pen: Pen, camera: Camera) {
   pen.fill_style = brush.wash(pen, 0.0, camera.height, ["#e9d2a2", "#dcbd87"])
@@ -67,7 +70,7 @@ fn draw_scale_bar(pen: Pen, camera: Camera) {
 pub fn draw_token(pen: Pen, camera: Camera, landmark: Landmark, place: Point, edge: Str = ink) {
   (at, radius) = (camera.show(place), camera.token_radius())
   disc(pen, at + Point(1.0, 3.0), radius + 1.0, "#4a2c2233")
-  disc(pen, at, radius, "#fde9bd")
+  disc(pen, at, radius, token_color)
   ring(pen, at, radius, edge, if edge == ink { 2.0 } else { 4.0 })
   draw_emblem(pen, landmark, at, radius)
 }
@@ -89,14 +92,15 @@ pub fn key_bounds(camera: Camera, entries: Int) -> Rect {
 }
 
 // Says in the top corner what each color means.
-pub fn draw_key(pen: Pen, camera: Camera, entries: [(Literal, Literal)]) {
+pub fn draw_key(pen: Pen, camera: Camera, entries: [KeyEntry]) {
   size = camera.text_size() * 1.1
-  for i, (color, meaning) in entries {
+  for i, entry in entries {
     at = Point(size * 1.4, size * (1.5 + 1.6 * F64(i)))
-    disc(pen, at, size * 0.42, color)
+    disc(pen, at, size * 0.42, entry.color)
+    if entry.edge is some(edge) { ring(pen, at, size * 0.42, edge, 1.5) }
     brush.caption(
       pen,
-      meaning,
+      entry.meaning,
       at + Point(size * 0.8, 0.0),
       size,
       edge: "transparent",

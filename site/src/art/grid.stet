@@ -6,7 +6,7 @@ import ../rules/sketch { Pin }
 import ../rules/warp { Cell }
 import ./brush { Pen }
 import ./camera { Camera }
-import ./chart
+import ./chart { KeyEntry }
 import ./overlay
 
 const squeezed_color: Literal = "#5b4fc4"
@@ -25,7 +25,7 @@ pub fn paint(pen: Pen, camera: Camera, pins: [Pin], cells: [Cell], blend: F64) {
     )
   }
 
-  chart.draw_key(pen, camera, [(squeezed_color, "Squeezed"), (stretched_color, "Stretched")])
+  chart.draw_key(pen, camera, [KeyEntry { meaning: "Squeezed", color: squeezed_color }, KeyEntry { meaning: "Stretched", color: stretched_color }])
 }
 
 fn draw_cell(pen: Pen, camera: Camera, cell: Cell, blend: F64) {

@@ -8,7 +8,7 @@ import ../rules/report { Alignment, Report }
 import ../rules/sketch { Pin }
 import ./brush { Pen }
 import ./camera { Camera, rim }
-import ./chart
+import ./chart { KeyEntry }
 import ./strays
 
 const truth_color: Literal = "#1f7391"
@@ -53,8 +53,14 @@ pub fn paint(pen: Pen, camera: Camera, report: Report, progress: F64) {
     () => for tether in tethers { tether.label.draw(pen) },
   )
   brush.faded(pen, progress - 5.0, () => draw_distances(pen, camera, report, places))
-  var key: List<(Literal, Literal)> = [(chart.ink, "Your map"), (truth_color, "Truth")]
-  if aside > 0.0 and not tethers.is_empty() { key.push((strays.color, "Stray")) }
+  var key: List<KeyEntry> = [
+    KeyEntry { meaning: "Your map", color: chart.token_color, edge: chart.ink },
+    KeyEntry { meaning: "Truth", color: truth_color },
+  ]
+  if aside > 0.0 and not tethers.is_empty() {
+    key.push(KeyEntry { meaning: "Stray", color: strays.color })
+  }
+
   chart.draw_key(pen, camera, key)
 }
 
