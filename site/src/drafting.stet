@@ -2,8 +2,10 @@
 import page
 import ./art/camera { Camera }
 import ./game
+import ./rules/bounds { Bounds }
 import ./rules/desk { Desk, Grip }
 import ./rules/landmark { Landmark }
+import ./rules/offset { Offset }
 import ./rules/point { Point }
 import ./rules/spot { Spot }
 
@@ -21,6 +23,8 @@ pub live aim: (Landmark, Spot)? = if @next is some(landmark) and @cursor is some
 }
 
 pub live missing_count = @work.sketch.missing(game.country).size
+
+pub live can_move_all = @next is none and @work.grip is none
 
 pub fn clear() {
   @work = Desk {}
@@ -71,11 +75,16 @@ fn locate(event: PointerEvent) -> (Point, F64)? {
   (above.place_on_map(pixel), above.token_radius() * camera.rim / above.radius())
 }
 
+fn canvas_bounds() -> Bounds? {
+  box = try page.rect("#stage")
+  Camera { width: box.width, height: box.height }.bounds()
+}
+
 pub fn press_key(event: KeyEvent) {
   if game.phase is not :mapping or event.alt or event.ctrl or event.meta { return }
   here = @cursor else Spot {}
-  if arrow(event.key) is some(direction) {
-    aim_at(Point.at(here) + direction * (if event.shift { 10.0 } else { 50.0 }))
+  if arrow(event.key, if event.shift { 10 } else { 50 }) is some(step) {
+    if @can_move_all { slide(step) } else { aim_at(Point.at(here) + step.point()) }
   } else if event.key is "Enter" | " " {
     if not event.repeat { place_next(here) }
   } else {
@@ -83,6 +92,10 @@ pub fn press_key(event: KeyEvent) {
   }
 
   event.prevent_default()
+}
+
+fn slide(step: Offset) {
+  if canvas_bounds() is some(bounds) { @work.sketch.slide(step, bounds) }
 }
 
 // The keys go as far as a pointer can.
@@ -99,10 +112,10 @@ fn place_next(at: Spot) {
   @work.place(landmark, at)
 }
 
-table arrow(key: Str) -> Point? {
-  "ArrowLeft"  => Point(-1.0, 0.0)
-  "ArrowRight" => Point(1.0, 0.0)
-  "ArrowUp"    => Point(0.0, 1.0)
-  "ArrowDown"  => Point(0.0, -1.0)
-  else         => none
+table arrow(key: Str, meters: Int) -> Offset? {
+  "ArrowLeft"  | _ => Offset(-meters, 0)
+  "ArrowRight" | _ => Offset(meters, 0)
+  "ArrowUp"    | _ => Offset(0, meters)
+  "ArrowDown"  | _ => Offset(0, -meters)
+  else             => none
 }

@@ -1,10 +1,11 @@
-import test_tabs { css, role, wait }
-import ./play { above, canvas, is_marked, mark, open_map, point_at }
+import test_tabs { BrowserTab, css, role, wait }
+import ./play { above, canvas, is_marked, mark, open_drawn, open_map, point_at }
 
 with test_tabs
 
 const here = Point(300.0, 200.0)
 const there = Point(-400.0, -300.0)
+const exact_map = play.with_well_at(Point(459.0, 373.0))
 
 test "presses during the storm place nothing, and the map starts blank" {
   tab = play.open_game(address: "/?plain=42")
@@ -92,4 +93,49 @@ test "the keys reach past the ring as a pointer does, and stop at the canvas's e
   for _ in 0..6 { tab.press("up") }
   wait(1s)
   expect play.has_token(tab, Point(1164.0, 0.0))
+}
+
+// Compares the map, and returns each step's figure by its name.
+fn compare(tab: BrowserTab) -> Map<Text, Text> {
+  tab.click("Compare with the truth")
+  (names, figures) = (tab.texts(css(".name")), tab.texts(css(".figure")))
+  Map.of_pairs(List.filled_by(names.size, i => (names[i], figures[i])))
+}
+
+test "once all are placed, an arrow key slides them 50 meters, or 10 with Shift" {
+  set_time_limit(120s)
+  tab = open_drawn(exact_map)
+  for key in ["up", "up", "shift+up"] { tab.press(key) }
+  expect compare(tab)["Shift"] == "110 m north"
+}
+
+test "a stray slides with the rest, and is as far out as it was" {
+  set_time_limit(120s)
+  tab = open_drawn(play.forgetful_map)
+  for _ in 0..2 { tab.press("up") }
+  expect compare(tab)["Shift"] == "119 m north"
+  expect tab.texts(css(".marks")) == ["79"]
+  play.show_step(tab, "Strays")
+  expect tab.has_text(role(:tabpanel), "The roofed well is a stray, 1,518 m out")
+}
+
+test "the keys stop sliding at the canvas's edge" {
+  set_time_limit(120s)
+  tab = open_drawn(exact_map)
+  for _ in 0..15 { tab.press("up") }
+
+  // That takes the red tower from 512 meters north to 1,147, in the top row of pixels.
+  expect compare(tab)["Shift"] == "635 m north"
+  expect tab.texts(css(".marks")) == ["100"]
+}
+
+test "the keys slide nothing while one landmark is held, or chosen" {
+  set_time_limit(120s)
+  tab = open_drawn(exact_map)
+  tab.pointer_down()
+  tab.press("up")
+  tab.pointer_up()
+  tab.press_in("Palm, placed", "enter")
+  tab.press("right")
+  expect compare(tab)["As drawn"] == "0 m out"
 }

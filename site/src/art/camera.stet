@@ -1,6 +1,7 @@
 // Where a place on the plain appears on a canvas.
+import ../rules/bounds { Bounds }
 import ../rules/point { Point }
-import ../rules/spot { plain_radius }
+import ../rules/spot { paper_reach, plain_radius }
 
 pub const rim = F64(plain_radius)
 
@@ -50,6 +51,15 @@ pub fn Camera.nearest_in_view(self, place: Point) -> Point {
   Point(place.x.clamp(-corner.x, corner.x), place.y.clamp(-corner.y, corner.y))
 }
 
+// The paper that a map shows, as far as the middles of the canvas's outermost pixels.
+pub fn Camera.bounds(self) -> Bounds {
+  corner = @place_on_map(Point(@width - 0.5, 0.5))
+  Bounds {
+    x: corner.x.floor().to_int_clamped(0, paper_reach),
+    y: corner.y.floor().to_int_clamped(0, paper_reach),
+  }
+}
+
 pub fn Camera.horizon(self) -> F64 { @middle().y - 0.64 * @radius() }
 
 test "north is up, and far things are drawn closer together" {
@@ -59,4 +69,13 @@ test "north is up, and far things are drawn closer together" {
   lookout = Camera { ..above, is_slanted: true }
   (far, near) = (lookout.show(Point(500.0, 500.0)), lookout.show(Point(500.0, -500.0)))
   expect 600.0 < far.x < near.x and far.y < near.y
+}
+
+test "the bounds end just inside the canvas, or where the paper does" (width: u16, height: u16) {
+  above = Camera { width: F64(width) + 1.0, height: F64(height) + 1.0 }
+  Bounds { x, y } = above.bounds()
+  (first, last) = (above.show(Point(F64(-x), F64(y))), above.show(Point(F64(x), F64(-y))))
+  expect first.x >= 0.0 and first.y >= 0.0 and last.x < above.width and last.y < above.height
+  beyond = above.show(Point(F64(-x - 1), F64(y + 1)))
+  expect (beyond.x < 1.0 or x == 5000) and (beyond.y < 1.0 or y == 5000)
 }

@@ -1,5 +1,7 @@
 // The map that the player draws from memory.
+import ./bounds { Bounds }
 import ./landmark { Landmark }
+import ./offset { Offset }
 import ./plain { Plain }
 import ./spot { Spot }
 
@@ -21,6 +23,18 @@ pub spec fn places_only(was: Sketch, now: Sketch, landmark: Landmark, spot: Spot
   now.spots.get(landmark) == spot and every other: Landmark {
     other == landmark or now.spots.get(other) == was.spots.get(other)
   }
+}
+
+// Moves every landmark by as much of the step as they all have room for.
+pub fn Sketch.slide(edit self, step: Offset, bounds: Bounds) {
+  taken = @room_for(step, bounds)
+  for _, edit spot in @spots { spot = Spot { x: spot.x + taken.x, y: spot.y + taken.y } }
+}
+
+fn Sketch.room_for(self, step: Offset, bounds: Bounds) -> Offset {
+  var room = step
+  for _, spot in @spots { room = bounds.shorten(room, spot) }
+  room
 }
 
 pub fn Sketch.missing(self, plain: Plain) -> List<Landmark> {

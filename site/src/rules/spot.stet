@@ -3,7 +3,7 @@ pub const plain_radius = 1000
 
 // A shifted map runs past the plain's rim, so the paper goes this many meters each way. That fills
 // a canvas four times as wide as it's high.
-const paper_reach = 5000
+pub const paper_reach = 5000
 
 pub type Coordinate = Int where -paper_reach <= it <= paper_reach
 
