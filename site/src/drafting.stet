@@ -47,7 +47,7 @@ pub fn press_map(event: PointerEvent) {
 pub fn press_tile(event: PointerEvent, landmark: Landmark) {
   if event.button != 0 { return }
   @work.chosen = landmark
-  @work.hold(Grip { pointer: event.id, landmark })
+  @work.hold(Grip { pointer: event.id, load: :one(landmark, Point {}, none) })
 }
 
 pub fn move(event: PointerEvent) {
@@ -60,7 +60,9 @@ pub fn move(event: PointerEvent) {
   }
 }
 
-pub fn release(event: PointerEvent) { @work.release(event.id) }
+pub fn release(event: PointerEvent) {
+  if canvas_bounds() is some(bounds) { @work.release(event.id, bounds) }
+}
 
 pub fn cancel_drag() { @work.grip = none }
 

@@ -6,6 +6,7 @@ with test_tabs
 const here = Point(300.0, 200.0)
 const there = Point(-400.0, -300.0)
 const exact_map = play.with_well_at(Point(459.0, 373.0))
+const shifted_map = exact_map.map(place => place - Point(300.0, 0.0))
 
 test "presses during the storm place nothing, and the map starts blank" {
   tab = play.open_game(address: "/?plain=42")
@@ -138,4 +139,54 @@ test "the keys slide nothing while one landmark is held, or chosen" {
   tab.press_in("Palm, placed", "enter")
   tab.press("right")
   expect compare(tab)["As drawn"] == "0 m out"
+}
+
+fn shows(tab: BrowserTab, map: [Point]) -> Bool {
+  wait(250ms)
+  map.all(place => play.has_token(tab, place))
+}
+
+fn drag_paper_east(tab: BrowserTab) {
+  point_at(tab, Point(0.0, 100.0))
+  tab.pointer_down()
+  point_at(tab, Point(300.0, 100.0))
+}
+
+test "dragging bare paper slides the map, and the report, caravan and journal use it so" {
+  set_time_limit(120s)
+  tab = open_drawn(shifted_map)
+  drag_paper_east(tab)
+  expect shows(tab, exact_map) and not is_marked(tab, shifted_map[0])
+  tab.pointer_up()
+  figures = compare(tab)
+  expect figures["Shift"] == "None" and figures["Caravan"] == "Finds 5 of 5"
+  tab.click("Journal")
+  expect tab.texts(css("tbody tr", showing: "Scout")) == ["42 Scout 100 5 of 5"]
+}
+
+test "Escape, or letting go over the tray, abandons a slide, and a click slides nothing" {
+  set_time_limit(120s)
+  tab = open_drawn(shifted_map)
+  drag_paper_east(tab)
+  tab.press("escape")
+  point_at(tab, here)
+  tab.pointer_up()
+  expect shows(tab, shifted_map)
+  drag_paper_east(tab)
+  tab.hover("Palm, placed")
+  tab.pointer_up()
+  expect shows(tab, shifted_map)
+  mark(tab, Point(0.0, 100.0))
+  figures = compare(tab)
+  expect figures["Shift"] == "300 m west" and figures["Caravan"] == "Finds 2 of 5"
+}
+
+test "a drag stops sliding at the canvas's edge" {
+  set_time_limit(120s)
+  tab = open_drawn(exact_map)
+  drag_paper_east(tab)
+  point_at(tab, Point(1200.0, 100.0))
+  expect shows(tab, exact_map[1..].map(place => place + Point(803.0, 0.0)))
+  tab.pointer_up()
+  expect compare(tab)["Shift"] == "803 m east"
 }

@@ -25,7 +25,10 @@ pub fn paint(pen: Pen, camera: Camera, pins: [Pin], cells: [Cell], blend: F64) {
     )
   }
 
-  chart.draw_key(pen, camera, [KeyEntry { meaning: "Squeezed", color: squeezed_color }, KeyEntry { meaning: "Stretched", color: stretched_color }])
+  chart.draw_key(pen, camera, [
+    KeyEntry { meaning: "Squeezed", color: squeezed_color },
+    KeyEntry { meaning: "Stretched", color: stretched_color },
+  ])
 }
 
 fn draw_cell(pen: Pen, camera: Camera, cell: Cell, blend: F64) {

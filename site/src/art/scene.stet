@@ -80,8 +80,8 @@ fn paint_day(pen: Pen, camera: Camera, sites: [(Landmark, Point)], advance: F64,
 
 fn paint_map(pen: Pen, camera: Camera, desk: Desk, aim: (Landmark, Spot)?) {
   chart.draw_paper(pen, camera)
-  for landmark, spot in desk.preview().spots {
-    is_active = desk.chosen == landmark or desk.grip?.landmark == landmark
+  for landmark, spot in desk.preview(camera.bounds()).spots {
+    is_active = desk.chosen == landmark or desk.is_holding(landmark)
     edge: Str = if is_active { "#e0891b" } else { chart.ink }
     chart.draw_token(pen, camera, landmark, Point.at(spot), edge: edge)
   }

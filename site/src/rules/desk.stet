@@ -1,14 +1,21 @@
 // A map while it's being drawn. A drag changes the map only when it's let go, so one that is
 // interrupted leaves nothing behind.
+import ./bounds { Bounds }
 import ./landmark { Landmark }
+import ./offset { Offset }
 import ./plain { Plain }
 import ./point { Point }
 import ./sketch { Sketch }
 import ./spot { Spot }
 
-// A landmark that a pointer is holding. `offset` keeps it from jumping when it's taken by its edge,
-// and `spot` is none while the pointer is away from the map.
-pub data Grip { pointer: Int, landmark: Landmark, offset: Point = Point {}, spot: Spot? = none }
+// What a pointer is holding: one landmark, or the whole map by its paper. `offset` keeps a landmark
+// from jumping when it's taken by its edge. `spot` and `step` are none while the pointer is away
+// from the map.
+pub type Load =
+  | one(landmark: Landmark, offset: Point, spot: Spot?)
+  | paper(from: Point, step: Offset?)
+
+pub data Grip { pointer: Int, load: Load }
 
 pub data Desk { sketch: Sketch = Sketch {}, chosen: Landmark? = none, grip: Grip? = none }
 
@@ -24,14 +31,17 @@ pub fn Desk.landmark_at(self, place: Point, reach: F64) -> (Landmark, Spot)? {
   if place.distance_to(Point.at(nearest.1)) <= reach { nearest } else { none }
 }
 
-// Takes hold of the landmark that is under the pointer, or else of the next one to place.
+// Takes hold of the landmark that is under the pointer, or else of the next one to place. If
+// there's none to place, it takes the paper.
 pub fn Desk.press(edit self, plain: Plain, pointer: Int, place: Point, reach: F64) {
   claim identical(@sketch, old @sketch)
 
   if @landmark_at(place, reach) is some((landmark, spot)) {
-    @hold(Grip { pointer, landmark, offset: Point.at(spot) - place, spot })
+    @hold(Grip { pointer, load: :one(landmark, Point.at(spot) - place, spot) })
   } else if @next(plain) is some(landmark) {
-    @hold(Grip { pointer, landmark, spot: place.nearest_spot() })
+    @hold(Grip { pointer, load: :one(landmark, Point {}, place.nearest_spot()) })
+  } else {
+    @hold(Grip { pointer, load: :paper(place, Offset(0, 0)) })
   }
 }
 
@@ -42,18 +52,30 @@ pub fn Desk.hold(edit self, grip: Grip) {
   if @grip is none or @grip?.pointer == grip.pointer { @grip = grip }
 }
 
+pub fn Desk.is_holding(self, landmark: Landmark) -> Bool {
+  @grip?.load is some(:one(held, _, _)) and held == landmark
+}
+
 pub fn Desk.drag(edit self, pointer: Int, place: Point?) {
   claim identical(@sketch, old @sketch)
 
   if edit @grip is some(grip) and grip.pointer == pointer {
-    grip.spot = if place is some(at) { (at + grip.offset).nearest_spot() } else { none }
+    grip.load = match grip.load {
+      :one(landmark, offset, _) =>
+        :one(landmark, offset, place.map(at => at + offset)?.nearest_spot())
+      :paper(from, _) => :paper(from, place.map(at => Offset.nearest(at - from)))
+    }
   }
 }
 
 // Puts down what this pointer is holding over the map, and moves nothing else.
-pub fn Desk.release(edit self, pointer: Int) {
-  claim if old @grip is some(held) and held.pointer == pointer and held.spot is some(at) {
-    sketch.places_only(old @sketch, @sketch, held.landmark, at)
+pub fn Desk.release(edit self, pointer: Int, bounds: Bounds) {
+  claim if old @grip is some(held) and held.pointer == pointer {
+    match held.load {
+      :one(landmark, _, some(at)) => sketch.places_only(old @sketch, @sketch, landmark, at)
+      :paper(_, some(_)) => sketch.moves_alike(old @sketch, @sketch)
+      else => identical(@sketch, old @sketch)
+    }
   } else {
     identical(@sketch, old @sketch)
   }
@@ -61,7 +83,10 @@ pub fn Desk.release(edit self, pointer: Int) {
   grip = @grip else return
   if grip.pointer != pointer { return }
   @grip = none
-  if grip.spot is some(spot) { @place(grip.landmark, spot) }
+  match grip.load {
+    :one(landmark, _, spot) => if spot is some(at) { @place(landmark, at) }
+    :paper(_, step) => if step is some(moved) { @sketch.slide(moved, bounds) }
+  }
 }
 
 pub fn Desk.place(edit self, landmark: Landmark, spot: Spot) {
@@ -72,8 +97,8 @@ pub fn Desk.place(edit self, landmark: Landmark, spot: Spot) {
 }
 
 // The map as it would be if the drag ended now.
-pub fn Desk.preview(self) -> Sketch {
-  var shown = @sketch
-  if @grip is some(grip) and grip.spot is some(spot) { shown.place(grip.landmark, spot) }
-  shown
+pub fn Desk.preview(self, bounds: Bounds) -> Sketch {
+  var ended = copy self
+  if @grip is some(grip) { ended.release(grip.pointer, bounds) }
+  ended.sketch
 }

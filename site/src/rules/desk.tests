@@ -1,3 +1,4 @@
+import ./maps { desktop }
 import ./plain { Level, PlainNumber }
 import ./report
 
@@ -10,7 +11,7 @@ const country = Plain(42, :scout)
 fn desk_with_a_well() -> Desk {
   var desk = Desk {}
   desk.press(country, 1, Point(100.0, 0.0), 50.0)
-  desk.release(1)
+  desk.release(1, desktop)
   desk
 }
 
@@ -25,8 +26,8 @@ test "a landmark that is taken by its edge moves as far as the pointer does" {
   desk.press(country, 1, Point(130.0, 0.0), 50.0)
   desk.drag(1, Point(130.0, 200.0))
   expect desk.sketch == desk_with_a_well().sketch
-  expect desk.preview().spots.values() == [Spot { x: 100, y: 200 }]
-  desk.release(1)
+  expect desk.preview(desktop).spots.values() == [Spot { x: 100, y: 200 }]
+  desk.release(1, desktop)
   expect desk.sketch.spots.values() == [Spot { x: 100, y: 200 }]
 }
 
@@ -34,7 +35,7 @@ test "a landmark that is let go away from the map goes back" {
   var desk = desk_with_a_well()
   desk.press(country, 1, Point(100.0, 0.0), 50.0)
   desk.drag(1, none)
-  desk.release(1)
+  desk.release(1, desktop)
   expect desk == desk_with_a_well()
 }
 
@@ -43,9 +44,9 @@ test "a second finger can't take, move or drop anything" {
   desk.press(country, 1, Point(100.0, 0.0), 50.0)
   desk.press(country, 2, Point(-500.0, 0.0), 50.0)
   desk.drag(2, Point(-600.0, 0.0))
-  desk.release(2)
+  desk.release(2, desktop)
   expect desk.sketch.spots.is_empty()
-  desk.release(1)
+  desk.release(1, desktop)
   expect desk == desk_with_a_well()
 }
 
@@ -58,7 +59,7 @@ test "a landmark lands where it's pressed or dragged, anywhere on the paper" (
   var desk = Desk {}
   desk.press(country, 1, if is_dragged { Point {} } else { place }, 50.0)
   if is_dragged { desk.drag(1, place) }
-  desk.release(1)
+  desk.release(1, desktop)
   expect desk.sketch.spots.values().map(spot => Point.at(spot)) == [place]
 }
 
@@ -72,8 +73,44 @@ test "pressing out any turned and shifted copy of a plain earns full marks" (
   var desk = Desk {}
   for _, spot in truth.sites {
     desk.press(truth, 1, Point.at(spot).turned(F64(number)) + Point(F64(east), F64(north)), 50.0)
-    desk.release(1)
+    desk.release(1, desktop)
   }
 
   expect report.score(truth, desk.sketch)?.marks == 100
+}
+
+fn finished(east: Int = 0) -> Desk {
+  var desk = Desk {}
+  for landmark, spot in country.sites { desk.place(landmark, Spot { ..spot, x: spot.x + east }) }
+  desk
+}
+
+test "a dragged map waits at the edge, and follows the pointer again when it comes back" {
+  var desk = finished()
+  desk.press(country, 1, Point(0.0, 100.0), 50.0)
+  desk.drag(1, Point(1200.0, 100.0))
+  expect desk.preview(desktop) == finished(east: 1262 - 459).sketch
+  desk.drag(1, Point(299.6, 100.4))
+  desk.release(1, desktop)
+  expect desk == finished(east: 300)
+}
+
+test "a dragged map settles on the canvas as it is then, though that has shrunk" {
+  var desk = finished()
+  desk.press(country, 1, Point(0.0, 100.0), 50.0)
+  desk.drag(1, Point(800.0, 100.0))
+  desk.release(1, Bounds { ..desktop, x: 1147 })
+  expect desk == finished(east: 1147 - 459)
+}
+
+test "of a finger on the paper and one on a landmark, only the first moves anything" {
+  (paper, well) = (Point(0.0, 100.0), Point(459.0, 373.0))
+  places = each([paper, well], [well, paper])
+  var desk = finished(), expected = finished(east: if places[0] == paper { 300 } else { 0 })
+  expected.place(:roofed_well, Spot { x: 759, y: 373 })
+  for finger, place in places { desk.press(country, finger, place, 50.0) }
+  desk.drag(0, places[0] + Point(300.0, 0.0))
+  desk.drag(1, Point(-900.0, -900.0))
+  for finger in [1, 0] { desk.release(finger, desktop) }
+  expect desk == expected
 }

@@ -1,5 +1,6 @@
 // Maps for the tests of the rules.
 import random
+import ./bounds { Bounds }
 import ./landmark { Landmark }
 import ./plain { Level, Plain }
 import ./point { Point }
@@ -7,6 +8,9 @@ import ./report { Report }
 import ./sketch { Pin, Sketch }
 import ./spot { Spot }
 import ./swaps { Swap }
+
+// The paper that shows in a window of the usual size.
+pub const desktop = Bounds { x: 1262, y: 1147 }
 
 // A cross whose arms are 500 meters long: its middle, and then east, north, west and south.
 pub const cross: List<(Int, Int)> = [(0, 0), (500, 0), (0, 500), (-500, 0), (0, -500)]

@@ -9,6 +9,10 @@ pub fn Offset.new(x: Int, y: Int) -> Offset { Offset { x, y } }
 pub fn Offset.at(spot: Spot) -> Offset { Offset(spot.x, spot.y) }
 pub fn Offset.point(self) -> Point { Point(F64(@x), F64(@y)) }
 
+pub fn Offset.nearest(step: Point) -> Offset {
+  Offset(step.x.round().to_int_clamped(), step.y.round().to_int_clamped())
+}
+
 pub fn Offset.plus(self, other: Offset) -> Offset { Offset(@x + other.x, @y + other.y) }
 pub fn Offset.minus(self, other: Offset) -> Offset { Offset(@x - other.x, @y - other.y) }
 pub fn Offset.dot(self, other: Offset) -> Int { @x * other.x + @y * other.y }

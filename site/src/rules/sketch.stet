@@ -27,6 +27,8 @@ pub spec fn places_only(was: Sketch, now: Sketch, landmark: Landmark, spot: Spot
 
 // Moves every landmark by as much of the step as they all have room for.
 pub fn Sketch.slide(edit self, step: Offset, bounds: Bounds) {
+  claim moves_alike(old self, self)
+
   taken = @room_for(step, bounds)
   for _, edit spot in @spots { spot = Spot { x: spot.x + taken.x, y: spot.y + taken.y } }
 }
@@ -35,6 +37,21 @@ fn Sketch.room_for(self, step: Offset, bounds: Bounds) -> Offset {
   var room = step
   for _, spot in @spots { room = bounds.shorten(room, spot) }
   room
+}
+
+// The same landmarks are on the map, and they've all taken the same step.
+pub spec fn moves_alike(was: Sketch, now: Sketch) -> Bool {
+  any step: Offset { moves_by(was, now, step) }
+}
+
+spec fn moves_by(was: Sketch, now: Sketch, step: Offset) -> Bool {
+  every landmark: Landmark {
+    match (was.spots.get(landmark), now.spots.get(landmark)) {
+      (some(from), some(to)) => to.x == from.x + step.x and to.y == from.y + step.y
+      (none, none) => true
+      else => false
+    }
+  }
 }
 
 pub fn Sketch.missing(self, plain: Plain) -> List<Landmark> {

@@ -1,3 +1,5 @@
+import ./maps { desktop }
+
 test "a map can't be scored until its last landmark is placed" (level: plain.Level) {
   country = Plain(1, level)
   var sketch = Sketch {}
@@ -19,8 +21,6 @@ test "placing one landmark five times isn't placing five landmarks" {
   expect sketch.spots.values() == [Spot { x: 5 }]
   expect sketch.pins(country) is none
 }
-
-const desktop = Bounds { x: 1262, y: 1147 }
 
 fn sketch_of(places: [(Int, Int)]) -> Sketch {
   var sketch = Sketch {}
