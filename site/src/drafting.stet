@@ -7,12 +7,17 @@ import ./rules/desk { Desk, Grip }
 import ./rules/landmark { Landmark }
 import ./rules/offset { Offset }
 import ./rules/point { Point }
+import ./rules/sketch { Sketch }
 import ./rules/spot { Spot }
 
 pub var work = Desk {}
 
 // Where the mouse or the arrow keys would put the next landmark.
 var cursor: Spot? = none
+
+// The map as it was when it last had no room to turn.
+var cramped: Sketch? = none
+pub live is_cramped = @cramped == @work.sketch
 
 pub live next = @work.next(game.country)
 
@@ -29,6 +34,7 @@ pub live can_move_all = @next is none and @work.grip is none
 pub fn clear() {
   @work = Desk {}
   @cursor = none
+  @cramped = none
 }
 
 pub fn choose_by_keyboard(landmark: Landmark) {
@@ -98,6 +104,12 @@ pub fn press_key(event: KeyEvent) {
 
 fn slide(step: Offset) {
   if canvas_bounds() is some(bounds) { @work.sketch.slide(step, bounds) }
+}
+
+// The turn is counterclockwise.
+pub fn turn(degrees: F64) {
+  bounds = canvas_bounds() else return
+  @cramped = if @work.sketch.turn(degrees, bounds) { none } else { @work.sketch }
 }
 
 // The keys go as far as a pointer can.

@@ -1,5 +1,6 @@
 import test_tabs { BrowserTab, css, role, wait }
 import ./play { above, canvas, is_marked, mark, open_drawn, open_map, point_at }
+import ./rules/plain { Plain }
 
 with test_tabs
 
@@ -189,4 +190,98 @@ test "a drag stops sliding at the canvas's edge" {
   expect shows(tab, exact_map[1..].map(place => place + Point(803.0, 0.0)))
   tab.pointer_up()
   expect compare(tab)["Shift"] == "803 m east"
+}
+
+const turns: List<Text> = ["Turn left", "Turn right"]
+const hint = "Drag bare paper to move the whole map."
+
+test "Turn right turns the map clockwise about its middle" {
+  set_time_limit(120s)
+  tab = open_drawn(exact_map)
+  for _ in 0..5 { tab.click("Turn right") }
+  expect shows(tab, [Point(525.0, 290.0)])
+  figures = compare(tab)
+  expect figures["Turn"] == "10° clockwise" and figures["Shift"] == "None"
+}
+
+test "Turn left turns it counterclockwise" {
+  set_time_limit(120s)
+  tab = open_drawn(exact_map)
+  for _ in 0..3 { tab.click("Turn left") }
+  expect compare(tab)["Turn"] == "6° counterclockwise"
+}
+
+test "a turn that has no room isn't made, and the hint says so until the map is moved" {
+  set_time_limit(120s)
+  tab = open_drawn(exact_map)
+  drag_paper_east(tab)
+  point_at(tab, Point(1200.0, 100.0))
+  tab.pointer_up()
+  tab.click("Turn right")
+  expect tab.is_visible("No room to turn. Slide the map away from the edge.")
+  tab.press_in(canvas(), "left")
+  expect tab.is_visible(hint)
+  tab.click("Turn right")
+  expect compare(tab)["Turn"] == "2° clockwise"
+}
+
+test "the map can't be turned during any drag" {
+  set_time_limit(120s)
+  tab = open_drawn(exact_map)
+  for place in [there, exact_map[0]] {
+    point_at(tab, place)
+    tab.pointer_down()
+    expect turns.all(button => tab.is_disabled(button))
+    tab.pointer_up()
+    expect turns.all(button => tab.is_enabled(button))
+  }
+}
+
+test "while a landmark is missing or chosen, only that one moves" {
+  set_time_limit(120s)
+  tab = open_drawn(exact_map[..4])
+  expect turns.all(button => tab.is_disabled(button)) and not tab.is_visible(hint)
+  for _ in 0..4 { tab.press("up") }
+  expect is_marked(tab, Point(0.0, 200.0))
+  drag_paper_east(tab)
+  point_at(tab, exact_map[4])
+  tab.pointer_up()
+  expect shows(tab, exact_map) and tab.is_visible(hint)
+  tab.click("Palm, placed")
+  expect turns.all(button => tab.is_disabled(button)) and not tab.is_visible(hint)
+  mark(tab, Point(-500.0, -400.0))
+  expect shows(tab, exact_map[..3] + [Point(-500.0, -400.0), exact_map[4]])
+  expect not is_marked(tab, exact_map[3])
+  tab.click("Turn left")
+  expect not shows(tab, [exact_map[2]])
+  tab.click("Turn right")
+  expect shows(tab, [exact_map[2]])
+}
+
+test "on a phone, the buttons are in view, and a finger slides the map and not the page" {
+  set_time_limit(120s)
+  tab = play.open_game(address: "/?plain=42&level=navigator")
+  tab.resize(390, 844)
+  tab.click("Climb the lookout")
+  wait(13s)
+  phone = Camera { width: 390.0, height: 390.0 }
+  for _, spot in Plain(42, :navigator).sites {
+    pixel = phone.show(Point.at(spot))
+    tab.finger_down(canvas(), pixel.x, pixel.y)
+    tab.finger_up()
+  }
+
+  // The main button sticks to the bottom of the window, where it could cover the others.
+  main = tab.bounding_box("Compare with the truth")
+  expect main.y + main.height <= 844.0
+  for box in turns.map(button => tab.bounding_box(button)) {
+    expect phone.height <= box.y and box.y + box.height <= main.y
+  }
+
+  (from, to) = (phone.show(Point(1000.0, -1000.0)), phone.show(Point(1000.0, -800.0)))
+  tab.finger_down(canvas(), from.x, from.y)
+  tab.finger_move(canvas(), to.x, to.y)
+  tab.finger_up()
+  expect tab.bounding_box(canvas()).y == 0.0 and tab.bounding_box("Compare with the truth") == main
+  expect compare(tab)["Shift"] == "200 m north"
 }

@@ -5,6 +5,11 @@
 .placed::after { content: "✓"; position: absolute; top: 0.1rem; right: 0.4rem; color: var(--gold) }
 b { color: var(--gold) }
 
+.turns { display: flex; gap: 0.5rem }
+
+/* Quick taps turn the map, and don't zoom the page. */
+.turns button { flex: 1; background: var(--raised); touch-action: manipulation }
+
 @media (max-width: 860px) {
   .tray { grid-template-columns: repeat(5, 1fr); gap: 0.3rem; --emblem-size: 2.5rem }
   .tile { font-size: 0.7rem; align-content: start }

@@ -1,7 +1,10 @@
+import icons { Icon }
 import ../drafting
 import ../game
 import ../rules/landmark { Landmark }
 import ./emblem { Emblem }
+
+const turn_degrees = 2.0
 
 pub view Tray() {
   <h2>"Draw what you saw"</h2>
@@ -15,6 +18,23 @@ pub view Tray() {
   <div class="tray" role="group" aria-label="Landmarks">
     for landmark in game.country.sites.keys() { <Tile landmark={landmark}/> }
   </div>
+  <div class="turns">
+    <button disabled={not drafting.can_move_all} on.click={drafting.turn(turn_degrees)}>
+      <Icon name={icons.rotate_ccw}/>"Turn left"
+    </button>
+    <button disabled={not drafting.can_move_all} on.click={drafting.turn(-turn_degrees)}>
+      <Icon name={icons.rotate_cw}/>"Turn right"
+    </button>
+  </div>
+  if drafting.next is none {
+    <p class="hint" aria-live="polite">
+      if drafting.is_cramped {
+        "No room to turn. Slide the map away from the edge."
+      } else {
+        "Drag bare paper to move the whole map."
+      }
+    </p>
+  }
   <div class="onward">
     <button class="primary large" disabled={drafting.missing_count > 0} on.click={game.finish()}>
       if drafting.missing_count > 0 {
@@ -28,7 +48,11 @@ pub view Tray() {
     "The ring is the ring of stones, and the tent was nearest to you. Choose the landmarks in any order."
   </p>
   <p class="hint wide-only">
-    "On the map, the arrow keys aim, Shift makes them finer, and Enter places."
+    if drafting.next is none {
+      "On the map, the arrow keys slide all the landmarks, and Shift makes them finer."
+    } else {
+      "On the map, the arrow keys aim, Shift makes them finer, and Enter places."
+    }
   </p>
 }
 

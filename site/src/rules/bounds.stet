@@ -10,6 +10,11 @@ pub fn Bounds.shorten(self, step: Offset, from: Spot) -> Offset {
   Offset(shortened(step.x, from.x, @x), shortened(step.y, from.y, @y))
 }
 
+pub fn Bounds.allows(self, from: Spot, to: Spot) -> Bool {
+  step = Offset.at(to).minus(Offset.at(from))
+  @shorten(step, from) == step
+}
+
 fn shortened(step: Int, from: Coordinate, edge: Coordinate) -> Int {
   step.clamp(min(-edge - from, 0), max(edge - from, 0))
 }

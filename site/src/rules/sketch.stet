@@ -3,10 +3,16 @@ import ./bounds { Bounds }
 import ./landmark { Landmark }
 import ./offset { Offset }
 import ./plain { Plain }
+import ./point { Point }
 import ./spot { Spot }
 
-// A landmark is a key here, so it can't be on the map twice.
-pub data Sketch { spots: Map<Landmark, Spot> = Map() }
+pub data Sketch {
+  // A landmark is a key here, so it can't be on the map twice.
+  spots: Map<Landmark, Spot> = Map(),
+  // What the last turn rounded off each spot. The next adds it back, or many turns would bend the
+  // map enough to cost marks.
+  remainders: Map<Landmark, Point> = Map(),
+}
 
 // One landmark of a finished map: where it really stands, and where the player drew it.
 pub data Pin { landmark: Landmark, truth: Spot, drawn: Spot }
@@ -16,6 +22,7 @@ pub fn Sketch.place(edit self, landmark: Landmark, spot: Spot) {
   claim places_only(old self, self, landmark, spot)
 
   @spots[landmark] = spot
+  @remainders.swap_remove(landmark)
 }
 
 // The landmark is now at that spot, and every other is as it was.
@@ -52,6 +59,26 @@ spec fn moves_by(was: Sketch, now: Sketch, step: Offset) -> Bool {
       else => false
     }
   }
+}
+
+// Turns the landmarks counterclockwise about their middle, or returns false if one has no room to.
+pub fn Sketch.turn(edit self, degrees: F64, bounds: Bounds) -> Bool {
+  var middle = Point {}, turned = Sketch {}
+  for landmark, spot in @spots { middle += @unrounded(landmark, spot) / F64(@spots.size) }
+  for landmark, from in @spots {
+    place = middle + (@unrounded(landmark, from) - middle).turned(degrees.to_radians())
+    to = place.nearest_spot() else return false
+    if not bounds.allows(from, to) { return false }
+    turned.spots[landmark] = to
+    turned.remainders[landmark] = place - Point.at(to)
+  }
+
+  self = turned
+  true
+}
+
+fn Sketch.unrounded(self, landmark: Landmark, spot: Spot) -> Point {
+  Point.at(spot) + (@remainders.get(landmark) else Point {})
 }
 
 pub fn Sketch.missing(self, plain: Plain) -> List<Landmark> {

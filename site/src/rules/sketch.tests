@@ -1,4 +1,5 @@
 import ./maps { desktop }
+import ./report
 
 test "a map can't be scored until its last landmark is placed" (level: plain.Level) {
   country = Plain(1, level)
@@ -42,4 +43,50 @@ test "a landmark that a narrowed window hides can be slid back, but no farther o
   expect sketch == sketch_of([(0, 50), (2000, 50)])
   sketch.slide(Offset(-50, 0), desktop)
   expect sketch == sketch_of([(-50, 50), (1950, 50)])
+}
+
+test "a map turns about the average of its places" {
+  var sketch = sketch_of([(400, 200), (0, 200), (-100, 200)])
+  expect sketch.turn(90.0, desktop)
+  expect sketch.spots == sketch_of([(100, 500), (100, 100), (100, 0)]).spots
+}
+
+test "five turns to the right take plain 42's roofed well to (525, 290)" {
+  var sketch = Sketch { spots: Plain(42, :scout).sites }
+  for _ in 0..5 { expect sketch.turn(-2.0, desktop) }
+  expect sketch.spots[:roofed_well] == Spot { x: 525, y: 290 }
+}
+
+test "a turn is refused only if it would take a landmark past the edge" {
+  (x, has_room) = each((1245, true), (1246, false))
+  before = sketch_of([(x, 500), (x, -500)])
+  var sketch = copy before
+  expect sketch.turn(each(2.0, -2.0), desktop) == has_room
+  expect (sketch == before) == not has_room
+}
+
+test "a landmark that a narrowed window hides can be turned back, but no farther out" {
+  var sketch = sketch_of([(0, -500), (2000, 500)])
+  expect not sketch.turn(-2.0, desktop)
+  expect sketch.turn(2.0, desktop)
+}
+
+type Presses = Int where 0 <= it <= 400
+
+test "however often an exact map is turned and slid, it keeps full marks and can be put back" (
+  number: plain.PlainNumber,
+  level: plain.Level,
+  presses: Presses,
+) {
+  (country, roomy) = (Plain(number, level), Bounds { x: 5000, y: 5000 })
+  var sketch = Sketch { spots: country.sites }
+  for _ in 0..presses {
+    expect sketch.turn(2.0, roomy)
+    sketch.slide(Offset(3, -1), roomy)
+  }
+
+  expect report.score(country, sketch)?.marks == 100
+  sketch.slide(Offset(-3 * presses, presses), roomy)
+  for _ in 0..presses { expect sketch.turn(-2.0, roomy) }
+  expect sketch.spots == country.sites
 }
