@@ -73,7 +73,8 @@ pub fn Desk.release(edit self, pointer: Int, bounds: Bounds) {
   claim if old @grip is some(held) and held.pointer == pointer {
     match held.load {
       :one(landmark, _, some(at)) => sketch.places_only(old @sketch, @sketch, landmark, at)
-      :paper(_, some(_)) => sketch.moves_alike(old @sketch, @sketch)
+      :paper(_, some(step)) => sketch.slides(old @sketch, @sketch, step, bounds)
+        and sketch.carries_none_off(old @sketch, @sketch, bounds)
       else => identical(@sketch, old @sketch)
     }
   } else {
@@ -98,6 +99,8 @@ pub fn Desk.place(edit self, landmark: Landmark, spot: Spot) {
 
 // The map as it would be if the drag ended now.
 pub fn Desk.preview(self, bounds: Bounds) -> Sketch {
+  claim if @grip?.load is some(:paper(..)) { sketch.carries_none_off(@sketch, result, bounds) }
+
   var ended = copy self
   if @grip is some(grip) { ended.release(grip.pointer, bounds) }
   ended.sketch

@@ -34,21 +34,61 @@ pub spec fn places_only(was: Sketch, now: Sketch, landmark: Landmark, spot: Spot
 
 // Moves every landmark by as much of the step as they all have room for.
 pub fn Sketch.slide(edit self, step: Offset, bounds: Bounds) {
-  claim moves_alike(old self, self)
+  claim slides(old self, self, step, bounds)
+  claim carries_none_off(old self, self, bounds)
 
   taken = @room_for(step, bounds)
   for _, edit spot in @spots { spot = Spot { x: spot.x + taken.x, y: spot.y + taken.y } }
+  prove moves_by(old self, self, taken)
 }
 
 fn Sketch.room_for(self, step: Offset, bounds: Bounds) -> Offset {
+  claim goes_all_the_way(self, result, step, bounds)
+  claim every _, from in @spots { stays_on(from, from.x + result.x, from.y + result.y, bounds) }
+
   var room = step
-  for _, spot in @spots { room = bounds.shorten(room, spot) }
+  for _, spot in @spots {
+    invariant goes_all_the_way(self, room, step, bounds)
+    invariant every landmark, from in @spots {
+      _rest.has(landmark) or stays_on(from, from.x + room.x, from.y + room.y, bounds)
+    }
+
+    room = bounds.shorten(room, spot)
+  }
+
   room
 }
 
-// The same landmarks are on the map, and they've all taken the same step.
-pub spec fn moves_alike(was: Sketch, now: Sketch) -> Bool {
-  any step: Offset { moves_by(was, now, step) }
+// Every landmark is still on the map, and none has been taken off the canvas.
+pub spec fn carries_none_off(was: Sketch, now: Sketch, bounds: Bounds) -> Bool {
+  every landmark, from in was.spots {
+    now.spots.get(landmark) is some(to) and stays_on(from, to.x, to.y, bounds)
+  }
+}
+
+// On each axis, the new place is in bounds, or no farther out than the old one.
+spec fn stays_on(from: Spot, x: Int, y: Int, bounds: Bounds) -> Bool {
+  min(-bounds.x, from.x) <= x <= max(bounds.x, from.x)
+    and min(-bounds.y, from.y) <= y <= max(bounds.y, from.y)
+}
+
+// Every landmark has moved alike, and as far as it could of the step that was asked for.
+pub spec fn slides(was: Sketch, now: Sketch, asked: Offset, bounds: Bounds) -> Bool {
+  any taken: Offset {
+    moves_by(was, now, taken) and goes_all_the_way(was, taken, asked, bounds)
+  }
+}
+
+// On each axis, it's the whole step, or a part of it that brings some landmark to the edge ahead.
+spec fn goes_all_the_way(was: Sketch, taken: Offset, asked: Offset, bounds: Bounds) -> Bool {
+  (taken.x == asked.x
+      or any _, from in was.spots { is_stopped(from.x, taken.x, asked.x, bounds.x) })
+    and (taken.y == asked.y
+      or any _, from in was.spots { is_stopped(from.y, taken.y, asked.y, bounds.y) })
+}
+
+spec fn is_stopped(from: Int, taken: Int, asked: Int, edge: Int) -> Bool {
+  (0 <= taken < asked and from + taken >= edge) or (asked < taken <= 0 and from + taken <= -edge)
 }
 
 spec fn moves_by(was: Sketch, now: Sketch, step: Offset) -> Bool {
@@ -63,6 +103,9 @@ spec fn moves_by(was: Sketch, now: Sketch, step: Offset) -> Bool {
 
 // Turns the landmarks counterclockwise about their middle, or returns false if one has no room to.
 pub fn Sketch.turn(edit self, degrees: F64, bounds: Bounds) -> Bool {
+  claim carries_none_off(old self, self, bounds)
+  claim result or identical(self, old self)
+
   var middle = Point {}, turned = Sketch {}
   for landmark, spot in @spots { middle += @unrounded(landmark, spot) / F64(@spots.size) }
   for landmark, from in @spots {
