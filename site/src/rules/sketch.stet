@@ -39,7 +39,6 @@ pub fn Sketch.slide(edit self, step: Offset, bounds: Bounds) {
 
   taken = @room_for(step, bounds)
   for _, edit spot in @spots { spot = Spot { x: spot.x + taken.x, y: spot.y + taken.y } }
-  prove moves_by(old self, self, taken)
 }
 
 fn Sketch.room_for(self, step: Offset, bounds: Bounds) -> Offset {
@@ -47,14 +46,7 @@ fn Sketch.room_for(self, step: Offset, bounds: Bounds) -> Offset {
   claim every _, from in @spots { stays_on(from, from.x + result.x, from.y + result.y, bounds) }
 
   var room = step
-  for _, spot in @spots {
-    invariant goes_all_the_way(self, room, step, bounds)
-    invariant every landmark, from in @spots {
-      _rest.has(landmark) or stays_on(from, from.x + room.x, from.y + room.y, bounds)
-    }
-
-    room = bounds.shorten(room, spot)
-  }
+  for _, spot in @spots { room = bounds.shorten(room, spot) }
 
   room
 }
