@@ -37,7 +37,7 @@ It's written in Stet, whose pages are experimental. It has been tried only in Ch
 11. **A stray has no part in the others' fit or marks.** Shift, Turn, Size, Swaps, Mistakes, the grid, the warning about mere chance and the journal's habits come from the kept landmarks alone. So do those steps' squared errors, which share the bars with the strays' squared distances. The costs under Swaps, Strays and Mistakes add up to the marks lost. "As drawn" and the caravan use every landmark, where it was placed.
 12. **The Strays step joins each stray to its true place, and labels the whole of its distance.** If the fit carries a stray out of view, a sign at the edge points to it. So does a sign beside the key or the other stray, if it lands on one of those. On Strays and Mistakes a stray is dark, with a dashed line, and Mistakes labels only the kept landmarks. In the key, "Your map" has a pale dot with an outline and "Stray" a dark one, like their tokens.
 13. **The whole map can be moved once every landmark is placed, and none is chosen in the tray.** A hint then says so. Dragging bare paper slides all the landmarks with the pointer, and they settle when it's let go. Escape abandons the drag, as does letting go away from the canvas. An arrow key slides them 50 m, or 10 m with Shift. A button turns them 2° about the average of their places, and right is clockwise. During any drag the buttons are disabled, and the keys slide nothing. Placing or dragging one landmark moves no other.
-14. **Sliding or turning never carries a landmark's center off the canvas.** A slide stops for all of them when the first reaches an edge, and can go on along that edge. A turn that has no room isn't made, and a message says why. A landmark that a narrowed window already hides can be brought back, but goes no farther out.
+14. **Sliding or turning never carries a landmark's center off the canvas.** A slide stops for all of them when the first reaches an edge, and can go on along that edge. A turn that has no room isn't made, and the hint says why. A landmark that's already off it, as in a narrowed window, can be brought back, but goes no farther out.
 15. **Sliding or turning never bends the map.** A slide moves every landmark by the same whole meters. Turns are rounded to the meter, but the rounding doesn't add up, so as many presses the other way put the map back exactly.
 16. **The report, the caravan and the journal use the map as it stands when it's compared.** That's what "as drawn" and "as placed" mean above. A drag that hasn't been let go is no part of it.
 
@@ -54,6 +54,8 @@ A map with strays resembles its plain. Below the habits, the journal counts the 
 - A reload abandons the round, and the journal keeps 50 maps.
 - A press on a placed landmark picks it up, so to put two close together, drag one. The keys' finest step is 10 m.
 - A landmark that a narrowed window hides can be placed again from the tray.
+- A landmark that's chosen in the tray stays chosen until it's put down, so the whole map can't be moved until then. Clicking its token puts it down where it is.
+- On a short screen, the turn buttons may need a scroll.
 - On a canvas that has no free place left for one of the caravan's signs, that sign stays under its stop. The tests find room for all nine down to 320 by 295 pixels, and 267 by 375.
 
 ## What's proved
@@ -62,6 +64,8 @@ These hold for every plain and every map, for calls that return. The claims are 
 
 - **Plains.** Each has its level's number of landmarks, all over 360 m apart and within 850 m of the middle (plain.stet).
 - **Placing.** Putting a landmark down moves it and no other. Taking hold of one and dragging it leave the map as it is, until it's let go over the canvas (desk.stet, sketch.stet).
+- **Sliding.** A slide moves every landmark by the same step. That's the whole step that was asked for, unless part of it brings a landmark to an edge. Dragging the paper leaves the map as it is, until it's let go over the canvas (sketch.stet, desk.stet).
+- **Staying on the canvas.** No slide or turn takes a landmark past the edges that it's given, or farther past them, even while the paper is being dragged. For a turn that's checked on every call, and one that's refused changes nothing. Finding the canvas's edges is only tested (sketch.stet, desk.stet).
 - **Scoring.** A map is scored if and only if it has all of the plain's landmarks, and each is scored once, where it was last put. Scoring always ends, and never overflows or panics (sketch.stet, report.stet).
 - **The fit.** No slide, turn and scaling leaves a smaller sum of squared distances than the one that's found. The marks lost for shape are exactly the error that it leaves, as rule 2 measures it (fit.stet).
 - **Full marks.** If any slide, turn and scaling brings every landmark within 2 m of the truth, the map scores 100 and has no strays or swaps. The 2 m allow for rounding (report.stet).
@@ -81,6 +85,7 @@ The claims define the marks, an exchange, a reading that passes and coming into 
 - **Links.** Plain 42's places are written out at each level, and a hash fixes those of all 299,997 plains. That also shows that making a plain always ends. Those tests run natively, and page tests check one plain of each level in the browser.
 - **Mirror images.** On every plain, the east-west mirror image gets under 100 for shape.
 - **Real maps.** That a landmark lands where it's pressed, that a turned map is still near enough for full marks once it's rounded, that the pair which is named is the one that was swapped, and that merely rough maps aren't accused of swaps, are tried on samples.
+- **Moving the whole map.** When it's allowed, a turn's angle and middle, and that a turn which has room is made, are tried on samples. So is rule 15, with up to 400 turns.
 - **The caravan's picture.** Rules 7 and 8 are tried on the layouts of rough, shifted, heaped and wild maps, on six sizes of canvas. Page tests read the pixels of two such journeys.
 - **The strays' picture.** Rule 12 is tried on the layouts of maps with near, far and heaped guesses, on the same six canvases. Page tests read the pixels of a stray, a sign and a label.
 - **All that uses floating point or the browser:** the shift, turn, size, mistakes and strays' distances that are shown, the bars, the wording and the costs that it gives, the grid, the caravan's trail, the journal, which landmark a press takes and where a drag carries it, the other controls and the drawings. Page tests play whole rounds, and read back the figures and sample pixels.
@@ -91,4 +96,4 @@ Outside scoring, an index, a sum or a range that the compiler can't prove safe i
 
 In site/src, rules/ has no state or views, art/ paints a scene that is a plain value, and panels/ has the views beside the canvas. The state is in game.stet, drafting.stet and review.stet.
 
-It uses Stet's look, icons, tabs, dialog, toasts and data table. It leaves out extra/sortable, since landmarks go to free positions and not into an order; extra/zoomable and extra/gestures, since the whole plain is always in view; and widgets/shortcuts, since its keys steer the map and aren't commands.
+It uses Stet's look, icons, tabs, dialog, toasts and data table. It leaves out extra/sortable, since landmarks go to free positions and not into an order; extra/zoomable and extra/gestures, since the whole plain is always in view; and widgets/shortcuts, since its keys steer the map and aren't commands. A refused turn doesn't use a toast, since on a phone that would cover the turn buttons.
