@@ -60,25 +60,25 @@ A map with strays resembles its plain. Below the habits, the journal counts the 
 
 ## What's proved
 
-These hold for every plain and every map, for calls that return. The claims are in site/src/rules, and their lemmas are in its proofs/.
+These hold for every plain and every map. They're about the rules' own sums, in whole numbers. What the page passes to them is only tested: where the pointer is, which landmark it holds, whether it's over the canvas, and where the canvas's edges are. So is all that the page shows. Scoring is proved to finish, and never to overflow or crash. The other rules hold whenever their code gives an answer.
 
 - **Plains.** Each has its level's number of landmarks, all over 360 m apart and within 850 m of the middle (plain.stet).
-- **Placing.** Putting a landmark down moves it and no other. Taking hold of one and dragging it leave the map as it is, until it's let go over the canvas (desk.stet, sketch.stet).
-- **Sliding.** A slide moves every landmark by the same step. That's the whole step that was asked for, unless part of it brings a landmark to an edge. Dragging the paper leaves the map as it is, until it's let go over the canvas (sketch.stet, desk.stet).
-- **Staying on the canvas.** No slide or turn takes a landmark past the edges that it's given, or farther past them, even while the paper is being dragged. For a turn that's checked on every call, and one that's refused changes nothing. Finding the canvas's edges is only tested (sketch.stet, desk.stet).
-- **Scoring.** A map is scored if and only if it has all of the plain's landmarks, and each is scored once, where it was last put. Scoring always ends, and never overflows or panics (sketch.stet, report.stet).
-- **The fit.** No slide, turn and scaling leaves a smaller sum of squared distances than the one that's found. The marks lost for shape are exactly the error that it leaves, as rule 2 measures it (fit.stet).
+- **Placing.** Putting a landmark down moves it and no other. A drag doesn't change the map until it's let go (desk.stet, sketch.stet).
+- **Sliding.** A slide moves every landmark by the same step. It's cut short only where a landmark reaches an edge (sketch.stet, desk.stet).
+- **Sliding and turning keep to the canvas.** Neither takes a landmark's center past an edge, or farther past it, even in the middle of a drag. A turn is checked for this on every call, and one that's refused changes nothing. Dragging a single landmark can still leave its center just off the canvas (sketch.stet, desk.stet).
+- **Scoring.** A map is scored if and only if it has all of the plain's landmarks. Each is scored once, where it stands (sketch.stet, report.stet).
+- **The fit.** No slide, turn and scaling fits the map better than the one that's found, by least squares. The marks for shape are just those that rule 2 gives (fit.stet).
 - **Full marks.** If any slide, turn and scaling brings every landmark within 2 m of the truth, the map scores 100 and has no strays or swaps. The 2 m allow for rounding (report.stet).
-- **Each stray counts.** The reported reading passes all of rule 9. A stray's distance is by the fit above, in whole numbers, so exactly 300 m isn't enough (reading.stet, report.stet).
-- **The rest are judged alone.** The kept landmarks are just those that aren't strays. The mended map is those, with just the reported pairs exchanged, and the fit is worked out from it alone. The score is its marks, less 15 for each stray and 10 for each pair, and is never below what the map gets as drawn (reading.stet, report.stet).
-- **No better reading is missed.** No reading that passes has more marks, or wins rule 10's tie. So if all your landmarks but one make a perfect shape, and that one is over 300 m out and lowers the shape by over 15, you get at least 85 (reading.stet, report.stet).
-- **Each swap counts.** Among the kept landmarks, every reported pair wins back 10 marks and a third of those lost, the mended map reaches 60, and no landmark is in two pairs (swaps.stet, report.stet).
-- **A stray isn't taken for swaps.** If all the kept landmarks but one make a perfect shape, no pair is reported, unless the mended map reaches 90 (report.stet).
-- **No better swaps are missed.** No set of pairs that passes rule 3 would leave you more marks. So if one exchange takes a map from under 90 to a perfect shape, one pair is reported and the score is 90. No claim says which set wins a tie (swaps.stet, report.stet).
-- **The caravan.** It has exactly one leg for each landmark, and finds that landmark if and only if it's within 250 m of some point of the leg. Each leg starts where the last one stopped, and is the step between their marks on your map. Their order, where each turns off and stops, and when its outcome is shown are only tested (caravan.stet).
-- **Habits.** Working them out, and counting strays, never panics, whatever numbers the stored journal holds. What they say is only tested (journal.stet).
+- **Strays.** A landmark is called a stray only when all of rule 9 holds (reading.stet, report.stet).
+- **Swaps.** Each reported pair wins back at least 10 marks, and a third of those lost, with any other pairs already exchanged. With all of them exchanged, the shape reaches 60. No landmark is in two pairs (swaps.stet, report.stet).
+- **The score.** The fit and the shape come from the landmarks that aren't strays, with the reported pairs exchanged. The score is that shape's marks, less 15 for each stray and 10 for each pair. It's never below what the map gets as drawn (reading.stet, report.stet).
+- **No better score is missed.** No choice of strays and pairs that the rules allow gets more marks, or wins rule 10's tie (reading.stet, swaps.stet, report.stet).
+- **One clear swap.** If one exchange takes a map from under 90 to a perfect shape, one pair is reported and the score is 90. Which pair is named is only tested (report.stet).
+- **One misplaced landmark.** Say that all the others make a perfect shape. If that one is over 300 m out and lowers the shape by over 15, you get at least 85. If no stray is named, a swap is named only when exchanging lifts the shape to 90 or more (report.stet).
+- **The caravan.** It has exactly one leg for each landmark, and finds that landmark if and only if it's within 250 m of some point of the leg. Each leg starts where the last one stopped, with the distance and bearing that your map gives. The legs' order, where each turns off and stops, and when its outcome is shown are only tested (caravan.stet).
+- **Habits.** No numbers in the stored journal can crash the working out of habits or the count of strays. What they say is only tested (journal.stet).
 
-The claims define the marks, an exchange, a reading that passes and coming into sight for themselves, in `deserved_marks`, `put_right`, `passes` and `passes_within_250`, so a slip in the code can't change their meaning too. `passes` does use the code's fit, which has its own proof. They stop at the report's whole numbers, and say nothing of what the page passes in or shows.
+The claims are in site/src/rules, and their lemmas are in its proofs/. They have their own definitions of the marks, an exchange, rule 9 and coming into sight (`deserved_marks`, `put_right`, `passes` and `passes_within_250`), so a slip in the code can't change their meaning too. `passes` does use the code's fit, which has its own proof.
 
 ## What's only tested
 
