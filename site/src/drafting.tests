@@ -285,3 +285,17 @@ test "on a phone, the buttons are in view, and a finger slides the map and not t
   expect tab.bounding_box(canvas()).y == 0.0 and tab.bounding_box("Compare with the truth") == main
   expect compare(tab)["Shift"] == "200 m north"
 }
+
+test "a second finger abandons a drag of the paper or of a landmark" {
+  set_time_limit(120s)
+  tab = play.open_phone(390, 844)
+  play.tap_in(tab, exact_map)
+  from = play.pixel_of(tab, each(Point(-500.0, -600.0), exact_map[3]))
+  tab.finger_down(canvas(), from.x, from.y)
+  tab.finger_move(canvas(), from.x - 30.0, from.y)
+  tab.finger_down(canvas(), 220.0, from.y, finger: 2)
+  tab.finger_move(canvas(), from.x - 70.0, from.y)
+  tab.finger_move(canvas(), 260.0, from.y, finger: 2)
+  for finger in [1, 2] { tab.finger_up(finger: finger) }
+  expect compare(tab)["Shift"] == "None" and tab.texts(css(".marks")) == ["100"]
+}

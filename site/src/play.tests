@@ -86,6 +86,31 @@ pub fn open_results(map: [Point], is_still: Bool = false) -> BrowserTab {
   tab
 }
 
+// Opens a plain on a touch screen of this size, and waits for its blank map.
+pub fn open_phone(width: Int, height: Int, address: Str = "/?plain=42") -> BrowserTab {
+  tab = open_blank_tab()
+  tab.add_touch_screen()
+  tab.set_frame_rate(4)
+  tab.resize(width, height)
+  tab.visit(address)
+  tab.click("Climb the lookout")
+  wait(13s)
+  tab
+}
+
+// Where a place is on the map, at whatever size the canvas has.
+pub fn pixel_of(tab: BrowserTab, place: Point) -> Point {
+  box = tab.bounding_box(canvas())
+  Camera { width: box.width, height: box.height }.show(place)
+}
+
+pub fn tap_in(tab: BrowserTab, map: [Point]) {
+  for pixel in map.map(place => pixel_of(tab, place)) {
+    tab.finger_down(canvas(), pixel.x, pixel.y)
+    tab.finger_up()
+  }
+}
+
 pub fn show_step(tab: BrowserTab, name: Str) { tab.click(css("[role=tab]", showing: name)) }
 
 // Whether a token is centered there, which is told by the color just inside its two sides.

@@ -1,0 +1,34 @@
+#!/usr/bin/env node
+// Plays a round while zooming in and out. A page test can't, since its zoom ends with each pinch.
+import assert from "node:assert/strict";
+import { with_phone } from "./support/phone.mjs";
+
+const exact_map = [[459, 373], [-356, 512], [354, -693], [-546, -109], [174, -316]];
+const pixels_a_meter = 390 * 0.435 / 1000;
+const main_button = ".onward .primary";
+
+await with_phone("/?plain=42", async (phone) => {
+  const point_of = ([x, y]) => phone.point_in("#stage", x * pixels_a_meter, -y * pixels_a_meter);
+
+  async function zoom_in(point) {
+    await phone.pinch(point, 70, 260);
+    assert.ok(await phone.zoom() > 2, `spreading two fingers at ${point} zooms in`);
+  }
+
+  async function zoom_out(point) {
+    await phone.pinch(point, 340, 30);
+    assert.equal(await phone.zoom(), 1, `a pinch at ${point} brings back the whole page`);
+  }
+
+  await phone.tap(await phone.point_in(main_button));
+  await phone.wait_for("[role=timer]");
+  await zoom_in([195, 195]);
+  await phone.wait_for(".tray");
+  await zoom_out([195, 422]);
+  assert.equal(await phone.text(main_button), "5 still to place");
+  for (const place of exact_map) await phone.tap(await point_of(place));
+
+  await phone.tap(await phone.point_in(main_button));
+  await phone.wait_for(".marks");
+  assert.equal(await phone.text(".marks"), "100");
+});
