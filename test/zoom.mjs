@@ -28,7 +28,16 @@ await with_phone("/?plain=42", async (phone) => {
   assert.equal(await phone.text(main_button), "5 still to place");
   for (const place of exact_map) await phone.tap(await point_of(place));
 
+  // Whatever fills the screen, the player can get back from it.
+  const parts = ["#stage", ".masthead", "[role=status]", ".tile:nth-child(3)", ".turns", ".onward"];
+  for (const part of parts) {
+    const point = await phone.point_in(part);
+    await zoom_in(point);
+    await zoom_out(point);
+  }
+
   await phone.tap(await phone.point_in(main_button));
   await phone.wait_for(".marks");
   assert.equal(await phone.text(".marks"), "100");
+  assert.equal(await phone.text(".figure"), "0 m out");
 });

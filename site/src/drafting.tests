@@ -1,3 +1,4 @@
+import random
 import test_tabs { BrowserTab, css, role, wait }
 import ./play { above, canvas, is_marked, mark, open_drawn, open_map, point_at }
 import ./rules/plain { Plain }
@@ -298,4 +299,50 @@ test "a second finger abandons a drag of the paper or of a landmark" {
   tab.finger_move(canvas(), 260.0, from.y, finger: 2)
   for finger in [1, 2] { tab.finger_up(finger: finger) }
   expect compare(tab)["Shift"] == "None" and tab.texts(css(".marks")) == ["100"]
+}
+
+// A place for each finger on paper, on a landmark, on a tile, and on the rest of the panel.
+fn landing(tab: BrowserTab, edit rng: random.Rng, finger: Int) -> (Text, Point) {
+  match rng.below(4) {
+    0 => (canvas(), Point(100.0 * F64(finger), 360.0))
+    1 => (canvas(), play.pixel_of(tab, exact_map[finger - 1]))
+    2 => (css(".tile:nth-child({finger + 1})"), Point(30.0, 30.0))
+    else => (role(:status), Point(60.0 + 50.0 * F64(finger), 10.0))
+  }
+}
+
+// Up to three fingers land, move and lift in any order. A second lands before the first has lifted.
+fn pinch_at_random(tab: BrowserTab, edit rng: random.Rng) {
+  var down = Set<Int>(), landings = 0
+  while landings < 2 or not down.is_empty() {
+    finger = 1 + rng.below(3)
+    if not down.has(finger) {
+      if landings == 4 { continue }
+      (target, at) = landing(tab, edit rng, finger)
+      tab.finger_down(target, at.x, at.y, finger: finger)
+      down.add(finger)
+      landings += 1
+    } else if rng.below(2) == 0 {
+      tab.finger_move(canvas(), F64(rng.below(390)), F64(rng.below(390)), finger: finger)
+    } else if landings >= 2 {
+      tab.finger_up(finger: finger)
+      down.swap_remove(finger)
+    }
+  }
+}
+
+test "no pinch places, moves or chooses anything, and one finger works again after it" {
+  set_time_limit(180s)
+  placed = each(3, 5)
+  tab = play.open_phone(390, 844)
+  play.tap_in(tab, exact_map[..placed])
+  before = tab.screen()
+  var rng = random.new(placed)
+  for _ in 0..12 {
+    pinch_at_random(tab, edit rng)
+    expect tab.screen() == before
+  }
+
+  play.tap_in(tab, exact_map[placed..])
+  expect compare(tab)["As drawn"] == "0 m out"
 }
