@@ -6,12 +6,13 @@ It's written in Stet, whose pages are experimental. It has been tried only in Ch
 
     stet run --watch    # serves the page, and needs Node 22.15 or later
     stet prove
-    stet test           # the page's tests need Chromium
+    stet test --scripts # the page's tests and test/ need Chromium
 
 ## Playing
 
 - Choose 5, 7 or 9 landmarks, and climb the lookout. The storm waits while the tab is hidden.
 - Click or tap the map to place the landmark that's asked for, or choose or drag another from the tray. Drag a placed one to move it, and press Escape to abandon a drag. On the map, the arrow keys aim, Shift makes them finer, and Enter places.
+- Pinch anywhere to zoom the page in or out.
 - Once they're all down, you can move the whole map. Drag bare paper or press the arrow keys to slide it, and press "Turn left" or "Turn right" to turn it.
 - Step through the report. The grid and the caravan have sliders to wind them back.
 - Share copies a link to the same plain and level. Journal has your last 50 maps, which stay in this browser, and says how the latest ten that resembled their plains tend to lean, and which kinds of landmark strayed in them.
@@ -40,6 +41,7 @@ It's written in Stet, whose pages are experimental. It has been tried only in Ch
 14. **Sliding or turning never carries a landmark's center off the canvas.** A slide stops for all of them when the first reaches an edge, and can go on along that edge. A turn that has no room isn't made, and the hint says why. A landmark that's already off it, as in a narrowed window, can be brought back, but goes no farther out.
 15. **Sliding or turning never bends the map.** A slide moves every landmark by the same whole meters. Turns are rounded to the meter, but the rounding doesn't add up, so as many presses the other way put the map back exactly.
 16. **The report, the caravan and the journal use the map as it stands when it's compared.** That's what "as drawn" and "as placed" mean above. A drag that hasn't been let go is no part of it.
+17. **A pinch zooms the page, and never changes the map.** Once a second finger lands, on the map or beside it, any drag is abandoned. Nothing is placed or moved until they have all lifted, and the choice in the tray is then as it was before. One finger works the same at any zoom.
 
 The grid's summary names the quarter whose area changed most, unless all four changed alike. One that is folded over counts as 0%. Turns that are scattered round the compass aren't a habit.
 
@@ -64,6 +66,7 @@ These hold for every plain and every map. They're about the rules' own sums, in 
 
 - **Plains.** Each has its level's number of landmarks, all over 360 m apart and within 850 m of the middle (plain.stet).
 - **Placing.** Putting a landmark down moves it and no other. A drag doesn't change the map until it's let go (desk.stet, sketch.stet).
+- **Pinching.** A pinch drops what's held without changing the map, and no pointer can take hold of anything until it ends. Telling when one begins and ends, and that the keys and buttons wait for it, are only tested (desk.stet).
 - **Sliding.** A slide moves every landmark by the same step. It's cut short only where a landmark reaches an edge (sketch.stet, desk.stet).
 - **Sliding and turning keep to the canvas.** Neither takes a landmark's center past an edge, or farther past it, even in the middle of a drag. A turn is checked for this on every call, and one that's refused changes nothing. Dragging a single landmark can still leave its center just off the canvas (sketch.stet, desk.stet).
 - **Scoring.** A map is scored if and only if it has all of the plain's landmarks. Each is scored once, where it stands (sketch.stet, report.stet).
@@ -86,6 +89,7 @@ The claims are in site/src/rules, and their lemmas are in its proofs/. They have
 - **Mirror images.** On every plain, the east-west mirror image gets under 100 for shape.
 - **Real maps.** That a landmark lands where it's pressed, that a turned map is still near enough for full marks once it's rounded, that the pair which is named is the one that was swapped, and that merely rough maps aren't accused of swaps, are tried on samples.
 - **Moving the whole map.** When it's allowed, a turn's angle and middle, and that a turn which has room is made, are tried on samples. So is rule 15, with up to 400 turns.
+- **Pinching.** Page tests try rule 17 with random gestures of two and three fingers, and test/zoom.mjs plays a round while zooming in and out on each part of the screen. Both use Chromium's emulated touch, and not a real phone.
 - **The caravan's picture.** Rules 7 and 8 are tried on the layouts of rough, shifted, heaped and wild maps, on six sizes of canvas. Page tests read the pixels of two such journeys.
 - **The strays' picture.** Rule 12 is tried on the layouts of maps with near, far and heaped guesses, on the same six canvases. Page tests read the pixels of a stray, a sign and a label.
 - **All that uses floating point or the browser:** the shift, turn, size, mistakes and strays' distances that are shown, the bars, the wording and the costs that it gives, the grid, the caravan's trail, the journal, which landmark a press takes and where a drag carries it, the other controls and the drawings. Page tests play whole rounds, and read back the figures and sample pixels.
@@ -96,4 +100,4 @@ Outside scoring, an index, a sum or a range that the compiler can't prove safe i
 
 In site/src, rules/ has no state or views, art/ paints a scene that is a plain value, and panels/ has the views beside the canvas. The state is in game.stet, drafting.stet and review.stet.
 
-It uses Stet's look, icons, tabs, dialog, toasts and data table. It leaves out extra/sortable, since landmarks go to free positions and not into an order; extra/zoomable and extra/gestures, since the whole plain is always in view; and widgets/shortcuts, since its keys steer the map and aren't commands. A refused turn doesn't use a toast, since on a phone that would cover the turn buttons.
+It uses Stet's look, icons, tabs, dialog, toasts and data table. It leaves out extra/sortable, since landmarks go to free positions and not into an order; extra/zoomable and extra/gestures, since the canvas always holds the whole plain, and a pinch is left to the browser; and widgets/shortcuts, since its keys steer the map and aren't commands. A refused turn doesn't use a toast, since on a phone that would cover the turn buttons.

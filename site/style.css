@@ -17,7 +17,7 @@ body { background: var(--night) }
 .game { display: grid; grid-template-columns: minmax(0, 1fr) 400px; height: 100dvh }
 .stage { position: relative; min-height: 0 }
 .stage canvas { position: absolute; inset: 0; width: 100%; height: 100%; outline-offset: -3px }
-.stage canvas.drawable { cursor: crosshair; touch-action: none }
+.stage canvas.drawable { cursor: crosshair; touch-action: pinch-zoom }
 
 .panel {
   --panel-padding: 1.25rem;

@@ -28,6 +28,13 @@ await with_phone("/?plain=42", async (phone) => {
   assert.equal(await phone.text(main_button), "5 still to place");
   for (const place of exact_map) await phone.tap(await point_of(place));
 
+  // At any zoom, one finger drags the dead tree where it's taken, and doesn't scroll the page.
+  const aside = [0, -100];
+  await phone.stroke([await point_of(exact_map[4]), await point_of(aside)]);
+  await zoom_in([195, 195]);
+  await phone.stroke([await point_of(aside), await point_of(exact_map[4])]);
+  await zoom_out([195, 422]);
+
   // Whatever fills the screen, the player can get back from it.
   const parts = ["#stage", ".masthead", "[role=status]", ".tile:nth-child(3)", ".turns", ".onward"];
   for (const part of parts) {

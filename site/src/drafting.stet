@@ -1,4 +1,5 @@
 // Turns the pointer and the keys into changes to the player's map.
+import browser
 import page
 import ./art/camera { Camera }
 import ./game
@@ -10,10 +11,13 @@ import ./rules/point { Point }
 import ./rules/sketch { Sketch }
 import ./rules/spot { Spot }
 
-pub var work = Desk {}
+pub var work = Desk()
 
 // Where the mouse or the arrow keys would put the next landmark.
 var cursor: Spot? = none
+
+// What was chosen in the tray before the first finger landed.
+var chosen_before_touch: Landmark? = none
 
 // The map as it was when it last had no room to turn.
 var cramped: Sketch? = none
@@ -29,12 +33,41 @@ pub live aim: (Landmark, Spot)? = if @next is some(landmark) and @cursor is some
 
 pub live missing_count = @work.sketch.missing(game.country).size
 
-pub live can_move_all = @next is none and @work.grip is none
+pub live can_move_all = @next is none and @work.grip is none and not @work.is_pinched
 
 pub fn clear() {
-  @work = Desk {}
+  @work = Desk()
   @cursor = none
+  @chosen_before_touch = none
   @cramped = none
+}
+
+// Either finger of a pinch may be off the map, so this listens to the whole window. It hears a
+// finger land before the map or a tile does.
+pub fn watch_fingers() {
+  window.on_pointerdown(
+    event => if event.pointer_type == "touch" { land_finger(event.is_primary) },
+    capture: true,
+  )
+
+  // The pointer's events stop once the browser takes over to zoom, but these go on.
+  window.on_touchend(event => if event.touches.is_empty() { end_pinch() })
+  window.on_touchcancel(event => if event.touches.is_empty() { end_pinch() })
+}
+
+fn land_finger(is_first: Bool) {
+  if is_first {
+    // The window isn't told when a finger lifts from something that has left the page.
+    end_pinch()
+    @chosen_before_touch = @work.chosen
+  } else {
+    @work.begin_pinch()
+  }
+}
+
+fn end_pinch() {
+  if @work.is_pinched { @work.chosen = @chosen_before_touch }
+  @work.end_pinch()
 }
 
 pub fn choose_by_keyboard(landmark: Landmark) {
@@ -51,7 +84,7 @@ pub fn press_map(event: PointerEvent) {
 }
 
 pub fn press_tile(event: PointerEvent, landmark: Landmark) {
-  if event.button != 0 { return }
+  if event.button != 0 or @work.is_pinched { return }
   @work.chosen = landmark
   @work.hold(Grip { pointer: event.id, load: :one(landmark, Point {}, none) })
 }
@@ -70,7 +103,7 @@ pub fn release(event: PointerEvent) {
   if canvas_bounds() is some(bounds) { @work.release(event.id, bounds) }
 }
 
-pub fn cancel_drag() { @work.grip = none }
+pub fn cancel_drag() { @work.cancel_drag() }
 
 pub fn hide_cursor() { @cursor = none }
 
@@ -122,6 +155,7 @@ fn aim_at(place: Point) {
 }
 
 fn place_next(at: Spot) {
+  if @work.is_pinched { return }
   landmark = @next else return
   @work.place(landmark, at)
 }

@@ -301,30 +301,66 @@ test "a second finger abandons a drag of the paper or of a landmark" {
   expect compare(tab)["Shift"] == "None" and tab.texts(css(".marks")) == ["100"]
 }
 
-// A place for each finger on paper, on a landmark, on a tile, and on the rest of the panel.
-fn landing(tab: BrowserTab, edit rng: random.Rng, finger: Int) -> (Text, Point) {
-  match rng.below(4) {
-    0 => (canvas(), Point(100.0 * F64(finger), 360.0))
-    1 => (canvas(), play.pixel_of(tab, exact_map[finger - 1]))
-    2 => (css(".tile:nth-child({finger + 1})"), Point(30.0, 30.0))
-    else => (role(:status), Point(60.0 + 50.0 * F64(finger), 10.0))
-  }
+test "the keys and the turn buttons wait until both fingers have lifted" {
+  set_time_limit(120s)
+  placed = each(4, 5)
+  tab = play.open_phone(390, 844)
+  play.tap_in(tab, exact_map[..placed])
+  tab.finger_down(canvas(), 150.0, 360.0)
+  tab.finger_down(canvas(), 250.0, 360.0, finger: 2)
+  tab.finger_move(canvas(), 330.0, 360.0, finger: 2)
+  tab.finger_up()
+  for key in ["up", "enter"] { tab.press_in(canvas(), key) }
+  expect tab.count(css(".placed")) == placed and turns.all(button => tab.is_disabled(button))
+  tab.finger_up(finger: 2)
+  play.tap_in(tab, exact_map[placed..])
+  tab.press("up")
+  expect compare(tab)["As drawn"] == "50 m out"
+}
+
+test "a pinch that starts on a tile and on the question about it leaves nothing chosen" {
+  set_time_limit(120s)
+  tab = play.open_phone(390, 844)
+  play.tap_in(tab, exact_map)
+  tab.finger_down("Palm, placed", 30.0, 30.0)
+  tab.finger_down(css("[role=status] b"), 10.0, 10.0, finger: 2)
+  for finger in [1, 2] { tab.finger_up(finger: finger) }
+  expect turns.all(button => tab.is_enabled(button))
+}
+
+// Where a finger of a pinch may land: on paper, a landmark, a tile, or the rest of the panel.
+fn landings(tab: BrowserTab, finger: Int) -> List<Point> {
+  (tile, status) = (tab.bounding_boxes(css(".tile"))[finger], tab.bounding_box(role(:status)))
+  [
+    Point(100.0 * F64(finger), 360.0),
+    play.pixel_of(tab, exact_map[finger - 1]),
+    Point(tile.x + 30.0, tile.y + 30.0),
+    Point(100.0 * F64(finger), status.y + 10.0),
+  ]
+}
+
+// The point of the page that is under a pixel of the screen, at the zoom that a pinch has reached.
+fn under(tab: BrowserTab, pixel: Point) -> Point {
+  page = tab.bounding_box(css("main"))
+  (pixel - Point(page.x, page.y)) * (390.0 / page.width)
 }
 
 // Up to three fingers land, move and lift in any order. A second lands before the first has lifted.
 fn pinch_at_random(tab: BrowserTab, edit rng: random.Rng) {
-  var down = Set<Int>(), landings = 0
-  while landings < 2 or not down.is_empty() {
+  choices = [1, 2, 3].map(finger => landings(tab, finger))
+  var down = Set<Int>(), landed = 0
+  while landed < 2 or not down.is_empty() {
     finger = 1 + rng.below(3)
     if not down.has(finger) {
-      if landings == 4 { continue }
-      (target, at) = landing(tab, edit rng, finger)
-      tab.finger_down(target, at.x, at.y, finger: finger)
+      if landed == 4 { continue }
+      at = under(tab, choices[finger - 1][rng.below(4)])
+      tab.finger_down(css("main"), at.x, at.y, finger: finger)
       down.add(finger)
-      landings += 1
+      landed += 1
     } else if rng.below(2) == 0 {
-      tab.finger_move(canvas(), F64(rng.below(390)), F64(rng.below(390)), finger: finger)
-    } else if landings >= 2 {
+      to = under(tab, Point(F64(rng.below(390)), F64(rng.below(390))))
+      tab.finger_move(css("main"), to.x, to.y, finger: finger)
+    } else if landed >= 2 {
       tab.finger_up(finger: finger)
       down.swap_remove(finger)
     }

@@ -15,7 +15,7 @@ pub view Tray() {
       "That's all of them. Drag any that look wrong."
     }
   </p>
-  <div class="tray" role="group" aria-label="Landmarks">
+  <div class="tray" role="group" aria-label="Landmarks" on.mount={drafting.watch_fingers()}>
     for landmark in game.country.sites.keys() { <Tile landmark={landmark}/> }
   </div>
   <div class="turns">

@@ -39,7 +39,7 @@ test "a landmark that is let go away from the map goes back" {
   expect desk == desk_with_a_well()
 }
 
-test "a second finger can't take, move or drop anything" {
+test "a second pointer can't take, move or drop anything" {
   var desk = Desk {}
   desk.press(country, 1, Point(100.0, 0.0), 50.0)
   desk.press(country, 2, Point(-500.0, 0.0), 50.0)
@@ -103,14 +103,14 @@ test "a dragged map settles on the canvas as it is then, though that has shrunk"
   expect desk == finished(east: 1147 - 459)
 }
 
-test "of a finger on the paper and one on a landmark, only the first moves anything" {
+test "of a pointer on the paper and one on a landmark, only the first moves anything" {
   (paper, well) = (Point(0.0, 100.0), Point(459.0, 373.0))
   places = each([paper, well], [well, paper])
   var desk = finished(), expected = finished(east: if places[0] == paper { 300 } else { 0 })
   expected.place(:roofed_well, Spot { x: 759, y: 373 })
-  for finger, place in places { desk.press(country, finger, place, 50.0) }
+  for pointer, place in places { desk.press(country, pointer, place, 50.0) }
   desk.drag(0, places[0] + Point(300.0, 0.0))
   desk.drag(1, Point(-900.0, -900.0))
-  for finger in [1, 0] { desk.release(finger, desktop) }
+  for pointer in [1, 0] { desk.release(pointer, desktop) }
   expect desk == expected
 }
