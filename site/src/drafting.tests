@@ -1,13 +1,12 @@
 import random
 import test_tabs { BrowserTab, css, role, wait }
-import ./play { above, canvas, is_marked, mark, open_drawn, open_map, point_at }
+import ./play { above, canvas, exact_map, is_marked, mark, open_drawn, open_map, point_at }
 import ./rules/plain { Plain }
 
 with test_tabs
 
 const here = Point(300.0, 200.0)
 const there = Point(-400.0, -300.0)
-const exact_map = play.with_well_at(Point(459.0, 373.0))
 const shifted_map = exact_map.map(place => place - Point(300.0, 0.0))
 
 test "presses during the storm place nothing, and the map starts blank" {

@@ -74,6 +74,8 @@ pub fn with_well_at(place: Point) -> List<Point> {
   [place, Point(-356.0, 512.0), Point(354.0, -693.0), Point(-546.0, -109.0), Point(174.0, -316.0)]
 }
 
+pub const exact_map = with_well_at(Point(459.0, 373.0))
+
 pub fn open_drawn(map: [Point], is_still: Bool = false) -> BrowserTab {
   tab = open_map(is_still: is_still)
   for place in map { mark(tab, place) }
