@@ -1,7 +1,10 @@
 // How the page fits windows of different sizes.
-import test_tabs { BrowserTab, css, wait }
+import random
+import test_tabs { BrowserTab, css, role, wait }
 import ./play { canvas, exact_map }
 import ./review { Step }
+import ./rules/plain { Plain }
+import ./rules/point { Point }
 
 with test_tabs
 
@@ -30,4 +33,60 @@ test "a whole round can be played in a small window" {
 
   wait(250ms)
   expect tab.count(css(".logbook b", text: "Found")) == 5
+}
+
+// The smallest windows, those on each side of a change of layout, and some more at random.
+fn allowed_windows() -> List<(Int, Int)> {
+  var windows: List<(Int, Int)> = [
+    (320, 320), (321, 320), (419, 320), (419, 418), (420, 260), (420, 419), (420, 420), (320, 1200),
+    (667, 375), (860, 859), (860, 860), (861, 1200), (2560, 260),
+  ]
+  var rng = random.new(1)
+  for _ in 0..12 {
+    width = 320 + rng.below(600)
+    windows.push((width, (if width < 420 { 320 } else { 260 }) + rng.below(500)))
+  }
+
+  windows
+}
+
+fn is_in_window(tab: BrowserTab, target: Str, width: Int, height: Int) -> Bool {
+  box = tab.bounding_box(target)
+  0.0 <= box.x
+    and box.x + box.width <= F64(width)
+    and 0.0 <= box.y
+    and box.y + box.height <= F64(height)
+}
+
+fn expect_to_fit_every_window(tab: BrowserTab, must_show: Str) {
+  for (width, height) in allowed_windows() {
+    tab.resize(width, height)
+    expect_room_to_play(tab)
+    expect not tab.overflows_horizontally(css("#panel button"))
+    expect [canvas(), must_show].all(target => is_in_window(tab, target, width, height))
+  }
+}
+
+test "each screen has room for its picture and its controls, in every window that's allowed" {
+  set_time_limit(180s)
+  main_button = css(".onward .primary")
+  tab = play.open_game(address: "/?plain=99999&level=navigator", is_still: true)
+  expect_to_fit_every_window(tab, main_button)
+  tab.click("Climb the lookout")
+  expect_to_fit_every_window(tab, role(:timer))
+  tab.resize(420, 260)
+  wait(13s)
+  play.tap_in(tab, Plain(99999, :navigator).sites.values().map(spot => Point.at(spot) * -0.9))
+  expect_to_fit_every_window(tab, main_button)
+  tab.click("Compare with the truth")
+  for step in ["Mistakes", "Caravan"] {
+    play.show_step(tab, step)
+    expect_to_fit_every_window(tab, main_button)
+  }
+
+  tab.click("Journal")
+  for (width, height) in [(320, 320), (420, 260)] {
+    tab.resize(width, height)
+    expect not tab.overflows_horizontally(css("dialog, dialog div"))
+  }
 }
