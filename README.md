@@ -42,6 +42,7 @@ It's written in Stet, whose pages are experimental. It has been tried only in Ch
 15. **Sliding or turning never bends the map.** A slide moves every landmark by the same whole meters. Turns are rounded to the meter, but the rounding doesn't add up, so as many presses the other way put the map back exactly.
 16. **The report, the caravan and the journal use the map as it stands when it's compared.** That's what "as drawn" and "as placed" mean above. A drag that hasn't been let go is no part of it.
 17. **A pinch zooms the page, and never changes the map.** Once a second finger lands, on the map or beside it, any drag is abandoned. Nothing is placed or moved until they have all lifted, and the choice in the tray is then as it was before. One finger works the same at any zoom.
+18. **A whole round can be played in any window of at least 320 by 320, or at least 420 by 260.** The picture is then at least 160 pixels each way. The panel may scroll up and down, but never sideways.
 
 The grid's summary names the quarter whose area changed most, unless all four changed alike. One that is folded over counts as 0%. Turns that are scattered round the compass aren't a habit.
 
@@ -53,6 +54,7 @@ A map with strays resembles its plain. Below the habits, the journal counts the 
 - Chance can pass rule 9 too, so a wild guess is sometimes told of a stray, and then counts as resembling its plain.
 - At Scout, a stray and a swap are never named together, since that would leave only two of the five. At the other levels, strays come with one pair at most, and two strays at Guide come with none.
 - A stray or its sign can cover another landmark, or on a small canvas its own true place. A label with no room on its line goes to the nearest free place, which on a crowded phone may be some way off.
+- In the smallest windows, the names on the first screen overlap, and so can tokens and labels.
 - A reload abandons the round, and the journal keeps 50 maps.
 - A press on a placed landmark picks it up, so to put two close together, drag one. The keys' finest step is 10 m.
 - A landmark that a narrowed window hides can be placed again from the tray.
@@ -90,7 +92,8 @@ The claims are in site/src/rules, and their lemmas are in its proofs/. They have
 - **Real maps.** That a landmark lands where it's pressed, that a turned map is still near enough for full marks once it's rounded, that the pair which is named is the one that was swapped, and that merely rough maps aren't accused of swaps, are tried on samples.
 - **Moving the whole map.** When it's allowed, a turn's angle and middle, and that a turn which has room is made, are tried on samples. So is rule 15, with up to 400 turns.
 - **Pinching.** Page tests try rule 17 with random gestures of two and three fingers, and test/zoom.mjs plays a round while zooming in and out on each part of the screen. Both use Chromium's emulated touch, and not a real phone.
-- **The caravan's picture.** Rules 7 and 8 are tried on the layouts of rough, shifted, heaped and wild maps, on six sizes of canvas. Page tests read the pixels of two such journeys.
+- **Windows.** Page tests play a round in five of the smallest, and measure each screen in 25 sizes.
+- **The caravan's picture.** Rules 7 and 8 are tried on the layouts of rough, shifted, heaped and wild maps, on six sizes of canvas, and rule 7 on the two smallest as well. Page tests read the pixels of two such journeys.
 - **The strays' picture.** Rule 12 is tried on the layouts of maps with near, far and heaped guesses, on the same six canvases. Page tests read the pixels of a stray, a sign and a label.
 - **All that uses floating point or the browser:** the shift, turn, size, mistakes and strays' distances that are shown, the bars, the wording and the costs that it gives, the grid, the caravan's trail, the journal, which landmark a press takes and where a drag carries it, the other controls and the drawings. Page tests play whole rounds, and read back the figures and sample pixels.
 

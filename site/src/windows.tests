@@ -11,7 +11,7 @@ with test_tabs
 fn expect_room_to_play(tab: BrowserTab) {
   picture = tab.bounding_box(canvas())
   expect picture.width >= 160.0 and picture.height >= 160.0
-  expect not tab.overflows_horizontally(css("html, #panel"))
+  expect not tab.overflows_horizontally(css("html, #panel, #panel button"))
 }
 
 test "a whole round can be played in a small window" {
@@ -62,7 +62,6 @@ fn expect_to_fit_every_window(tab: BrowserTab, must_show: Str) {
   for (width, height) in allowed_windows() {
     tab.resize(width, height)
     expect_room_to_play(tab)
-    expect not tab.overflows_horizontally(css("#panel button"))
     expect [canvas(), must_show].all(target => is_in_window(tab, target, width, height))
   }
 }
@@ -74,8 +73,14 @@ test "each screen has room for its picture and its controls, in every window tha
   expect_to_fit_every_window(tab, main_button)
   tab.click("Climb the lookout")
   expect_to_fit_every_window(tab, role(:timer))
-  tab.resize(420, 260)
   wait(13s)
+  for (width, height) in allowed_windows() {
+    tab.resize(width, height)
+    question = tab.bounding_box(role(:status))
+    expect question.y + question.height <= tab.bounding_box(css(".onward")).y
+  }
+
+  tab.resize(420, 260)
   play.tap_in(tab, Plain(99999, :navigator).sites.values().map(spot => Point.at(spot) * -0.9))
   expect_to_fit_every_window(tab, main_button)
   tab.click("Compare with the truth")

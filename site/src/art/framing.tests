@@ -59,6 +59,15 @@ test "the caravan is in the picture all night, and under the horizon" (
   }
 }
 
+test "the caravan is in the picture in the smallest windows too" (round: Round) {
+  (width, height) = each((168.0, 260.0), (320.0, 166.0))
+  legs = round.legs()
+  trail = caravan.trail(legs, F64(legs.size))
+  camera = drawn_back(Camera { width, height, is_slanted: true }, trail)
+  room = Rect { left: 0.0, top: camera.horizon(), right: width, bottom: height }
+  expect trail.all(corner => room.holds(camels.bounds(camera, corner)))
+}
+
 test "the view is drawn back only if the caravan would leave it" (round: Round, canvas: Canvas) {
   (legs, usual) = (round.legs(), canvas.camera())
   trail = caravan.trail(legs, F64(legs.size))

@@ -32,7 +32,7 @@
 
 .onward { margin-top: auto }
 
-@media (max-width: 860px) and (orientation: portrait) {
+@media (max-width: 860px) and (orientation: portrait), (max-width: 666px) {
   .marks { font-size: 2.6rem }
   .ledger :global([role="tablist"]) { grid-template-columns: repeat(3, minmax(0, 1fr)); gap: 3px }
 
@@ -46,7 +46,7 @@
   }
 
   .name, .figure { text-align: center }
-  .figure { font-size: 0.68rem }
+  .figure { font-size: 0.68rem; hyphens: auto; overflow-wrap: anywhere }
   .share { margin-inline: 0.6rem }
   .ledger :global([role="tabpanel"]) { margin-top: 0.5rem }
 }

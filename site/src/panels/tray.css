@@ -5,12 +5,12 @@
 .placed::after { content: "✓"; position: absolute; top: 0.1rem; right: 0.4rem; color: var(--gold) }
 b { color: var(--gold) }
 
-.turns { display: flex; gap: 0.5rem }
+.turns { display: flex; flex-wrap: wrap; gap: 0.5rem }
 
 /* Quick taps turn the map, and don't zoom the page. */
 .turns button { flex: 1; background: var(--raised); touch-action: manipulation }
 
 @media (max-width: 860px) {
-  .tray { grid-template-columns: repeat(5, 1fr); gap: 0.3rem; --emblem-size: 2.5rem }
+  .tray { grid-template-columns: repeat(auto-fill, minmax(max(3.2rem, 17%), 1fr)); gap: 0.3rem; --emblem-size: 2.5rem }
   .tile { font-size: 0.7rem; align-content: start }
 }
