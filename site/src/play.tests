@@ -76,6 +76,12 @@ pub fn with_well_at(place: Point) -> List<Point> {
 
 pub const exact_map = with_well_at(Point(459.0, 373.0))
 
+// A map of plain 151. Its wells are exact, its towers are swapped, and its palm is a guess.
+pub const misread_map: List<Point> = [
+  Point(-238.0, 602.0), Point(-14.0, -617.0), Point(262.0, 590.0), Point(-489.0, -489.0),
+  Point(569.0, -80.0),
+]
+
 pub fn open_drawn(map: [Point], is_still: Bool = false) -> BrowserTab {
   tab = open_map(is_still: is_still)
   for place in map { mark(tab, place) }

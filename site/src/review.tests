@@ -67,6 +67,77 @@ test "a lone stray fills its own bar, and doesn't bend the grid" {
   expect tab.is_visible("Strays have been left out.")
 }
 
+const warning = "may be mere chance"
+
+test "exact wells that the fit takes for a swap are doubted, and make no habit" {
+  set_time_limit(180s)
+  tab = play.open_game(is_still: true)
+  for _ in 0..3 {
+    tab.visit("/?plain=151")
+    tab.click("Climb the lookout")
+    play.sit_out_the_storm()
+    for place in play.misread_map { mark(tab, place) }
+    tab.click("Compare with the truth")
+  }
+
+  expect tab.texts(css(".marks, .score h2")) == ["81", "An uncertain match"]
+  expect tab.texts(css(".figure"))[2] == "179° clockwise"
+  for step in Step.all {
+    play.show_step(tab, step.label)
+    expect tab.has_text(role(:tabpanel), warning) == (step is not :drawn | :warp | :caravan)
+  }
+
+  play.show_step(tab, "Swaps")
+  expect tab.texts(role(:tabpanel))[0]
+    .starts_with("You may have swapped the sweep well with the domed well.")
+  tab.click("Journal")
+  expect tab.count(css("tbody tr", showing: "151 Scout 81")) == 3
+  expect tab.texts(css("dialog p"))
+    == ["Draw 3 maps that resemble their plains, and any habits will show here."]
+}
+
+test "a pair is doubted from a turn of 46°, and a turn alone isn't" {
+  set_time_limit(120s)
+  (map, marks, heading, turn, words) = each(
+    (
+      [(-459, 373), (356, 512), (-354, -693), (546, -109), (-174, -316)],
+      "77",
+      "An uncertain match",
+      56,
+      "You may have swapped the roofed well with the palm.",
+    ),
+    (
+      [(373, -459), (512, 356), (-693, -354), (-109, 546), (-316, -174)],
+      "100",
+      "A perfect shape",
+      90,
+      "No two landmarks",
+    ),
+    (
+      [(588, -61), (-240, -740), (110, 614), (-463, 309), (-100, -346)],
+      "90",
+      "A master's map",
+      45,
+      "You swapped the red tower with the white tower.",
+    ),
+    (
+      [(587, -71), (-253, -736), (121, 612), (-458, 317), (-106, -345)],
+      "90",
+      "An uncertain match",
+      46,
+      "You may have swapped the red tower with the white tower.",
+    ),
+  )
+  is_doubtful = heading == "An uncertain match"
+  tab = open_results(map.map(((x, y)) => Point(F64(x), F64(y))), is_still: true)
+  expect tab.texts(css(".marks, .score h2")) == [marks, heading]
+  expect tab.texts(css(".figure"))[2] == "{turn}° clockwise"
+  play.show_step(tab, "Swaps")
+  expect tab.texts(role(:tabpanel))[0].starts_with(words)
+  expect tab.has_text(role(:tabpanel), warning) == is_doubtful
+  expect (tab.stored(:local, "journal") else "").contains(`"is_recognizable":false`) == is_doubtful
+}
+
 test "on a phone, the nine steps fill three rows of three" {
   set_time_limit(120s)
   tab = open_results(rough_map)
