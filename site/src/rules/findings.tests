@@ -1,6 +1,8 @@
+import ./journal { Entry }
 import ./maps { cross, drawn_on_42, exact_but, pins_of, report_of }
 import ./plain { Level, Plain, PlainNumber }
 
+type Degrees = Int where -180 <= it <= 180
 type Percent = Int where 0 <= it <= 115
 
 fn of(drawn: [(Int, Int)]) -> Report { report_of(pins_of(cross, drawn)) }
@@ -78,6 +80,23 @@ test "a map resembles its plain from 60 marks up" {
   below = of([(0, 0), (500, 0), (0, 189), (-500, 0), (0, -189)])
   expect (at.marks, below.marks) == (60, 59)
   expect is_recognizable(at) and not is_recognizable(below)
+}
+
+test "a report is doubted just when it names a pair and shows a turn of over 45°" (
+  number: PlainNumber,
+  level: Level,
+  degrees: Degrees,
+  is_mirrored: Bool,
+) {
+  plain = Plain(number, level)
+  report = report_of(maps.turned(maps.forgetful(plain), degrees, is_mirrored: is_mirrored))
+  shown_turn = figure(report, :turn).cut_text("°").0.to_int() else 0
+  has_pair = figure(report, :swaps) != "None"
+  is_doubted = has_pair and shown_turn > 45
+  expect explanation(report, :swaps).starts_with("You may have swapped the") == is_doubted
+  expect explanation(report, :swaps).starts_with("You swapped the") == (has_pair and not is_doubted)
+  resembles = not is_doubted and fit.shape_marks(report.mended) >= 60
+  expect is_recognizable(report) == resembles and Entry(plain, report).is_recognizable == resembles
 }
 
 test "a stray leaves no trace in the other figures, wherever it is" {

@@ -30,6 +30,11 @@ pub data Entry {
 pub Entry is Json
 
 pub fn Entry.new(plain: Plain, report: Report) -> Entry {
+  // A pair that goes with a large turn may be the fit's mistake, so it never makes a habit.
+  claim if not report.swaps.is_empty() and result.is_recognizable {
+    -45 <= result.degrees_clockwise <= 45
+  }
+
   Entry {
     number: plain.number,
     level: plain.level,

@@ -60,6 +60,15 @@ pub fn forgetful(plain: Plain) -> List<Pin> {
   if first < second { swaps.exchanged(pins, [Swap { first, second }]) } else { pins }
 }
 
+// The same map turned counterclockwise, after east and west have changed places if it's mirrored.
+pub fn turned(pins: [Pin], degrees: Int, is_mirrored: Bool = false) -> List<Pin> {
+  pins.map(pin => {
+    from = Point(F64(if is_mirrored { -pin.drawn.x } else { pin.drawn.x }), F64(pin.drawn.y))
+    to = from.turned(F64(degrees).to_radians()).nearest_spot() else panic("it's on the paper")
+    Pin { ..pin, drawn: to }
+  })
+}
+
 pub fn redrawn(plain: Plain, draw: fn(F64, F64) -> (F64, F64)) -> List<Pin> {
   plain.sites.map((landmark, truth) => {
     (x, y) = draw(F64(truth.x), F64(truth.y))
