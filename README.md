@@ -43,15 +43,17 @@ It's written in Stet, whose pages are experimental. It has been tried only in Ch
 16. **The report, the caravan and the journal use the map as it stands when it's compared.** That's what "as drawn" and "as placed" mean above. A drag that hasn't been let go is no part of it.
 17. **A pinch zooms the page, and never changes the map.** Once a second finger lands, on the map or beside it, any drag is abandoned. Nothing is placed or moved until they have all lifted, and the choice in the tray is then as it was before. One finger works the same at any zoom.
 18. **A whole round can be played in any window of at least 320 by 320, or at least 420 by 260.** The picture is then at least 160 pixels each way. The panel may scroll up and down, but never sideways.
+19. **A doubtful report says so, and never counts toward habits.** A report is doubtful when it names any pair and its Turn, as shown, is over 45° either way, with or without strays. Its heading is "An uncertain match", Swaps says "You may have swapped", and the steps from Shift to Mistakes warn of mere chance. The map has its line in the journal, but doesn't resemble its plain, so its strays aren't counted either. Its marks, pairs, strays, figures and pictures are as for any other. A line that's already in the journal counts as it did when it was saved.
 
 The grid's summary names the quarter whose area changed most, unless all four changed alike. One that is folded over counts as 0%. Turns that are scattered round the compass aren't a habit.
 
-A map with strays resembles its plain. Below the habits, the journal counts the strays in the same maps by kind. It leaves out a kind that has none, and the line if all have none or it's too soon for habits. A map that was saved before there were strays keeps its marks, and has none.
+A map with strays resembles its plain, unless its report is doubtful. Below the habits, the journal counts the strays in the same maps by kind. It leaves out a kind that has none, and the line if all have none or it's too soon for habits. A map that was saved before there were strays keeps its marks, and has none.
 
 ## Limits
 
 - Chance can pass rule 3's floor of 60 and its margin of 10 for leaving one out, so a wild guess is sometimes told of a swap.
-- Chance can pass rule 9 too, so a wild guess is sometimes told of a stray, and then counts as resembling its plain.
+- Chance can pass rule 9 too, so a wild guess is sometimes told of a stray, and can then count as resembling its plain.
+- A map can't always settle whether two landmarks were swapped. Under rule 19, a false swap with a turn of 45° or less still passes, and a real one on a much-turned map is doubted.
 - At Scout, a stray and a swap are never named together, since that would leave only two of the five. At the other levels, strays come with one pair at most, and two strays at Guide come with none.
 - A stray or its sign can cover another landmark, or on a small canvas its own true place. A label with no room on its line goes to the nearest free place, which on a crowded phone may be some way off.
 - In the smallest windows, the names on the first screen overlap, and so can tokens and labels.
@@ -82,6 +84,7 @@ These hold for every plain and every map. They're about the rules' own sums, in 
 - **One misplaced landmark.** Say that all the others make a perfect shape. If that one is over 300 m out and lowers the shape by over 15, you get at least 85. If no stray is named, a swap is named only when exchanging lifts the shape to 90 or more (report.stet).
 - **The caravan.** It has exactly one leg for each landmark, and finds that landmark if and only if it's within 250 m of some point of the leg. Each leg starts where the last one stopped, with the distance and bearing that your map gives. The legs' order, where each turns off and stops, and when its outcome is shown are only tested (caravan.stet).
 - **Habits.** No numbers in the stored journal can crash the working out of habits or the count of strays. What they say is only tested (journal.stet).
+- **Doubtful reports.** A map that names a pair, and whose line has a turn of over 45°, is never saved as resembling its plain. That the habits then leave it out, that other maps do count, and that the report says it's doubtful are only tested (journal.stet).
 
 The claims are in site/src/rules, and their lemmas are in its proofs/. They have their own definitions of the marks, an exchange, rule 9 and coming into sight (`deserved_marks`, `put_right`, `passes` and `passes_within_250`), so a slip in the code can't change their meaning too. `passes` does use the code's fit, which has its own proof.
 

@@ -91,7 +91,8 @@ test "exact wells that the fit takes for a swap are doubted, and make no habit" 
   expect tab.texts(role(:tabpanel))[0]
     .starts_with("You may have swapped the sweep well with the domed well.")
   tab.click("Journal")
-  expect tab.count(css("tbody tr", showing: "151 Scout 81")) == 3
+  lines = tab.texts(css("tbody tr", showing: "Scout"))
+  expect lines.size == 3 and lines.all(line => line.starts_with("151 Scout 81 "))
   expect tab.texts(css("dialog p"))
     == ["Draw 3 maps that resemble their plains, and any habits will show here."]
 }

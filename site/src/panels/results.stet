@@ -10,7 +10,7 @@ pub view Results(report: Report) {
   <div class="score">
     <p class="marks">{report.marks}</p>
     <div>
-      <h2>{findings.verdict(report.marks)}</h2>
+      <h2>{findings.heading(report)}</h2>
       <p class="hint">"out of 100 marks for shape"</p>
     </div>
   </div>

@@ -12,7 +12,14 @@ import ./warp { Cell }
 // This is a few pixels, so less than it is a slip of the hand and not of the memory.
 const negligible_meters = 10.0
 
-pub table verdict(marks: Int) -> Str {
+// A pair that's found only by turning the map farther than this may be a chance of the fit.
+const most_trusted_degrees = 45
+
+pub fn heading(report: Report) -> Str {
+  if is_doubtful(report) { "An uncertain match" } else { verdict(report.marks) }
+}
+
+table verdict(marks: Int) -> Str {
   100     => "A perfect shape"
   88..=99 => "A master's map"
   75..=87 => "A map to trust"
@@ -53,10 +60,12 @@ fn shift(report: Report) -> Text? {
 }
 
 fn turn(report: Report) -> Text? {
-  degrees = whole(report.alignment.turn.to_degrees())
+  degrees = degrees_clockwise(report)
   if degrees == 0 { return none }
   if degrees > 0 { "{degrees}° clockwise" } else { "{-degrees}° counterclockwise" }
 }
+
+pub fn degrees_clockwise(report: Report) -> Int { whole(report.alignment.turn.to_degrees()) }
 
 fn size(report: Report) -> Text? {
   percent = whole(100.0 * report.drawn_size()) - 100
@@ -107,7 +116,8 @@ fn explain_swaps(report: Report) -> Text {
   })
 
   (before, after) = (fit.shape_marks(report.kept), fit.shape_marks(report.mended))
-  "You swapped {pairs.join(", and ")}. Exchanging them lifts the fit from {before} to {after}, "
+  "You {if is_doubtful(report) { "may have swapped" } else { "swapped" }} {pairs.join(", and ")}. "
+    + "Exchanging them lifts the fit from {before} to {after}, "
     + "and each pair costs {swap_cost} marks."
 }
 
@@ -154,7 +164,11 @@ fn notable_warp(cells: [Cell]) -> (warp.Quarter?, Int)? {
 
 // Even a map of random guesses has a best fit, which says nothing of the player's memory.
 pub fn is_recognizable(report: Report) -> Bool {
-  fit.shape_marks(report.mended) >= recognizable_marks
+  fit.shape_marks(report.mended) >= recognizable_marks and not is_doubtful(report)
+}
+
+fn is_doubtful(report: Report) -> Bool {
+  not report.swaps.is_empty() and degrees_clockwise(report).abs() > most_trusted_degrees
 }
 
 fn is_flawless(report: Report) -> Bool { fit.shape_marks(report.mended) == fit.full_marks }

@@ -1,4 +1,4 @@
-import ./journal { Entry }
+import ./journal { Entry, Journal }
 import ./maps { cross, drawn_on_42, exact_but, pins_of, report_of }
 import ./plain { Level, Plain, PlainNumber }
 
@@ -95,8 +95,19 @@ test "a report is doubted just when it names a pair and shows a turn of over 45Â
   is_doubted = has_pair and shown_turn > 45
   expect explanation(report, :swaps).starts_with("You may have swapped the") == is_doubted
   expect explanation(report, :swaps).starts_with("You swapped the") == (has_pair and not is_doubted)
+  expect (heading(report) == "An uncertain match") == is_doubted
   resembles = not is_doubted and fit.shape_marks(report.mended) >= 60
   expect is_recognizable(report) == resembles and Entry(plain, report).is_recognizable == resembles
+}
+
+test "a pair beside a stray is doubted from 46Â° either way, and its stray isn't counted" {
+  (degrees, is_doubted) = each((45, false), (-45, false), (46, true), (-46, true))
+  pins = exact_but(:guide, [(:roofed_well, 717, -86), (:palm, -509, 283), (:dead_tree, 300, 700)])
+  report = report_of(maps.turned(pins, degrees))
+  expect report.marks == 75 and figures(report)[3..5] == ["1 pair", "1 stray"]
+  expect heading(report) == if is_doubted { "An uncertain match" } else { "A map to trust" }
+  book = Journal { entries: List.filled(3, Entry(Plain(42, :guide), report)) }
+  expect (book.habits() is none) == is_doubted and (book.stray_counts() is none) == is_doubted
 }
 
 test "a stray leaves no trace in the other figures, wherever it is" {

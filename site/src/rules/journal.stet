@@ -43,7 +43,7 @@ pub fn Entry.new(plain: Plain, report: Report) -> Entry {
     is_recognizable: findings.is_recognizable(report),
     meters_east: whole(-report.alignment.slide.x),
     meters_north: whole(-report.alignment.slide.y),
-    degrees_clockwise: whole(report.alignment.turn.to_degrees()),
+    degrees_clockwise: findings.degrees_clockwise(report),
     percent_size: whole(100.0 * report.drawn_size()),
     strays: report.stray_pins().map(pin => pin.landmark),
   }
