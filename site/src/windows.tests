@@ -1,6 +1,6 @@
 // How the page fits windows of different sizes.
 import random
-import test_tabs { BrowserTab, css, role, wait }
+import test_tabs { BoundingBox, BrowserTab, css, role, wait }
 import ./play { canvas, exact_map }
 import ./review { Step }
 import ./rules/plain { Plain }
@@ -93,5 +93,42 @@ test "each screen has room for its picture and its controls, in every window tha
   for (width, height) in [(320, 320), (420, 260)] {
     tab.resize(width, height)
     expect not tab.overflows_horizontally(css("dialog, dialog div"))
+  }
+}
+
+// Whether it's all in the part of the panel that the buttons don't cover.
+fn is_in_view(tab: BrowserTab, box: BoundingBox) -> Bool {
+  top = tab.bounding_box(css("#panel")).y
+  top <= box.y and box.y + box.height <= tab.bounding_box(css(".onward")).y
+}
+
+fn expect_step_in_view(tab: BrowserTab, step: Step, width: Int, height: Int) {
+  expect tab.bounding_boxes(css("#panel *", text: step.label)).any(name => is_in_view(tab, name))
+  parts = if step == :caravan { css(".scrubber, .logbook li:first-child") } else { role(:tabpanel) }
+  expect tab.bounding_boxes(parts).all(part => is_in_view(tab, part))
+  expect [canvas(), css(".onward")].all(target => is_in_window(tab, target, width, height))
+}
+
+fn open_report(width: Int, height: Int, address: Str, map: [Point]) -> BrowserTab {
+  tab = play.open_phone(width, height, address: address)
+  play.tap_in(tab, map)
+  tab.tap("Compare with the truth")
+  tab
+}
+
+test "on a short phone, the report opens with its marks, and Next shows each step's explanation" {
+  set_time_limit(120s)
+  (width, height) = each((390, 664), (844, 390))
+  towers_swapped = [0, 2, 1, 3, 4].map(i => exact_map[i])
+  (address, map, marks, words) = each(
+    ("/?plain=42", towers_swapped, "90", "You swapped the red tower with the white tower"),
+    ("/?plain=151", play.misread_map, "81", "may be mere chance"),
+  )
+  tab = open_report(width, height, address, map)
+  expect is_in_view(tab, tab.bounding_box(css(".marks", text: marks)))
+  for step in Step.all {
+    if step != :drawn { tab.tap("Next: {step.label}") }
+    expect_step_in_view(tab, step, width, height)
+    if step == :swaps { expect tab.has_text(role(:tabpanel), words) }
   }
 }
