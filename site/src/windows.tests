@@ -132,3 +132,26 @@ test "on a short phone, the report opens with its marks, and Next shows each ste
     if step == :swaps { expect tab.has_text(role(:tabpanel), words) }
   }
 }
+
+test "choosing any step brings all of it into view, wherever the panel was scrolled to" {
+  set_time_limit(180s)
+
+  // Four pairs and the warning make the longest explanation, and nine legs the longest logbook.
+  truth = Plain(2, :navigator).sites.values().map(spot => Point.at(spot))
+  map = [1, 0, 3, 2, 5, 4, 8, 7, 6].map(i => truth[i].turned(100.0.to_radians()))
+  tab = open_report(390, 664, "/?plain=2&level=navigator", map)
+  expect tab.is_visible("4 pairs") and tab.is_visible("An uncertain match")
+  var rng = random.new(1)
+  for (width, height) in [(390, 664), (844, 390), (360, 640), (412, 780), (667, 375), (932, 430)] {
+    tab.resize(width, height)
+    var steps = List.filled_by(9, i => Step.all[i])
+    rng.shuffle(edit steps)
+
+    // The last is chosen twice.
+    for step in steps + [steps[8]] {
+      tab.scroll_by(css(".onward"), 0.0, F64(rng.below(800) - 400))
+      play.show_step(tab, step.label)
+      expect_step_in_view(tab, step, width, height)
+    }
+  }
+}
