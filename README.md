@@ -44,6 +44,7 @@ It's written in Stet, whose pages are experimental. It has been tried only in Ch
 17. **A pinch zooms the page, and never changes the map.** Once a second finger lands, on the map or beside it, any drag is abandoned. Nothing is placed or moved until they have all lifted, and the choice in the tray is then as it was before. One finger works the same at any zoom.
 18. **A whole round can be played in any window of at least 320 by 320, or at least 420 by 260.** The picture is then at least 160 pixels each way. The panel may scroll up and down, but never sideways.
 19. **A doubtful report says so, and never counts toward habits.** A report is doubtful when it names any pair and its Turn, as shown, is over 45° either way, with or without strays. Its heading is "An uncertain match", Swaps says "You may have swapped", and the steps from Shift to Mistakes warn of mere chance. The map has its line in the journal, but doesn't resemble its plain, so its strays aren't counted either. Its marks, pairs, strays, figures and pictures are as for any other. A line that's already in the journal counts as it did when it was saved.
+20. **On a short phone, reaching a step puts it in view,** by "Next" or by choosing it. At 390 by 664 and 844 by 390, that's its name, its whole explanation, any warning and its slider, along with the picture and the buttons that lead on. Only the logbook's later lines may need a scroll. The marks are in view when the report opens, and the steps to choose from are below the explanation. Any window up to 600 pixels high is laid out so, and an upright one up to 800.
 
 The grid's summary names the quarter whose area changed most, unless all four changed alike. One that is folded over counts as 0%. Turns that are scattered round the compass aren't a habit.
 
@@ -61,7 +62,7 @@ A map with strays resembles its plain, unless its report is doubtful. Below the 
 - A press on a placed landmark picks it up, so to put two close together, drag one. The keys' finest step is 10 m.
 - A landmark that a narrowed window hides can be placed again from the tray.
 - A landmark that's chosen in the tray stays chosen until it's put down, so the whole map can't be moved until then. Clicking its token puts it down where it is.
-- On a short screen, the turn buttons may need a scroll.
+- On a short screen, the turn buttons may need a scroll. So may the end of a long explanation, in the smallest windows or in one that's just too tall for rule 20.
 - On a canvas that has no free place left for one of the caravan's signs, that sign stays under its stop. The tests find room for all nine down to 320 by 295 pixels, and 267 by 375.
 
 ## What's proved
@@ -95,7 +96,7 @@ The claims are in site/src/rules, and their lemmas are in its proofs/. They have
 - **Real maps.** That a landmark lands where it's pressed, that a turned map is still near enough for full marks once it's rounded, that the pair which is named is the one that was swapped, and that merely rough maps aren't accused of swaps, are tried on samples.
 - **Moving the whole map.** When it's allowed, a turn's angle and middle, and that a turn which has room is made, are tried on samples. So is rule 15, with up to 400 turns.
 - **Pinching.** Page tests try rule 17 with random gestures of two and three fingers, and test/zoom.mjs plays a round while zooming in and out on each part of the screen. Both use Chromium's emulated touch, and not a real phone.
-- **Windows.** Page tests play a round in five of the smallest, and measure each screen in 25 sizes.
+- **Windows.** Page tests play a round in five of the smallest, and measure each screen in 25 sizes. They try rule 20 in six short windows, with the longest explanation.
 - **The caravan's picture.** Rules 7 and 8 are tried on the layouts of rough, shifted, heaped and wild maps, on six sizes of canvas, and rule 7 on the two smallest as well. Page tests read the pixels of two such journeys.
 - **The strays' picture.** Rule 12 is tried on the layouts of maps with near, far and heaped guesses, on the same six canvases. Page tests read the pixels of a stray, a sign and a label.
 - **All that uses floating point or the browser:** the shift, turn, size, mistakes and strays' distances that are shown, the bars, the wording and the costs that it gives, the grid, the caravan's trail, the journal, which landmark a press takes and where a drag carries it, the other controls and the drawings. Page tests play whole rounds, and read back the figures and sample pixels.

@@ -82,8 +82,8 @@ button.tile[aria-pressed="true"] { border-color: var(--gold) }
   .game { grid-template: min(100vw, 52dvh) minmax(0, 1fr) / minmax(0, 1fr) }
 }
 
-/* The panel is small when it's below the picture, or too narrow beside it. */
-@media (max-width: 860px) and (orientation: portrait), (max-width: 666px) {
+/* The panel is small when it's below the picture, or is narrow or short beside it. */
+@media (max-width: 860px) and (orientation: portrait), (max-width: 666px), (max-height: 600px) {
   .panel { --panel-padding: 0.75rem; gap: 0.6rem; padding-inline: 1rem }
   .panel h2 { font-size: 1.35rem }
   button.large { min-height: 2.75rem }

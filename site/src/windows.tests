@@ -104,7 +104,7 @@ fn is_in_view(tab: BrowserTab, box: BoundingBox) -> Bool {
 
 fn expect_step_in_view(tab: BrowserTab, step: Step, width: Int, height: Int) {
   expect tab.bounding_boxes(css("#panel *", text: step.label)).any(name => is_in_view(tab, name))
-  parts = if step == :caravan { css(".scrubber, .logbook li:first-child") } else { role(:tabpanel) }
+  parts = css("[role=tabpanel] > :not(.logbook), .logbook li:first-child")
   expect tab.bounding_boxes(parts).all(part => is_in_view(tab, part))
   expect [canvas(), css(".onward")].all(target => is_in_window(tab, target, width, height))
 }
@@ -154,4 +154,14 @@ test "choosing any step brings all of it into view, wherever the panel was scrol
       expect_step_in_view(tab, step, width, height)
     }
   }
+}
+
+test "on a short phone, the keys bring a step into view too, and Next keeps the focus" {
+  set_time_limit(120s)
+  tab = open_report(390, 664, "/?plain=151", play.misread_map)
+  tab.press("enter")
+  expect_step_in_view(tab, :shift, 390, 664)
+  expect tab.is_focused("Next: Turn")
+  tab.press_in(css("[aria-selected=true]"), "end")
+  expect_step_in_view(tab, :caravan, 390, 664)
 }

@@ -22,6 +22,7 @@
 
 .ledger :global([role="tab"][aria-selected="true"]) { background: var(--paper); color: var(--night) }
 
+h3 { display: none; font-size: 1.1rem; color: var(--gold); scroll-margin-top: 0.5rem }
 .name { text-align: left; font-weight: 600 }
 .figure { text-align: right; font-weight: 400 }
 .share:has(span) { background: #8c6f6455; border-radius: 3px }
@@ -32,7 +33,7 @@
 
 .onward { margin-top: auto }
 
-@media (max-width: 860px) and (orientation: portrait), (max-width: 666px) {
+@media (max-width: 860px) and (orientation: portrait), (max-width: 666px), (max-height: 600px) {
   .marks { font-size: 2.6rem }
   .ledger :global([role="tablist"]) { grid-template-columns: repeat(3, minmax(0, 1fr)); gap: 3px }
 
@@ -49,4 +50,12 @@
   .figure { font-size: 0.68rem; hyphens: auto; overflow-wrap: anywhere }
   .share { margin-inline: 0.6rem }
   .ledger :global([role="tabpanel"]) { margin-top: 0.5rem }
+}
+
+/* A short panel has no room for all the steps and an explanation, so the explanation comes first. */
+@media (max-width: 860px) and (orientation: portrait) and (max-height: 800px), (max-height: 600px) {
+  .ledger { display: flex; flex-direction: column }
+  h3 { display: block }
+  .ledger :global([role="tabpanel"]) { margin-block: 0.15rem 0.6rem }
+  .ledger :global(:is([role="tablist"], .logbook)) { order: 1 }
 }

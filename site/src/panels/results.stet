@@ -1,3 +1,4 @@
+import browser
 import icons { Icon }
 import widgets/tabs
 import ../game
@@ -15,19 +16,35 @@ pub view Results(report: Report) {
     </div>
   </div>
   <div class="ledger">
+    <h3 id="step-name">{review.step.label}</h3>
+    // A click on the step that's already chosen selects nothing, but still leads back to it.
     <tabs.Tabs
       id="steps"
       aria-label="Your map, taken apart"
       items={Step.all}
       selected={review.step}
       is_vertical={true}
-      on.select={review.show(value)}
+      on.select={reach(value)}
+      on.mount={element.on_click(_ => scroll_to_step(), capture: true)}
     >
       view label(step) { <Entry report={report} step={step}/> }
     </tabs.Tabs>
     <tabs.Panel id="steps" aria-live="polite"><Explanation report={report}/></tabs.Panel>
   </div>
   <Onward/>
+}
+
+fn reach(step: Step) {
+  review.show(step)
+  scroll_to_step()
+}
+
+// The step's name is only there in a short window, so nothing scrolls in any other.
+action scroll_to_step() {
+  restart if running
+
+  await next_draw()
+  Window.scroll_to("step-name")
 }
 
 view Entry(report: Report, step: Step) {
@@ -91,7 +108,7 @@ view Scrubber(label: Str, from: Str, to: Str) {
 
 fn go_on(event: PointerEvent) {
   if review.next_step is some(next) {
-    review.show(next)
+    reach(next)
   } else if event.click_count <= 1 {
     // Someone who clicks quickly through the steps stops at the last, and doesn't lose the report.
     game.start()
