@@ -58,6 +58,23 @@ test "a warp is described by area" {
   expect explain_warp(dented).contains("The northeast changed most")
 }
 
+test "a folded quarter counts as 0%, so one that has more than doubled changed more" {
+  cells = warp.grid(
+    report_of(drawn_on_42([
+      (662, 246), (773, -536), (268, 200), (-834, -386), (346, -808), (-176, -44), (368, 812),
+    ])).mended
+  )
+  expect warp_figure(cells) == "Stretched southwest"
+  expect explain_warp(cells).ends_with("The southwest changed most, to 232% of its true area.")
+}
+
+test "a folded quarter is named when no other has changed as much" {
+  map = [(700, -600), (500, 100), (-500, 600), (-300, -400), (600, -400)]
+  cells = warp.grid(report_of(drawn_on_42(map)).mended)
+  expect warp_figure(cells) == "Squeezed southwest"
+  expect explain_warp(cells).ends_with("The southwest changed most, to 0% of its true area.")
+}
+
 test "no quarter is blamed for a map that is evenly shrunk" {
   cells = warp.grid(maps.moved(Plain(1, :scout), 0.0, scale: 0.7))
   expect warp_figure(cells) == "Squeezed evenly"
