@@ -3,6 +3,9 @@ import ./maps { cross, drawn_on_42, exact_but, pins_of, report_of }
 import ./plain { Level, Plain, PlainNumber }
 
 type Degrees = Int where -180 <= it <= 180
+
+// A quarter's area, in tenths of its true one. It's negative if the quarter is folded over.
+type Tenths = Int where -30 <= it <= 40
 type Percent = Int where 0 <= it <= 115
 
 fn of(drawn: [(Int, Int)]) -> Report { report_of(pins_of(cross, drawn)) }
@@ -73,6 +76,40 @@ test "a folded quarter is named when no other has changed as much" {
   cells = warp.grid(report_of(drawn_on_42(map)).mended)
   expect warp_figure(cells) == "Squeezed southwest"
   expect explain_warp(cells).ends_with("The southwest changed most, to 0% of its true area.")
+}
+
+test "Warp names a quarter that changed most, unless all changed alike, with a folded one as 0%" (
+  northeast: Tenths,
+  northwest: Tenths,
+  southwest: Tenths,
+  southeast: Tenths,
+) {
+  quarters = [
+    ("northeast", Point(500.0, 500.0), northeast),
+    ("northwest", Point(-500.0, 500.0), northwest),
+    ("southwest", Point(-500.0, -500.0), southwest),
+    ("southeast", Point(500.0, -500.0), southeast),
+  ]
+  cells = quarters.map(((_, corner, tenths)) => {
+    Cell { truth: oblong(corner, 10), remembered: oblong(corner, tenths) }
+  })
+
+  percents = quarters.map(((name, _, tenths)) => (name, if tenths < 0 { 0 } else { 10 * tenths }))
+  words = explain_warp(cells)
+  if percents.all(((_, percent)) => percent == percents[0].1) {
+    size = if percents[0].1 == 100 { "has kept about" } else { "went to about {percents[0].1}% of" }
+    expect words.ends_with("Each quarter {size} its true area.")
+  } else {
+    (_, named) = percents.first_where(((name, percent)) => {
+      words.ends_with("The {name} changed most, to {percent}% of its true area.")
+    }) else panic("no quarter is given its own area in: {words}")
+
+    expect percents.all(((_, other)) => (other - 100).abs() <= (named - 100).abs())
+  }
+}
+
+fn oblong(corner: Point, width: Int) -> List<Point> {
+  [(0, 0), (width, 0), (width, 10), (0, 10)].map(((x, y)) => corner + Point(F64(x), F64(y)))
 }
 
 test "no quarter is blamed for a map that is evenly shrunk" {
