@@ -46,7 +46,7 @@ It's written in Stet, whose pages are experimental. It has been tried only in Ch
 19. **A doubtful report says so, and never counts toward habits.** A report is doubtful when it names any pair and its Turn, as shown, is over 45° either way, with or without strays. Its heading is "An uncertain match", Swaps says "You may have swapped", and the steps from Shift to Mistakes warn of mere chance. The map has its line in the journal, but doesn't resemble its plain, so its strays aren't counted either. Its marks, pairs, strays, figures and pictures are as for any other. A line that's already in the journal counts as it did when it was saved.
 20. **On a short phone, reaching a step puts it in view,** by "Next" or by choosing it. At 390 by 664 and 844 by 390, that's its name, its whole explanation, any warning and its slider, along with the picture and the buttons that lead on. Only the logbook's later lines may need a scroll. The marks are in view when the report opens, and the steps to choose from are below the explanation. Any window up to 600 pixels high is laid out so, and an upright one up to 800.
 
-The grid's summary names the quarter whose area changed most, unless all four changed alike. One that is folded over counts as 0%. Turns that are scattered round the compass aren't a habit.
+The grid's summary names the quarter whose area changed most, unless all four changed alike. One that is folded over counts as 0%, and where quarters tie, either may be named. Turns that are scattered round the compass aren't a habit.
 
 A map with strays resembles its plain, unless its report is doubtful. Below the habits, the journal counts the strays in the same maps by kind. It leaves out a kind that has none, and the line if all have none or it's too soon for habits. A map that was saved before there were strays keeps its marks, and has none.
 

@@ -159,7 +159,7 @@ pub fn explain_warp(cells: [Cell]) -> Text {
 
 fn notable_warp(cells: [Cell]) -> (warp.Quarter?, Int)? {
   (quarter, stretch) = warp.most_warped(cells)
-  if stretch.is_near(1.0, 0.05) { none } else { (quarter, whole(100.0 * max(stretch, 0.0))) }
+  if stretch.is_near(1.0, 0.05) { none } else { (quarter, whole(100.0 * stretch)) }
 }
 
 // Even a map of random guesses has a best fit, which says nothing of the player's memory.

@@ -51,9 +51,10 @@ pub fn grid(pins: [Pin]) -> List<Cell> {
   cells
 }
 
-// The remembered area over the true one. It's negative where the memory is folded over on itself.
+// The remembered area over the true one. It's 0 where the memory is folded over on itself.
 pub fn stretch(cells: [Cell]) -> F64 {
-  math.sum_of(cells, cell => area(cell.remembered)) / math.sum_of(cells, cell => area(cell.truth))
+  remembered_area = math.sum_of(cells, cell => area(cell.remembered))
+  max(remembered_area, 0.0) / math.sum_of(cells, cell => area(cell.truth))
 }
 
 fn area(corners: [Point]) -> F64 {
