@@ -1,6 +1,7 @@
 import random
 import test_tabs { BrowserTab, css, role, wait }
-import ./play { above, canvas, exact_map, is_marked, mark, open_drawn, open_map, point_at }
+import ./play { above, canvas, is_marked, mark, open_drawn, open_map, point_at }
+import ./rules/maps { exact_map }
 import ./rules/plain { Plain }
 
 with test_tabs
@@ -113,7 +114,7 @@ test "once all are placed, an arrow key slides them 50 meters, or 10 with Shift"
 
 test "a stray slides with the rest, and is as far out as it was" {
   set_time_limit(120s)
-  tab = open_drawn(play.forgetful_map)
+  tab = open_drawn(maps.forgetful_map)
   for _ in 0..2 { tab.press("up") }
   expect compare(tab)["Shift"] == "119 m north"
   expect tab.texts(css(".marks")) == ["79"]

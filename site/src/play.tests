@@ -21,9 +21,7 @@ pub fn color_at(tab: BrowserTab, pixel: Point) -> TestColor {
   tab.color_at(canvas(), pixel.x, pixel.y)
 }
 
-// Opens plain 42 and waits for its blank map. Its landmarks are a roofed well at (459, 373), a red
-// tower at (-356, 512), a white tower at (354, -693), a palm at (-546, -109) and a dead tree at
-// (174, -316).
+// Opens plain 42 and waits for its blank map.
 pub fn open_map(is_still: Bool = false) -> BrowserTab {
   tab = open_game(address: "/?plain=42", is_still: is_still)
   tab.click("Climb the lookout")
@@ -49,38 +47,6 @@ pub fn is_marked(tab: BrowserTab, place: Point) -> Bool {
   wait(250ms)
   color_at(tab, above.show(place)) != TestColor { r: 0xf8, g: 0xed, b: 0xd2, a: 255 }
 }
-
-// A map of plain 42 that has every kind of fault. The figures that the tests expect of it were
-// worked out apart from this program.
-pub const rough_map: List<Point> = [
-  Point(500.0, 300.0), Point(-350.0, 150.0), Point(250.0, -500.0), Point(-50.0, 500.0),
-  Point(350.0, -100.0),
-]
-
-// A map of plain 42 whose last leg fails at (-1350, -100).
-pub const westward_map: List<Point> = [
-  Point(659.0, 373.0), Point(-156.0, 512.0), Point(354.0, -693.0), Point(-1150.0, -100.0),
-  Point(374.0, -316.0),
-]
-
-// A map of plain 42 whose roofed well is a guess. The rest are within 51 meters of the truth.
-pub const forgetful_map: List<Point> = [
-  Point(-700.0, -600.0), Point(-330.0, 540.0), Point(380.0, -650.0), Point(-570.0, -80.0),
-  Point(150.0, -340.0),
-]
-
-// A map of plain 42 that is exact but for the roofed well.
-pub fn with_well_at(place: Point) -> List<Point> {
-  [place, Point(-356.0, 512.0), Point(354.0, -693.0), Point(-546.0, -109.0), Point(174.0, -316.0)]
-}
-
-pub const exact_map = with_well_at(Point(459.0, 373.0))
-
-// A map of plain 151. Its wells are exact, its towers are swapped, and its palm is a guess.
-pub const misread_map: List<Point> = [
-  Point(-238.0, 602.0), Point(-14.0, -617.0), Point(262.0, 590.0), Point(-489.0, -489.0),
-  Point(569.0, -80.0),
-]
 
 pub fn open_drawn(map: [Point], is_still: Bool = false) -> BrowserTab {
   tab = open_map(is_still: is_still)

@@ -1,6 +1,6 @@
 import test_tabs { css, role, wait }
-import ./play { has_red_tower, has_token, mark, open_map, open_results, rough_map }
-import ./rules/plain { Plain }
+import ./play { has_red_tower, has_token, mark, open_map, open_results }
+import ./rules/maps { exact_map, rough_map }
 import ./rules/point { Point }
 
 with test_tabs
@@ -38,7 +38,7 @@ test "each figure of a rough map is shown" {
 
 test "a guess is named as a stray, and the rest are judged without it" {
   set_time_limit(120s)
-  tab = open_results(play.forgetful_map)
+  tab = open_results(maps.forgetful_map)
   expect tab.texts(css(".marks")) == ["79"] and tab.is_visible("A map to trust")
   figures = tab.texts(css(".figure"))
   expect figures[..7]
@@ -56,7 +56,7 @@ test "a guess is named as a stray, and the rest are judged without it" {
 
 test "a lone stray fills its own bar, and doesn't bend the grid" {
   set_time_limit(120s)
-  tab = open_results(play.with_well_at(each(Point(800.0, 315.0), Point(-700.0, -600.0))))
+  tab = open_results(maps.with_well_at(each(Point(800.0, 315.0), Point(-700.0, -600.0))))
   expect tab.texts(css(".marks")) == ["85"]
   expect tab.texts(css(".figure"))[1..8]
     == ["None", "None", "True", "None", "1 stray", "None", "Even"]
@@ -76,7 +76,7 @@ test "exact wells that the fit takes for a swap are doubted, and make no habit" 
     tab.visit("/?plain=151")
     tab.click("Climb the lookout")
     play.sit_out_the_storm()
-    for place in play.misread_map { mark(tab, place) }
+    for place in maps.misread_map { mark(tab, place) }
     tab.click("Compare with the truth")
   }
 
@@ -101,28 +101,28 @@ test "a pair is doubted from a turn of 46°, and a turn alone isn't" {
   set_time_limit(120s)
   (map, marks, heading, turn, words) = each(
     (
-      [(-459, 373), (356, 512), (-354, -693), (546, -109), (-174, -316)],
+      [Point(-459, 373), Point(356, 512), Point(-354, -693), Point(546, -109), Point(-174, -316)],
       "77",
       "An uncertain match",
       56,
       "You may have swapped the roofed well with the palm.",
     ),
     (
-      [(373, -459), (512, 356), (-693, -354), (-109, 546), (-316, -174)],
+      [Point(373, -459), Point(512, 356), Point(-693, -354), Point(-109, 546), Point(-316, -174)],
       "100",
       "A perfect shape",
       90,
       "No two landmarks",
     ),
     (
-      [(588, -61), (-240, -740), (110, 614), (-463, 309), (-100, -346)],
+      [Point(588, -61), Point(-240, -740), Point(110, 614), Point(-463, 309), Point(-100, -346)],
       "90",
       "A master's map",
       45,
       "You swapped the red tower with the white tower.",
     ),
     (
-      [(587, -71), (-253, -736), (121, 612), (-458, 317), (-106, -345)],
+      [Point(587, -71), Point(-253, -736), Point(121, 612), Point(-458, 317), Point(-106, -345)],
       "90",
       "An uncertain match",
       46,
@@ -130,7 +130,7 @@ test "a pair is doubted from a turn of 46°, and a turn alone isn't" {
     ),
   )
   is_doubtful = heading == "An uncertain match"
-  tab = open_results(map.map(((x, y)) => Point(F64(x), F64(y))), is_still: true)
+  tab = open_results(map, is_still: true)
   expect tab.texts(css(".marks, .score h2")) == [marks, heading]
   expect tab.texts(css(".figure"))[2] == "{turn}° clockwise"
   play.show_step(tab, "Swaps")
@@ -156,8 +156,7 @@ test "on a phone, the nine steps fill three rows of three" {
 }
 
 test "a map that is only turned and shifted gets full marks" {
-  truth = Plain(42, :scout).sites.values().map(spot => Point.at(spot))
-  tab = open_results(truth.map(place => place.turned(30.0.to_radians()) + Point(0.0, 150.0)))
+  tab = open_results(exact_map.map(place => place.turned(30.0.to_radians()) + Point(0.0, 150.0)))
   expect tab.texts(css(".marks")) == ["100"]
   expect tab.texts(css(".figure"))[1..7]
     == ["166 m north", "30° counterclockwise", "True", "None", "None", "None"]
@@ -169,8 +168,7 @@ test "a map that is only turned and shifted gets full marks" {
 
 test "a map that is shifted past the ring gets full marks" {
   set_time_limit(120s)
-  truth = Plain(42, :scout).sites.values().map(spot => Point.at(spot))
-  tab = open_results(truth.map(place => place + Point(300.0, -300.0)))
+  tab = open_results(exact_map.map(place => place + Point(300.0, -300.0)))
   expect tab.texts(css(".marks")) == ["100"]
   expect tab.texts(css(".figure"))[1..8]
     == ["424 m southeast", "None", "True", "None", "None", "None", "Even"]
@@ -249,7 +247,7 @@ test "the caravan reports each leg when it gets there" {
 
 test "the caravan finds a well that its leg runs through" {
   set_time_limit(120s)
-  tab = open_results(play.with_well_at(Point(800.0, 315.0)), is_still: true)
+  tab = open_results(maps.with_well_at(Point(800.0, 315.0)), is_still: true)
   play.show_step(tab, "Caravan")
   expect tab.texts(css(".logbook span"))[4] == "1,173 m east to the roofed well"
   expect tab.texts(css(".logbook b"))[4] == "Found"

@@ -1,8 +1,9 @@
 // How the page fits windows of different sizes.
 import random
 import test_tabs { BoundingBox, BrowserTab, css, role, wait }
-import ./play { canvas, exact_map }
+import ./play { canvas }
 import ./review { Step }
+import ./rules/maps { exact_map, true_map }
 import ./rules/plain { Plain }
 import ./rules/point { Point }
 
@@ -81,7 +82,7 @@ test "each screen has room for its picture and its controls, in every window tha
   }
 
   tab.resize(420, 260)
-  play.tap_in(tab, Plain(99999, :navigator).sites.values().map(spot => Point.at(spot) * -0.9))
+  play.tap_in(tab, true_map(Plain(99999, :navigator)).map(place => place * -0.9))
   expect_to_fit_every_window(tab, main_button)
   tab.click("Compare with the truth")
   for step in ["Mistakes", "Caravan"] {
@@ -122,7 +123,7 @@ test "on a short phone, the report opens with its marks, and Next shows each ste
   towers_swapped = [0, 2, 1, 3, 4].map(i => exact_map[i])
   (address, map, marks, words) = each(
     ("/?plain=42", towers_swapped, "90", "You swapped the red tower with the white tower"),
-    ("/?plain=151", play.misread_map, "81", "may be mere chance"),
+    ("/?plain=151", maps.misread_map, "81", "may be mere chance"),
   )
   tab = open_report(width, height, address, map)
   expect is_in_view(tab, tab.bounding_box(css(".marks", text: marks)))
@@ -137,7 +138,7 @@ test "choosing any step brings all of it into view, wherever the panel was scrol
   set_time_limit(180s)
 
   // Four pairs and the warning make the longest explanation, and nine legs the longest logbook.
-  truth = Plain(2, :navigator).sites.values().map(spot => Point.at(spot))
+  truth = true_map(Plain(2, :navigator))
   map = [1, 0, 3, 2, 5, 4, 8, 7, 6].map(i => truth[i].turned(100.0.to_radians()))
   tab = open_report(390, 664, "/?plain=2&level=navigator", map)
   expect tab.is_visible("4 pairs") and tab.is_visible("An uncertain match")
@@ -158,7 +159,7 @@ test "choosing any step brings all of it into view, wherever the panel was scrol
 
 test "on a short phone, the keys bring a step into view too, and Next keeps the focus" {
   set_time_limit(120s)
-  tab = open_report(390, 664, "/?plain=151", play.misread_map)
+  tab = open_report(390, 664, "/?plain=151", maps.misread_map)
   tab.press("enter")
   expect_step_in_view(tab, :shift, 390, 664)
   expect tab.is_focused("Next: Turn")

@@ -1,5 +1,4 @@
 import random
-import ../play
 import ../rules/maps
 import ../rules/plain { Level, Plain, PlainNumber }
 import ../rules/spot { Coordinate, Spot }
@@ -102,7 +101,7 @@ test "each sign is all on the sand, and covers neither another nor the rider at 
 
 test "signs that are in nothing's way stay just under their stops" {
   canvas = each(Canvas.desktop, :phone)
-  legs = caravan.journey(maps.pins_on_42(play.with_well_at(Point(800.0, 680.0))))
+  legs = caravan.journey(maps.pins_on_42(maps.with_well_at(Point(800.0, 680.0))))
   for i, sign in framed(canvas, legs).signs {
     expect sign.at == canvas.camera().show(legs[i].stop().point()) + Point(0.0, sign.size)
     expect not sign.is_moved

@@ -1,5 +1,6 @@
 import test_tabs { BrowserTab, TestColor, css, wait }
 import ../play
+import ../rules/maps
 
 with test_tabs
 
@@ -42,7 +43,7 @@ fn is_lettering(color: TestColor) -> Bool {
 
 test "a caravan that is lost far to the west is in the picture, with its cross and its label" {
   set_time_limit(180s)
-  tab = open_dawn(play.westward_map)
+  tab = open_dawn(maps.westward_map)
   expect tab.texts(css(".marks")) == ["74"] and tab.is_visible("Finds 4 of 5")
   for screen in Screen.all {
     show_on(tab, screen)
@@ -76,7 +77,7 @@ test "a caravan that is lost far to the west is in the picture, with its cross a
 
 test "no label is covered by the tick of the next leg" {
   set_time_limit(180s)
-  tab = open_dawn(play.with_well_at(Point(459.0, 373.0)).map(place => place + Point(300.0, -300.0)))
+  tab = open_dawn(maps.exact_map.map(place => place + Point(300.0, -300.0)))
   show_on(tab, :phone)
   label = Screen.phone.camera.show(Point(474.0, -616.0)) + Point(-32.0, 22.0)
   expect not search(tab, label, 32, 4, 2.0, is_lettering).is_empty()

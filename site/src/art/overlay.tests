@@ -1,18 +1,18 @@
 import test_tabs { TestColor }
-import ../play { rough_map }
-import ../rules/maps { pins_on_42, report_of }
+import ../play
+import ../rules/maps { report_on_42, rough_map }
 
 test "each landmark is labeled with what is left once swaps are put right" {
-  expect distances(report_of(pins_on_42(rough_map))) == ["66 m", "76 m", "65 m", "78 m", "185 m"]
+  expect distances(report_on_42(rough_map)) == ["66 m", "76 m", "65 m", "78 m", "185 m"]
 }
 
 test "only the kept landmarks are labeled with mistakes" {
-  expect distances(report_of(pins_on_42(play.forgetful_map))) == ["21 m", "43 m", "21 m", "46 m"]
+  expect distances(report_on_42(maps.forgetful_map)) == ["21 m", "43 m", "21 m", "46 m"]
 }
 
 test "in the key, Your map has a pale dot with an outline, and Stray a dark one" with test_tabs {
   set_time_limit(120s)
-  tab = play.open_results(play.forgetful_map, is_still: true)
+  tab = play.open_results(maps.forgetful_map, is_still: true)
   play.show_step(tab, "Strays")
   test_tabs.wait(250ms)
   (yours, stray) = (Point(18.0, 19.0), Point(18.0, 61.0))

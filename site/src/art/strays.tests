@@ -1,7 +1,7 @@
 import random
 import test_tabs { TestColor }
 import ../play
-import ../rules/maps { report_of }
+import ../rules/maps { halved_map, report_of, report_on_42 }
 import ../rules/plain { Level, Plain, PlainNumber }
 import ../rules/spot { Spot }
 import ./framing { Canvas }
@@ -73,7 +73,7 @@ test "each label is whole, and covers no landmark, stray or other label" (
 }
 
 test "where two strays' lines cross, each label is nearer to its own" {
-  report = report_of(maps.exact_but(:guide, [(:domed_well, -700, -100), (:dead_tree, 300, 700)]))
+  report = report_on_42(maps.two_strays_map)
   tethers = laid_out(from_above(each(Canvas.desktop, :phone)), report)
   expect tethers.map(tether => tether.label.words) == ["1,426 m", "1,440 m"]
   for i, own in tethers {
@@ -88,7 +88,7 @@ fn off_line(at: Point, tether: Tether) -> F64 {
 
 test "two strays on one spot don't hide each other" {
   (x, y) = each((0, -900), (0, -5000))
-  report = report_of(maps.exact_but(:guide, [(:roofed_well, x, y), (:sweep_well, x, y)]))
+  report = report_on_42(maps.exact_but(:guide, [(:roofed_well, x, y), (:sweep_well, x, y)]))
   tethers = laid_out(from_above(each(Canvas.all)), report)
   expect not tethers[0].token.bounds().overlaps(tethers[1].token.bounds())
 }
@@ -96,13 +96,12 @@ test "two strays on one spot don't hide each other" {
 test "a stray that the fit carries off the picture has a sign at the edge, and all of its label"
     with test_tabs {
   set_time_limit(180s)
-  halved = [(-800, -400), (-178, 256), (177, -346), (-273, -54), (87, -158)]
-  tab = play.open_results(halved.map(((x, y)) => Point(F64(x), F64(y))), is_still: true)
+  tab = play.open_results(halved_map, is_still: true)
   play.show_step(tab, "Strays")
   for screen in Screen.all {
     night.show_on(tab, screen)
     camera = Camera { ..screen.camera, is_slanted: false }
-    expect laid_out(camera, report_of(maps.drawn_on_42(halved)))[0].label.words == "2,371 m"
+    expect laid_out(camera, report_on_42(halved_map))[0].label.words == "2,371 m"
     (truth, stray) = (camera.show(Point(459.0, 373.0)), camera.show(Point(-1600.0, -800.0)))
     expect play.color_at(tab, truth) == dark
 
@@ -126,7 +125,7 @@ test "a stray that the fit carries off the picture has a sign at the edge, and a
 test "a stray turns dark on Strays and Mistakes, and the kept landmarks don't" with test_tabs {
   set_time_limit(120s)
   stray = Point(-700.0, -600.0)
-  tab = play.open_results(play.with_well_at(stray), is_still: true)
+  tab = play.open_results(maps.with_well_at(stray), is_still: true)
   for (step, is_aside) in [
     ("Swaps", false), ("Strays", true), ("Mistakes", true), ("As drawn", false),
   ] {

@@ -1,5 +1,6 @@
 import test_tabs { css, role, wait }
-import ../play { mark, open_game, open_results, rough_map }
+import ../play { mark, open_game, open_results }
+import ../rules/maps { rough_map }
 import ../rules/point { Point }
 
 with test_tabs
@@ -30,7 +31,7 @@ test "a line that is already in the journal keeps its count" {
   set_time_limit(120s)
   tab = play.open_map()
   tab.store(:local, "journal", `{"entries":[{"number":42,"level":"scout","marks":82,"found":4}]}`)
-  for place in play.with_well_at(Point(800.0, 315.0)) { mark(tab, place) }
+  for place in maps.with_well_at(Point(800.0, 315.0)) { mark(tab, place) }
   tab.click("Compare with the truth")
   tab.click("Journal")
   expect tab.texts(css("tbody tr", showing: "Scout"))
@@ -67,7 +68,7 @@ test "the journal shows habits, including those from another tab" {
 test "the journal counts strays from the third map on, even after a reload" {
   set_time_limit(180s)
   for round in 1..=3 {
-    tab = open_results(play.with_well_at(Point(800.0, 315.0)), is_still: true)
+    tab = open_results(maps.with_well_at(Point(800.0, 315.0)), is_still: true)
     for _ in 0..2 {
       tab.click("Journal")
       expect tab.texts(css("dialog p"))
@@ -110,23 +111,24 @@ test "Share copies a link to the plain that was just played" {
 test "a link to a Guide plain shows the places that it always has, and is shared as it came" {
   set_time_limit(120s)
   play_from_link("/?plain=99999&level=guide", [
-    (282, 495), (67, -293), (-180, 790), (-551, 198), (-737, -391), (677, 360), (807, -159),
+    Point(282, 495), Point(67, -293), Point(-180, 790), Point(-551, 198), Point(-737, -391),
+    Point(677, 360), Point(807, -159),
   ])
 }
 
 test "a link to a Navigator plain shows the places that it always has, and is shared as it came" {
   set_time_limit(120s)
   play_from_link("/?plain=43&level=navigator", [
-    (-364, -573), (-677, 301), (-251, 302), (724, -247), (264, 442), (-799, -116), (313, -491),
-    (-166, 710), (424, -46),
+    Point(-364, -573), Point(-677, 301), Point(-251, 302), Point(724, -247), Point(264, 442),
+    Point(-799, -116), Point(313, -491), Point(-166, 710), Point(424, -46),
   ])
 }
 
-fn play_from_link(link: Str, places: [(Int, Int)]) {
+fn play_from_link(link: Str, places: [Point]) {
   tab = open_game(address: link)
   tab.click("Climb the lookout")
   wait(13s)
-  for (x, y) in places { mark(tab, Point(F64(x), F64(y))) }
+  for place in places { mark(tab, place) }
   tab.click("Compare with the truth")
   expect tab.texts(css(".marks")) == ["100"]
   expect tab.texts(css(".figure"))[0] == "0 m out"

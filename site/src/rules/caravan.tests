@@ -1,29 +1,30 @@
 import math
-import ../play { with_well_at }
-import ./maps { blurred, cross, pins_of, pins_on_42, report_of }
+import ./maps { blurred, cross, pins_of, pins_on_42, report_on_42, with_well_at }
 import ./plain { Level, Plain, PlainNumber }
 
-const road: List<(Int, Int)> = [(0, -500), (0, 0), (0, 500)]
+const road: List<Point> = [Point(0, -500), Point(0, 0), Point(0, 500)]
 
-fn outcomes(drawn: [(Int, Int)]) -> List<Outcome> {
+fn outcomes(drawn: [Point]) -> List<Outcome> {
   journey(pins_of(road, drawn)).map(leg => leg.outcome)
 }
 
 expect journey(pins_of(cross, cross)).all(leg => leg.outcome == :found)
 
 test "the lantern reaches 250 meters and no further" {
-  expect outcomes([(0, -500), (0, 0), (250, 500)])[2] == :found
-  expect outcomes([(0, -750), (0, 0), (0, 500)])[0] == :found
-  expect outcomes([(0, -751), (0, 0), (0, 500)])[0] == :nothing
+  expect outcomes([Point(0, -500), Point(0, 0), Point(250, 500)])[2] == :found
+  expect outcomes([Point(0, -750), Point(0, 0), Point(0, 500)])[0] == :found
+  expect outcomes([Point(0, -751), Point(0, 0), Point(0, 500)])[0] == :nothing
 }
 
 test "each landmark that is found cancels the drift so far" {
-  expect outcomes([(200, -500), (400, 0), (600, 500)]) == [:found, :found, :found]
-  expect outcomes([(300, -500), (400, 0), (600, 500)]) == [:nothing, :nothing, :nothing]
+  expect outcomes([Point(200, -500), Point(400, 0), Point(600, 500)]) == [:found, :found, :found]
+  expect outcomes([Point(300, -500), Point(400, 0), Point(600, 500)])
+    == [:nothing, :nothing, :nothing]
 }
 
 test "a swap leads the caravan to the wrong landmark" {
-  expect outcomes([(0, -500), (0, 500), (0, 0)]) == [:found, :other(:sweep_well), :found]
+  expect outcomes([Point(0, -500), Point(0, 500), Point(0, 0)])
+    == [:found, :other(:sweep_well), :found]
 }
 
 test "every landmark is sought once, on an unbroken path" (number: PlainNumber, level: Level) {
@@ -36,7 +37,7 @@ test "every landmark is sought once, on an unbroken path" (number: PlainNumber, 
 }
 
 test "the trail follows the heading, and then turns to the landmark" {
-  legs = journey(pins_of([(200, -350)], [(0, 0)]))
+  legs = journey(pins_of([Point(200, -350)], [Point(0, 0)]))
   expect trail(legs, 0.0) == [camp.point()]
   expect trail(legs, 0.15) == [camp.point(), Point(0.0, -750.0)]
   expect trail(legs, 1.0) == [camp.point(), Point(0.0, -500.0), Point(200.0, -350.0)]
@@ -53,7 +54,7 @@ test "exactly 250 meters counts, at either end of a leg and between them" {
 fn journey_on_42(map: [Point]) -> List<Leg> { journey(pins_on_42(map)) }
 
 fn found_and_marks(map: [Point]) -> (Int, Int) {
-  (journey_on_42(map).count(leg => leg.outcome == :found), report_of(pins_on_42(map)).marks)
+  (journey_on_42(map).count(leg => leg.outcome == :found), report_on_42(map).marks)
 }
 
 test "a leg that would run through its goal stops there" {
@@ -71,7 +72,7 @@ test "a goal that is passed at 248 meters is found, and at 255 it isn't" {
 }
 
 test "a leg that starts in sight of its goal goes straight to it, without waiting" {
-  shifted = Plain(42, :scout).sites.values().map(spot => Point.at(spot) + Point(300.0, -300.0))
+  shifted = maps.exact_map.map(place => place + Point(300.0, -300.0))
   expect found_and_marks(shifted) == (4, 100)
   legs = journey_on_42(shifted)
   expect legs[0].goal.landmark == :dead_tree and legs[0].outcome == :other(:white_tower)
@@ -87,7 +88,7 @@ test "a leg of no length finds only what is in sight" {
 }
 
 test "passing another landmark neither finds it nor corrects the course" {
-  legs = journey(pins_of([(800, 0), (100, -500)], [(0, 0), (0, 500)]))
+  legs = journey(pins_of([Point(800, 0), Point(100, -500)], [Point(0, 0), Point(0, 500)]))
   expect legs.map(leg => (leg.outcome, leg.stop()))
     == [(:nothing, Offset(0, 0)), (:nothing, Offset(0, 500))]
 }

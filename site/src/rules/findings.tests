@@ -1,5 +1,5 @@
 import ./journal { Entry, Journal }
-import ./maps { cross, drawn_on_42, exact_but, pins_of, report_of }
+import ./maps { cross, exact_but, pins_of, quincunx, report_of, report_on_42 }
 import ./plain { Level, Plain, PlainNumber }
 
 type Degrees = Int where -180 <= it <= 180
@@ -8,7 +8,7 @@ type Degrees = Int where -180 <= it <= 180
 type Tenths = Int where -30 <= it <= 40
 type Percent = Int where 0 <= it <= 115
 
-fn of(drawn: [(Int, Int)]) -> Report { report_of(pins_of(cross, drawn)) }
+fn of(drawn: [Point]) -> Report { report_of(pins_of(cross, drawn)) }
 fn figures(report: Report) -> List<Text> { Cause.all.map(cause => figure(report, cause)) }
 
 expect figures(of(cross)) == ["None", "None", "True", "None", "None", "None"]
@@ -17,63 +17,66 @@ expect direction(Point(-30.0, -40.0)) == "50 m southwest"
 expect direction(Point(-1200.0, -1.0)) == "1,200 m west"
 
 test "the figures say what the player did, and not what undoes it" {
-  small = of(cross.map(((x, y)) => (500 - y / 2, x / 2)))
+  small = of(cross.map(at => Point(500.0 - at.y / 2.0, at.x / 2.0)))
   expect figures(small)
     == ["500 m east", "90° counterclockwise", "50% too small", "None", "None", "None"]
   expect explanation(small, :size).contains("enlarged by 100%")
-  large = of(cross.map(((x, y)) => (y * 5 / 4, 80 - x * 5 / 4)))
+  large = of(cross.map(at => Point(1.25 * at.y, 80.0 - 1.25 * at.x)))
   expect figures(large) == ["80 m north", "90° clockwise", "25% too large", "None", "None", "None"]
   expect explanation(large, :size).contains("reduced by 20%, which costs no marks")
 }
 
 test "a small map isn't called large because the fit shrinks its mistakes" {
-  report = of([(0, 0), (500, 0), (0, -100), (-500, 0), (0, 100)])
+  report = of([Point(0, 0), Point(500, 0), Point(0, -100), Point(-500, 0), Point(0, 100)])
   expect figure(report, :size) == "28% too small"
   expect explanation(report, :size).contains("reduced by 23%, but only since")
   expect not is_recognizable(report)
 }
 
 test "a large and badly drawn map is reduced for both reasons" {
-  report = of([(0, 0), (800, 0), (0, -100), (-800, 0), (0, 100)])
+  report = of([Point(0, 0), Point(800, 0), Point(0, -100), Point(-800, 0), Point(0, 100)])
   expect explanation(report, :size)
     .contains("14% too large. It fits best when reduced by 46%, partly")
 }
 
 test "a swap is named" {
-  text = explanation(of([(0, 0), (0, 500), (500, 0), (-500, 0), (0, -500)]), :swaps)
+  text = explanation(
+    of([Point(0, 0), Point(0, 500), Point(500, 0), Point(-500, 0), Point(0, -500)]),
+    :swaps,
+  )
   expect text.contains(
     "the sweep well with the domed well. Exchanging them lifts the fit from 14 to 100"
   )
 }
 
 test "the worst mistake is named" {
-  text = explanation(of([(300, 0)] + cross[1..]), :mistakes)
+  text = explanation(of([Point(300, 0)] + cross[1..]), :mistakes)
   expect text.ends_with("93 m on average, and 224 m for the roofed well. That costs 25 marks.")
 }
 
 test "a warp is described by area" {
   expect warp_figure(warp.grid(pins_of(cross, cross))) == "Even"
-  doubled = warp.grid(pins_of(cross, cross.map(((x, y)) => (2 * x, 2 * y))))
+  doubled = warp.grid(pins_of(cross, cross.map(at => at * 2.0)))
   expect warp_figure(doubled) == "Stretched evenly"
   expect explain_warp(doubled).ends_with("Each quarter went to about 400% of its true area.")
-  corners: List<(Int, Int)> = [(600, 600), (-600, 600), (-600, -600), (600, -600), (0, 0)]
-  dented = warp.grid(pins_of(corners, [(300, 300)] + corners[1..]))
+  dented = warp.grid(pins_of(quincunx, [Point(300, 300)] + quincunx[1..]))
   expect explain_warp(dented).contains("The northeast changed most")
 }
 
 test "a folded quarter counts as 0%, so one that has more than doubled changed more" {
   cells = warp.grid(
-    report_of(drawn_on_42([
-      (662, 246), (773, -536), (268, 200), (-834, -386), (346, -808), (-176, -44), (368, 812),
-    ])).mended
+    report_on_42([
+      Point(662, 246), Point(773, -536), Point(268, 200), Point(-834, -386), Point(346, -808),
+      Point(-176, -44), Point(368, 812),
+    ]).mended
   )
   expect warp_figure(cells) == "Stretched southwest"
   expect explain_warp(cells).ends_with("The southwest changed most, to 232% of its true area.")
 }
 
 test "a folded quarter is named when no other has changed as much" {
-  map = [(700, -600), (500, 100), (-500, 600), (-300, -400), (600, -400)]
-  cells = warp.grid(report_of(drawn_on_42(map)).mended)
+  map = [Point(700, -600), Point(500, 100), Point(-500, 600), Point(-300, -400), Point(600, -400)]
+  cells = warp.grid(report_on_42(map).mended)
   expect warp_figure(cells) == "Squeezed southwest"
   expect explain_warp(cells).ends_with("The southwest changed most, to 0% of its true area.")
 }
@@ -130,8 +133,8 @@ test "a map that is only turned and scaled has no part of it singled out" (
 }
 
 test "a map resembles its plain from 60 marks up" {
-  at = of([(0, 0), (500, 0), (0, 190), (-500, 0), (0, -190)])
-  below = of([(0, 0), (500, 0), (0, 189), (-500, 0), (0, -189)])
+  at = of([Point(0, 0), Point(500, 0), Point(0, 190), Point(-500, 0), Point(0, -190)])
+  below = of([Point(0, 0), Point(500, 0), Point(0, 189), Point(-500, 0), Point(0, -189)])
   expect (at.marks, below.marks) == (60, 59)
   expect is_recognizable(at) and not is_recognizable(below)
 }
@@ -156,8 +159,7 @@ test "a report is doubted just when it names a pair and shows a turn of over 45�
 
 test "a pair beside a stray is doubted from 46° either way, and its stray isn't counted" {
   (degrees, is_doubted) = each((45, false), (-45, false), (46, true), (-46, true))
-  pins = exact_but(:guide, [(:roofed_well, 717, -86), (:palm, -509, 283), (:dead_tree, 300, 700)])
-  report = report_of(maps.turned(pins, degrees))
+  report = report_of(maps.turned(maps.pins_on_42(maps.pair_and_stray_map), degrees))
   expect report.marks == 75 and figures(report)[3..5] == ["1 pair", "1 stray"]
   expect heading(report) == if is_doubted { "An uncertain match" } else { "A map to trust" }
   book = Journal { entries: List.filled(3, Entry(Plain(42, :guide), report)) }
@@ -165,37 +167,35 @@ test "a pair beside a stray is doubted from 46° either way, and its stray isn't
 }
 
 test "a stray leaves no trace in the other figures, wherever it is" {
-  (x, y, distance) = each((800, 315, "346 m"), (-700, -600, "1,513 m"))
-  report = report_of(exact_but(:scout, [(:roofed_well, x, y)]))
+  (guess, distance) = each((Point(800, 315), "346 m"), (Point(-700, -600), "1,513 m"))
+  report = report_on_42(maps.with_well_at(guess))
   expect figures(report) == ["None", "None", "True", "None", "1 stray", "None"]
   expect explanation(report, :strays).starts_with("The roofed well is a stray, {distance} out,")
   expect warp_figure(warp.grid(report.mended)) == "Even" and is_recognizable(report)
 }
 
 test "a stray's distance is measured after the kept landmarks' fit" {
-  report = report_of(drawn_on_42([(-800, -400), (-178, 256), (177, -346), (-273, -54), (87, -158)]))
+  report = report_on_42(maps.halved_map)
   expect figures(report) == ["89 m northeast", "None", "50% too small", "None", "1 stray", "None"]
   expect explanation(report, :strays).starts_with("The roofed well is a stray, 2,371 m out,")
 }
 
 test "a pair is weighed without the stray" {
-  report = report_of(exact_but(:guide, [
-    (:roofed_well, 717, -86), (:palm, -509, 283), (:dead_tree, 300, 700),
-  ]))
+  report = report_on_42(maps.pair_and_stray_map)
   expect explanation(report, :swaps)
     .contains("the roofed well with the palm. Exchanging them lifts the fit from 1 to 100")
   expect explanation(report, :strays).starts_with("The dead tree is a stray, 1,440 m out,")
 }
 
 test "a pair that comes after a stray is named rightly" {
-  report = report_of(exact_but(:guide, [
+  report = report_on_42(exact_but(:guide, [
     (:roofed_well, 400, -700), (:sweep_well, 717, -86), (:palm, -131, 443),
   ]))
   expect explanation(report, :swaps).starts_with("You swapped the sweep well with the palm.")
 }
 
 test "each of two strays is named, with its distance and its cost" {
-  report = report_of(exact_but(:guide, [(:domed_well, -700, -100), (:dead_tree, 300, 700)]))
+  report = report_on_42(maps.two_strays_map)
   expect figures(report)[3..] == ["None", "2 strays", "None"]
   expect explanation(report, :strays)
     == "The domed well is a stray, 1,426 m out, which costs 15 marks. "

@@ -9,7 +9,7 @@ expect Journal { entries: [even, even] }.habits() is none
 expect Journal { entries: [even, even, even] }.habits() == some([])
 
 test "an entry records what the player did to the country" {
-  report = report_of(pins_of(cross, cross.map(((x, y)) => (300 - y / 2, 400 + x / 2))))
+  report = report_of(pins_of(cross, cross.map(at => Point(300.0 - at.y / 2.0, 400.0 + at.x / 2.0))))
   expect Journal { entries: List.filled(3, Entry(Plain(1, :scout), report)) }.habits() == some([
     "You shrink the country by 50%.",
     "You shift the country 500 m northeast.",
@@ -38,7 +38,7 @@ test "the oldest maps are forgotten" {
 }
 
 test "a wild guess is recorded as one" {
-  report = report_of(pins_of(cross, List.filled(5, (0, 0))))
+  report = report_of(pins_of(cross, List.filled(5, Point(0, 0))))
   expect not Entry(Plain(1, :scout), report).is_recognizable
 }
 
@@ -78,8 +78,7 @@ test "a stored turn of many full circles counts for what is left over" {
 }
 
 test "a map with a stray resembles its plain, and leans as its kept landmarks do" {
-  report =
-    report_of(maps.drawn_on_42([(-800, -400), (-178, 256), (177, -346), (-273, -54), (87, -158)]))
+  report = maps.report_on_42(maps.halved_map)
   journal = Journal { entries: List.filled(3, Entry(Plain(42, :scout), report)) }
   expect journal.habits()
     == some(["You shrink the country by 50%.", "You shift the country 89 m northeast."])

@@ -1,7 +1,10 @@
 // A plain that is laid out by hand, for the tests of other modules.
 pub fn laid_out(sites: Map<Landmark, Spot>) -> Plain {
-  level = Level.all.first_where(level => level.landmarks == sites.size) else panic("no such level")
-  Plain { number: 1, level, sites }
+  Plain { number: 1, level: level_with(sites.size), sites }
+}
+
+pub fn level_with(landmarks: Size) -> Level {
+  Level.all.first_where(level => level.landmarks == landmarks) else panic("no such level")
 }
 
 test "a plain has its level's landmarks, inside the rim and well apart" (

@@ -1,9 +1,11 @@
 // The marks and the ties here were worked out apart from this program.
-import ./maps { drawn_on_42, exact_but }
+import ./maps { exact_but, pins_on_42 }
 import ./plain { Plain, PlainNumber }
+import ./point { Point }
 
-// The best reading's marks, strays and pairs.
-fn told(pins: [Pin]) -> Text {
+// The marks, strays and pairs of the best reading of a map of plain 42.
+fn told(map: [Point]) -> Text {
+  pins = pins_on_42(map)
   reading = best_reading(pins)
   kept = reading.kept(pins)
   strays = reading.strays.map(at => ", {pins[at].landmark.name} astray")
@@ -14,17 +16,13 @@ fn told(pins: [Pin]) -> Text {
   "{reading.marks(pins)}{(strays + swapped).join("")}"
 }
 
-fn told_of(map: [(Int, Int)]) -> Text { told(drawn_on_42(map)) }
-
 expect readings_with_strays(9).size == 9 * (1 + 28) + 36 * (1 + 21)
 
 test "one guess among good landmarks is a stray" {
-  expect told_of([(-700, -600), (-330, 540), (380, -650), (-570, -80), (150, -340)])
-    == "79, roofed_well astray"
-  expect told_of([(-800, -400), (-178, 256), (177, -346), (-273, -54), (87, -158)])
-    == "85, roofed_well astray"
-  (x, y) = each((800, 315), (-700, -600), (5000, -5000))
-  expect told(exact_but(:scout, [(:roofed_well, x, y)])) == "85, roofed_well astray"
+  expect told(maps.forgetful_map) == "79, roofed_well astray"
+  expect told(maps.halved_map) == "85, roofed_well astray"
+  guess = each(Point(800, 315), Point(-700, -600), Point(5000, -5000))
+  expect told(maps.with_well_at(guess)) == "85, roofed_well astray"
 }
 
 test "a stray is more than 300 meters out" {
@@ -38,63 +36,71 @@ test "setting a stray aside lifts the shape by more than 15" {
 }
 
 test "the kept landmarks' shape has to reach 70" {
-  expect told_of([(420, 330), (-390, 410), (90, -100), (-760, -200), (-130, -130)])
-    == "55, white_tower astray"
-  short = drawn_on_42([(460, 370), (-10, 180), (350, -690), (-550, -110), (-70, 140)])
-  expect shape_marks(short[..4]) == 69 and told(short) == "48"
+  expect told([
+    Point(420, 330), Point(-390, 410), Point(90, -100), Point(-760, -200), Point(-130, -130),
+  ]) == "55, white_tower astray"
+  short = [Point(460, 370), Point(-10, 180), Point(350, -690), Point(-550, -110), Point(-70, 140)]
+  expect shape_marks(pins_on_42(short)[..4]) == 69 and told(short) == "48"
 }
 
 test "a swap stays a swap, though either of its landmarks would pass as a stray" {
-  pins = exact_but(:scout, [(:white_tower, 174, -316), (:dead_tree, 354, -693)])
-  expect told(pins) == "90, white_tower with dead_tree"
-  rival = Reading { strays: [each(2, 4)] }
+  map = exact_but(:scout, [(:white_tower, 174, -316), (:dead_tree, 354, -693)])
+  expect told(map) == "90, white_tower with dead_tree"
+  (pins, rival) = (pins_on_42(map), Reading { strays: [each(2, 4)] })
   expect rival.is_convincing(pins) and rival.marks(pins) == 62
 }
 
 test "a stray and a pair are named together at Guide, but not at Scout" {
-  pins = exact_but(:guide, [(:roofed_well, 717, -86), (:palm, -509, 283), (:dead_tree, 300, 700)])
-  expect told(pins) == "75, dead_tree astray, roofed_well with palm"
-  expect told_of([(430, 330), (-630, -90), (-870, -390), (-470, 380), (240, -570)]) == "19"
+  expect told(maps.pair_and_stray_map) == "75, dead_tree astray, roofed_well with palm"
+  expect told([
+    Point(430, 330), Point(-630, -90), Point(-870, -390), Point(-470, 380), Point(240, -570),
+  ]) == "19"
 }
 
 test "there are at most two strays at Guide, and one at Scout" {
-  two = exact_but(:guide, [(:domed_well, -700, -100), (:dead_tree, 300, 700)])
-  expect told(two) == "70, domed_well astray, dead_tree astray"
+  expect told(maps.two_strays_map) == "70, domed_well astray, dead_tree astray"
   three = exact_but(:guide, [
     (:domed_well, -700, -100), (:dead_tree, 300, 700), (:roofed_well, 400, -700),
   ])
   expect told(three) == "2"
-  expect told_of([(460, 410), (-600, -50), (470, -680), (-630, -140), (-400, 520)]) == "30"
+  expect told([
+    Point(460, 410), Point(-600, -50), Point(470, -680), Point(-630, -140), Point(-400, 520),
+  ]) == "30"
 }
 
 test "two strays and a pair that comes after them are all named at Navigator" {
-  pins = exact_but(:navigator, [
+  map = exact_but(:navigator, [
     (:roofed_well, 5000, 5000), (:red_tower, -5000, 5000), (:palm, 679, -35),
     (:dead_tree, -580, 554),
   ])
-  expect told(pins) == "60, roofed_well astray, red_tower astray, palm with dead_tree"
+  expect told(map) == "60, roofed_well astray, red_tower astray, palm with dead_tree"
 }
 
 test "in a tie, fewer strays win, even with a pair" {
-  none_or_one = drawn_on_42([(460, 360), (-380, 490), (360, -700), (-900, -150), (630, -840)])
+  none_or_one = [
+    Point(460, 360), Point(-380, 490), Point(360, -700), Point(-900, -150), Point(630, -840),
+  ]
   expect told(none_or_one) == "67, white_tower with dead_tree"
   expect ties(none_or_one, Reading { strays: [4] })
-  one_or_two = drawn_on_42([
-    (-490, 650), (-640, 120), (660, 330), (-90, -480), (110, -100), (720, -90), (700, -330),
-  ])
+  one_or_two = [
+    Point(-490, 650), Point(-640, 120), Point(660, 330), Point(-90, -480), Point(110, -100),
+    Point(720, -90), Point(700, -330),
+  ]
   expect told(one_or_two) == "53, dead_tree astray, roofed_well with sweep_well"
   expect ties(one_or_two, Reading { strays: [1, 6] })
 }
 
 test "in a tie with as many strays, no pairs beats some" {
-  pins = drawn_on_42([
-    (80, 340), (-10, 610), (800, 420), (90, -170), (-240, -380), (830, -30), (-420, -400),
-  ])
-  expect told(pins) == "56, broken_tower astray"
-  expect ties(pins, Reading { strays: [0], swaps: [Swap { first: 2, second: 3 }] })
+  map = [
+    Point(80, 340), Point(-10, 610), Point(800, 420), Point(90, -170), Point(-240, -380),
+    Point(830, -30), Point(-420, -400),
+  ]
+  expect told(map) == "56, broken_tower astray"
+  expect ties(map, Reading { strays: [0], swaps: [Swap { first: 2, second: 3 }] })
 }
 
-fn ties(pins: [Pin], rival: Reading) -> Bool {
+fn ties(map: [Point], rival: Reading) -> Bool {
+  pins = pins_on_42(map)
   rival.is_convincing(pins) and rival.marks(pins) == best_reading(pins).marks(pins)
 }
 

@@ -9,7 +9,7 @@ fn percents(report: Report) -> List<F64> {
 }
 
 test "a map that is halved, turned a quarter and shifted is taken apart" {
-  report = report_of(pins_of(cross, cross.map(((x, y)) => (500 - y / 2, x / 2))))
+  report = report_of(pins_of(cross, cross.map(at => Point(500.0 - at.y / 2.0, at.x / 2.0))))
   expect report.marks == 100
   expect report.alignment.slide == Point(-500.0, 0.0)
   expect report.alignment.turn.to_degrees().is_near(-90.0, 1e-9)
@@ -32,7 +32,9 @@ test "a swap costs ten marks, and doesn't disturb the fit" {
 }
 
 test "two swaps are both put right, and cost twenty marks" {
-  report = report_of(pins_of(cross, [(500, 0), (0, 0), (-500, 0), (0, 500), (0, -500)]))
+  report = report_of(pins_of(cross, [
+    Point(500, 0), Point(0, 0), Point(-500, 0), Point(0, 500), Point(0, -500),
+  ]))
   expect report.swaps == [Swap { first: 0, second: 1 }, Swap { first: 2, second: 3 }]
   expect report.mended == pins_of(cross, cross)
   expect report.marks == 80
@@ -40,7 +42,7 @@ test "two swaps are both put right, and cost twenty marks" {
 
 test "a landmark that is too near to be a stray is the largest mistake" {
   // The map's middle is 60 meters east, and the best scale is 1,000,000 / 1,072,000.
-  report = report_of(pins_of(cross, [(300, 0)] + cross[1..]))
+  report = report_of(pins_of(cross, [Point(300, 0)] + cross[1..]))
   expect report.mended.map(pin => report.mistake(pin).round()) == [224.0, 90.0, 65.0, 22.0, 65.0]
 }
 
@@ -53,11 +55,11 @@ test "one stray landmark doesn't get the four that are right called swapped" {
 }
 
 test "a stray's share is its squared distance" {
-  alone = report_of(pins_of(cross, [(500, 500)] + cross[1..]))
+  alone = report_of(pins_of(cross, [Point(500, 500)] + cross[1..]))
   expect percents(alone) == [0.0, 0.0, 0.0, 0.0, 100.0, 0.0]
 
   // The squared errors are 4 × 150² and 600².
-  shifted = report_of(pins_of(cross, [(750, 0)] + cross[1..].map(((x, y)) => (x + 150, y))))
+  shifted = report_of(pins_of(cross, [Point(750, 0)] + cross[1..].map(at => at + Point(150, 0))))
   expect percents(shifted) == [20.0, 0.0, 0.0, 0.0, 80.0, 0.0]
 }
 

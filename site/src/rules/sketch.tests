@@ -23,32 +23,32 @@ test "placing one landmark five times isn't placing five landmarks" {
   expect sketch.pins(country) is none
 }
 
-fn sketch_of(places: [(Int, Int)]) -> Sketch {
+fn sketch_of(places: [Point]) -> Sketch {
   var sketch = Sketch {}
-  for i, (x, y) in places { sketch.place(Landmark.all[i], Spot { x, y }) }
+  for i, place in places { sketch.place(Landmark.all[i], maps.spot_at(place)) }
   sketch
 }
 
 test "a slide stops for all when the first reaches an edge, and goes on along it" {
-  var sketch = sketch_of([(0, 0), (1200, -100), (-300, -1000)])
+  var sketch = sketch_of([Point(0, 0), Point(1200, -100), Point(-300, -1000)])
   sketch.slide(Offset(500, 40), desktop)
-  expect sketch == sketch_of([(62, 40), (1262, -60), (-238, -960)])
+  expect sketch == sketch_of([Point(62, 40), Point(1262, -60), Point(-238, -960)])
   sketch.slide(Offset(-9000, -9000), desktop)
-  expect sketch == sketch_of([(-962, -147), (238, -247), (-1262, -1147)])
+  expect sketch == sketch_of([Point(-962, -147), Point(238, -247), Point(-1262, -1147)])
 }
 
 test "a landmark that a narrowed window hides can be slid back, but no farther out" {
-  var sketch = sketch_of([(0, 0), (2000, 0)])
+  var sketch = sketch_of([Point(0, 0), Point(2000, 0)])
   sketch.slide(Offset(50, 50), desktop)
-  expect sketch == sketch_of([(0, 50), (2000, 50)])
+  expect sketch == sketch_of([Point(0, 50), Point(2000, 50)])
   sketch.slide(Offset(-50, 0), desktop)
-  expect sketch == sketch_of([(-50, 50), (1950, 50)])
+  expect sketch == sketch_of([Point(-50, 50), Point(1950, 50)])
 }
 
 test "a map turns about the average of its places" {
-  var sketch = sketch_of([(400, 200), (0, 200), (-100, 200)])
+  var sketch = sketch_of([Point(400, 200), Point(0, 200), Point(-100, 200)])
   expect sketch.turn(90.0, desktop)
-  expect sketch.spots == sketch_of([(100, 500), (100, 100), (100, 0)]).spots
+  expect sketch.spots == sketch_of([Point(100, 500), Point(100, 100), Point(100, 0)]).spots
 }
 
 test "five turns to the right take plain 42's roofed well to (525, 290)" {
@@ -58,15 +58,15 @@ test "five turns to the right take plain 42's roofed well to (525, 290)" {
 }
 
 test "a turn is refused only if it would take a landmark past the edge" {
-  (x, has_room) = each((1245, true), (1246, false))
-  before = sketch_of([(x, 500), (x, -500)])
+  (x, has_room) = each((1245.0, true), (1246.0, false))
+  before = sketch_of([Point(x, 500), Point(x, -500)])
   var sketch = copy before
   expect sketch.turn(each(2.0, -2.0), desktop) == has_room
   expect (sketch == before) == not has_room
 }
 
 test "a landmark that a narrowed window hides can be turned back, but no farther out" {
-  var sketch = sketch_of([(0, -500), (2000, 500)])
+  var sketch = sketch_of([Point(0, -500), Point(2000, 500)])
   expect not sketch.turn(-2.0, desktop)
   expect sketch.turn(2.0, desktop)
 }

@@ -1,5 +1,6 @@
 import ./maps { blurred, cross, moved, pins_of }
 import ./plain { Level, Plain, PlainNumber }
+import ./point { Point }
 
 const one_pair: List<Swap> = [Swap { first: 1, second: 3 }]
 const two_pairs: List<Swap> = [Swap { first: 1, second: 3 }, Swap { first: 0, second: 4 }]
@@ -64,30 +65,33 @@ test "a moved map with one landmark astray has no swaps" {
 
 test "an exchange that helps only a little isn't reported" {
   // The middle and the east are both drawn between their places, just past each other.
-  pins = pins_of(cross, [(270, 0), (230, 0), (0, 500), (-500, 0), (0, -500)])
+  pins =
+    pins_of(cross, [Point(270, 0), Point(230, 0), Point(0, 500), Point(-500, 0), Point(0, -500)])
   expect marks_after(pins, [Swap { first: 0, second: 1 }]) > shape_marks(pins)
   expect find_swaps(pins) == []
 }
 
 test "a pair is reported only if it wins back more than it costs" {
-  around: List<(Int, Int)> = [
-    (0, 900), (-900, 0), (0, -900), (900, 0), (800, 800), (-800, -800), (800, -800),
+  around: List<Point> = [
+    Point(0, 900), Point(-900, 0), Point(0, -900), Point(900, 0), Point(800, 800),
+    Point(-800, -800), Point(800, -800),
   ]
-  truth = [(-200, 0), (200, 0)] + around
+  truth = [Point(-200, 0), Point(200, 0)] + around
   pair: List<Swap> = [Swap { first: 0, second: 1 }]
-  even = pins_of(truth, [(95, 0), (-95, 0)] + around)
+  even = pins_of(truth, [Point(95, 0), Point(-95, 0)] + around)
   expect (shape_marks(even), marks_after(even, pair)) == (85, 95)
   expect find_swaps(even) == []
-  ahead = pins_of(truth, [(105, 0), (-105, 0)] + around)
+  ahead = pins_of(truth, [Point(105, 0), Point(-105, 0)] + around)
   expect (shape_marks(ahead), marks_after(ahead, pair)) == (84, 95)
   expect find_swaps(ahead) == pair
 }
 
 test "no swap is reported if the map would still be unrecognizable" {
-  pins = pins_of(cross, [(500, 400), (-500, 0), (0, 500), (500, 0), (0, -500)])
+  pins =
+    pins_of(cross, [Point(500, 400), Point(-500, 0), Point(0, 500), Point(500, 0), Point(0, -500)])
   after = marks_after(pins, one_pair)
   expect is_substantial(shape_marks(pins), after) and after < 60
   expect find_swaps(pins) != one_pair
 }
 
-expect find_swaps(pins_of(cross, List.filled(5, (0, 0)))) == []
+expect find_swaps(pins_of(cross, List.filled(5, Point(0, 0)))) == []

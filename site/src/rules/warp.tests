@@ -1,4 +1,4 @@
-import ./maps { blurred, cross, pins_of }
+import ./maps { blurred, cross, pins_of, quincunx }
 import ./plain { Level, Plain, PlainNumber }
 
 test "each landmark goes where it was drawn" (number: PlainNumber, level: Level) {
@@ -9,7 +9,7 @@ test "each landmark goes where it was drawn" (number: PlainNumber, level: Level)
 }
 
 test "a map that is turned and halved has an even grid, with a quarter of the area" {
-  pins = pins_of(cross, cross.map(((x, y)) => (100 - y / 2, x / 2)))
+  pins = pins_of(cross, cross.map(at => Point(100.0 - at.y / 2.0, at.x / 2.0)))
   expect remembered(pins, Point(600.0, 800.0)).distance_to(Point(-300.0, 300.0)) < 1e-6
   expect grid(pins).all(cell => stretch([cell]).is_near(0.25, 1e-6))
 }
@@ -20,11 +20,10 @@ test "the grid covers the plain" {
 }
 
 test "a landmark that is drawn too far in squeezes its quarter" {
-  corners: List<(Int, Int)> = [(600, 600), (-600, 600), (-600, -600), (600, -600), (0, 0)]
   for i, quarter in Quarter.all {
-    var drawn = copy corners
-    drawn[i] = (corners[i].0 / 2, corners[i].1 / 2)
-    (found, amount) = most_warped(grid(pins_of(corners, drawn)))
+    var drawn = copy quincunx
+    drawn[i] = quincunx[i] / 2.0
+    (found, amount) = most_warped(grid(pins_of(quincunx, drawn)))
     expect found == quarter and amount < 0.7
   }
 }
