@@ -60,11 +60,10 @@ test "a mangled link starts an ordinary round" {
 }
 
 test "on a phone, the whole picture and the main button are in view together" {
-  tab = open_game(address: "/?level=navigator")
-  tab.resize(360, 640)
+  tab = open_game(address: "/?level=navigator", on: play.Device { width: 360, height: 640 })
   expect is_in_view(tab, "Climb the lookout") and is_in_view(tab, play.canvas())
   tab.click("Climb the lookout")
-  wait(13s)
+  play.sit_out_the_storm(tab)
   expect is_in_view(tab, "9 still to place") and is_in_view(tab, play.canvas())
   expect not tab.overflows_horizontally(css("html, #panel"))
 }

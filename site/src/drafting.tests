@@ -1,6 +1,6 @@
 import random
 import test_tabs { BrowserTab, css, role, wait }
-import ./play { above, canvas, is_marked, mark, open_drawn, open_map, point_at }
+import ./play { above, canvas, is_marked, mark, open_map, phone, point_at }
 import ./rules/maps { exact_map }
 import ./rules/plain { Plain }
 
@@ -14,7 +14,7 @@ test "presses during the storm place nothing, and the map starts blank" {
   tab = play.open_game(address: "/?plain=42")
   tab.click("Climb the lookout")
   mark(tab, here)
-  play.sit_out_the_storm()
+  play.sit_out_the_storm(tab)
   expect tab.count(css(".placed")) == 0
   expect not is_marked(tab, here) and not is_marked(tab, Point(459.0, 373.0))
 }
@@ -107,14 +107,14 @@ fn compare(tab: BrowserTab) -> Map<Text, Text> {
 
 test "once all are placed, an arrow key slides them 50 meters, or 10 with Shift" {
   set_time_limit(120s)
-  tab = open_drawn(exact_map)
+  tab = open_map(exact_map)
   for key in ["up", "up", "shift+up"] { tab.press(key) }
   expect compare(tab)["Shift"] == "110 m north"
 }
 
 test "a stray slides with the rest, and is as far out as it was" {
   set_time_limit(120s)
-  tab = open_drawn(maps.forgetful_map)
+  tab = open_map(maps.forgetful_map)
   for _ in 0..2 { tab.press("up") }
   expect compare(tab)["Shift"] == "119 m north"
   expect tab.texts(css(".marks")) == ["79"]
@@ -124,7 +124,7 @@ test "a stray slides with the rest, and is as far out as it was" {
 
 test "the keys stop sliding at the canvas's edge" {
   set_time_limit(120s)
-  tab = open_drawn(exact_map)
+  tab = open_map(exact_map)
   for _ in 0..15 { tab.press("up") }
 
   // That takes the red tower from 512 meters north to 1,147, in the top row of pixels.
@@ -134,7 +134,7 @@ test "the keys stop sliding at the canvas's edge" {
 
 test "the keys slide nothing while one landmark is held, or chosen" {
   set_time_limit(120s)
-  tab = open_drawn(exact_map)
+  tab = open_map(exact_map)
   tab.pointer_down()
   tab.press("up")
   tab.pointer_up()
@@ -156,7 +156,7 @@ fn drag_paper_east(tab: BrowserTab) {
 
 test "dragging bare paper slides the map, and the report, caravan and journal use it so" {
   set_time_limit(120s)
-  tab = open_drawn(shifted_map)
+  tab = open_map(shifted_map)
   drag_paper_east(tab)
   expect shows(tab, exact_map) and not is_marked(tab, shifted_map[0])
   tab.pointer_up()
@@ -168,7 +168,7 @@ test "dragging bare paper slides the map, and the report, caravan and journal us
 
 test "Escape, or letting go over the tray, abandons a slide, and a click slides nothing" {
   set_time_limit(120s)
-  tab = open_drawn(shifted_map)
+  tab = open_map(shifted_map)
   drag_paper_east(tab)
   tab.press("escape")
   point_at(tab, here)
@@ -185,7 +185,7 @@ test "Escape, or letting go over the tray, abandons a slide, and a click slides 
 
 test "a drag stops sliding at the canvas's edge" {
   set_time_limit(120s)
-  tab = open_drawn(exact_map)
+  tab = open_map(exact_map)
   drag_paper_east(tab)
   point_at(tab, Point(1200.0, 100.0))
   expect shows(tab, exact_map[1..].map(place => place + Point(803.0, 0.0)))
@@ -198,7 +198,7 @@ const hint = "Drag bare paper to move the whole map."
 
 test "Turn right turns the map clockwise about its middle" {
   set_time_limit(120s)
-  tab = open_drawn(exact_map)
+  tab = open_map(exact_map)
   for _ in 0..5 { tab.click("Turn right") }
   expect shows(tab, [Point(525.0, 290.0)])
   figures = compare(tab)
@@ -207,14 +207,14 @@ test "Turn right turns the map clockwise about its middle" {
 
 test "Turn left turns it counterclockwise" {
   set_time_limit(120s)
-  tab = open_drawn(exact_map)
+  tab = open_map(exact_map)
   for _ in 0..3 { tab.click("Turn left") }
   expect compare(tab)["Turn"] == "6° counterclockwise"
 }
 
 test "a turn that has no room isn't made, and the hint says so until the map is moved" {
   set_time_limit(120s)
-  tab = open_drawn(exact_map)
+  tab = open_map(exact_map)
   drag_paper_east(tab)
   point_at(tab, Point(1200.0, 100.0))
   tab.pointer_up()
@@ -228,7 +228,7 @@ test "a turn that has no room isn't made, and the hint says so until the map is 
 
 test "the map can't be turned during any drag" {
   set_time_limit(120s)
-  tab = open_drawn(exact_map)
+  tab = open_map(exact_map)
   for place in [there, exact_map[0]] {
     point_at(tab, place)
     tab.pointer_down()
@@ -240,7 +240,7 @@ test "the map can't be turned during any drag" {
 
 test "while a landmark is missing or chosen, only that one moves" {
   set_time_limit(120s)
-  tab = open_drawn(exact_map[..4])
+  tab = open_map(exact_map[..4])
   expect turns.all(button => tab.is_disabled(button)) and not tab.is_visible(hint)
   for _ in 0..4 { tab.press("up") }
   expect is_marked(tab, Point(0.0, 200.0))
@@ -261,25 +261,19 @@ test "while a landmark is missing or chosen, only that one moves" {
 
 test "on a phone, the buttons are in view, and a finger slides the map and not the page" {
   set_time_limit(120s)
-  tab = play.open_game(address: "/?plain=42&level=navigator")
-  tab.resize(390, 844)
-  tab.click("Climb the lookout")
-  wait(13s)
-  phone = Camera { width: 390.0, height: 390.0 }
-  for _, spot in Plain(42, :navigator).sites {
-    pixel = phone.show(Point.at(spot))
-    tab.finger_down(canvas(), pixel.x, pixel.y)
-    tab.finger_up()
-  }
+  map = maps.true_map(Plain(42, :navigator))
+  tab = open_map(map, address: "/?plain=42&level=navigator", on: phone)
+  above_on_phone = Camera { width: 390.0, height: 390.0 }
 
   // The main button sticks to the bottom of the window, where it could cover the others.
   main = tab.bounding_box("Compare with the truth")
   expect main.y + main.height <= 844.0
   for box in turns.map(button => tab.bounding_box(button)) {
-    expect phone.height <= box.y and box.y + box.height <= main.y
+    expect above_on_phone.height <= box.y and box.y + box.height <= main.y
   }
 
-  (from, to) = (phone.show(Point(1000.0, -1000.0)), phone.show(Point(1000.0, -800.0)))
+  (from, to) =
+    (above_on_phone.show(Point(1000.0, -1000.0)), above_on_phone.show(Point(1000.0, -800.0)))
   tab.finger_down(canvas(), from.x, from.y)
   tab.finger_move(canvas(), to.x, to.y)
   tab.finger_up()
@@ -289,8 +283,7 @@ test "on a phone, the buttons are in view, and a finger slides the map and not t
 
 test "a second finger abandons a drag of the paper or of a landmark" {
   set_time_limit(120s)
-  tab = play.open_phone(390, 844)
-  play.tap_in(tab, exact_map)
+  tab = open_map(exact_map, on: phone)
   from = play.pixel_of(tab, each(Point(-500.0, -600.0), exact_map[3]))
   tab.finger_down(canvas(), from.x, from.y)
   tab.finger_move(canvas(), from.x - 30.0, from.y)
@@ -304,8 +297,7 @@ test "a second finger abandons a drag of the paper or of a landmark" {
 test "the keys and the turn buttons wait until both fingers have lifted" {
   set_time_limit(120s)
   placed = each(4, 5)
-  tab = play.open_phone(390, 844)
-  play.tap_in(tab, exact_map[..placed])
+  tab = open_map(exact_map[..placed], on: phone)
   tab.finger_down(canvas(), 150.0, 360.0)
   tab.finger_down(canvas(), 250.0, 360.0, finger: 2)
   tab.finger_move(canvas(), 330.0, 360.0, finger: 2)
@@ -320,8 +312,7 @@ test "the keys and the turn buttons wait until both fingers have lifted" {
 
 test "a pinch that starts on a tile and on the question about it leaves nothing chosen" {
   set_time_limit(120s)
-  tab = play.open_phone(390, 844)
-  play.tap_in(tab, exact_map)
+  tab = open_map(exact_map, on: phone)
   tab.finger_down("Palm, placed", 30.0, 30.0)
   tab.finger_down(css("[role=status] b"), 10.0, 10.0, finger: 2)
   for finger in [1, 2] { tab.finger_up(finger: finger) }
@@ -370,8 +361,7 @@ fn pinch_at_random(tab: BrowserTab, edit rng: random.Rng) {
 test "no pinch places, moves or chooses anything, and one finger works again after it" {
   set_time_limit(180s)
   placed = each(3, 5)
-  tab = play.open_phone(390, 844)
-  play.tap_in(tab, exact_map[..placed])
+  tab = open_map(exact_map[..placed], on: phone)
   before = tab.screen()
   var rng = random.new(placed)
   for _ in 0..12 {

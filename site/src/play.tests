@@ -1,35 +1,67 @@
 // Steps that the page tests share.
-import test_tabs { BrowserTab, TestColor, css, open_blank_tab, wait }
+import test_tabs { BrowserTab, TestColor, css, open_blank_tab, role, wait }
 import ./art/camera { Camera }
 import ./rules/point { Point }
 
-// The canvas in a window of the usual size.
+// The canvas on the desktop.
 pub const above = Camera { width: 880.0, height: 800.0 }
 pub const slanted = Camera { ..above, is_slanted: true }
 
 pub fn canvas() -> Text { css("#stage") }
 
-pub fn open_game(address: Str = "/", is_still: Bool = false) -> BrowserTab {
+pub data Device { width: Int, height: Int, has_touch: Bool = false }
+
+pub const desktop = Device { width: 1280, height: 800 }
+pub const phone = Device { width: 390, height: 844, has_touch: true }
+
+pub fn resize(tab: BrowserTab, to: Device) { tab.resize(to.width, to.height) }
+
+// Opens the first screen. If it `is_still`, the player has asked for reduced motion.
+pub fn open_game(address: Str = "/", on: Device = desktop, is_still: Bool = false) -> BrowserTab {
   tab = open_blank_tab()
+  if on.has_touch { tab.add_touch_screen() }
+  resize(tab, on)
   tab.set_reduced_motion(is_still)
   tab.set_frame_rate(4)
   tab.visit(address)
   tab
 }
 
-pub fn color_at(tab: BrowserTab, pixel: Point) -> TestColor {
-  tab.color_at(canvas(), pixel.x, pixel.y)
-}
-
-// Opens plain 42 and waits for its blank map.
-pub fn open_map(is_still: Bool = false) -> BrowserTab {
-  tab = open_game(address: "/?plain=42", is_still: is_still)
+// Goes on to the map, and draws as much of it as is given.
+pub fn open_map(
+  map: [Point] = [],
+  address: Str = "/?plain=42",
+  on: Device = desktop,
+  is_still: Bool = false,
+) -> BrowserTab {
+  tab = open_game(address: address, on: on, is_still: is_still)
   tab.click("Climb the lookout")
-  sit_out_the_storm()
+  sit_out_the_storm(tab)
+  if on.has_touch { tap_in(tab, map) } else { click_in(tab, map) }
   tab
 }
 
-pub fn sit_out_the_storm() { wait(10s) }
+// Goes on to the report.
+pub fn open_results(
+  map: [Point],
+  address: Str = "/?plain=42",
+  on: Device = desktop,
+  is_still: Bool = false,
+) -> BrowserTab {
+  tab = open_map(map, address: address, on: on, is_still: is_still)
+  if on.has_touch { tab.tap("Compare with the truth") } else { tab.click("Compare with the truth") }
+  tab
+}
+
+// After the countdown, the dust takes under three seconds to cross and to clear from the map.
+pub fn sit_out_the_storm(tab: BrowserTab) {
+  seconds_left = tab.texts(role(:timer))[0].to_int() else panic("the countdown shows a number")
+  wait(1s * seconds_left + 3s)
+}
+
+pub fn color_at(tab: BrowserTab, pixel: Point) -> TestColor {
+  tab.color_at(canvas(), pixel.x, pixel.y)
+}
 
 pub fn point_at(tab: BrowserTab, place: Point) {
   pixel = above.show(place)
@@ -42,34 +74,14 @@ pub fn mark(tab: BrowserTab, place: Point) {
   tab.pointer_up()
 }
 
+pub fn click_in(tab: BrowserTab, map: [Point]) {
+  for place in map { mark(tab, place) }
+}
+
 // Whether anything is drawn on the map's paper there, once the next frame has been painted.
 pub fn is_marked(tab: BrowserTab, place: Point) -> Bool {
   wait(250ms)
   color_at(tab, above.show(place)) != TestColor { r: 0xf8, g: 0xed, b: 0xd2, a: 255 }
-}
-
-pub fn open_drawn(map: [Point], is_still: Bool = false) -> BrowserTab {
-  tab = open_map(is_still: is_still)
-  for place in map { mark(tab, place) }
-  tab
-}
-
-pub fn open_results(map: [Point], is_still: Bool = false) -> BrowserTab {
-  tab = open_drawn(map, is_still: is_still)
-  tab.click("Compare with the truth")
-  tab
-}
-
-// Opens a plain on a touch screen of this size, and waits for its blank map.
-pub fn open_phone(width: Int, height: Int, address: Str = "/?plain=42") -> BrowserTab {
-  tab = open_blank_tab()
-  tab.add_touch_screen()
-  tab.set_frame_rate(4)
-  tab.resize(width, height)
-  tab.visit(address)
-  tab.click("Climb the lookout")
-  wait(13s)
-  tab
 }
 
 // Where a place is on the map, at whatever size the canvas has.

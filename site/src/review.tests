@@ -71,15 +71,11 @@ const warning = "may be mere chance"
 
 test "exact wells that the fit takes for a swap are doubted, and make no habit" {
   set_time_limit(180s)
-  tab = play.open_game(is_still: true)
-  for _ in 0..3 {
-    tab.visit("/?plain=151")
-    tab.click("Climb the lookout")
-    play.sit_out_the_storm()
-    for place in maps.misread_map { mark(tab, place) }
-    tab.click("Compare with the truth")
+  for _ in 0..2 {
+    open_results(maps.misread_map, address: "/?plain=151", is_still: true).close()
   }
 
+  tab = open_results(maps.misread_map, address: "/?plain=151", is_still: true)
   expect tab.texts(css(".marks, .score h2")) == ["81", "An uncertain match"]
   expect tab.texts(css(".figure"))[2] == "179° clockwise"
   for step in Step.all {
@@ -181,9 +177,9 @@ test "the next round starts with another plain and a blank map" {
   tab.click("Back to camp")
   tab.click("Climb the lookout")
   expect not tab.has_text(css(".masthead"), "Plain 42 ")
-  play.sit_out_the_storm()
+  play.sit_out_the_storm(tab)
   expect tab.is_disabled("5 still to place")
-  for place in rough_map { mark(tab, place) }
+  play.click_in(tab, rough_map)
   tab.click("Compare with the truth")
   expect tab.is_focused("Next: Shift")
 }

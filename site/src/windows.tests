@@ -1,13 +1,15 @@
 // How the page fits windows of different sizes.
 import random
 import test_tabs { BoundingBox, BrowserTab, css, role, wait }
-import ./play { canvas }
+import ./play { Device, canvas, open_results, phone }
 import ./review { Step }
 import ./rules/maps { exact_map, true_map }
 import ./rules/plain { Plain }
 import ./rules/point { Point }
 
 with test_tabs
+
+const short_phone = Device { ..phone, height: 664 }
 
 fn expect_room_to_play(tab: BrowserTab) {
   picture = tab.bounding_box(canvas())
@@ -18,11 +20,10 @@ fn expect_room_to_play(tab: BrowserTab) {
 test "a whole round can be played in a small window" {
   set_time_limit(120s)
   (width, height) = each((412, 380), (400, 380), (427, 267), (320, 320), (420, 260))
-  tab = play.open_game(address: "/?plain=42", is_still: true)
-  tab.resize(width, height)
+  tab = play.open_game(address: "/?plain=42", on: Device { width, height }, is_still: true)
   tab.click("Climb the lookout")
   expect_room_to_play(tab)
-  play.sit_out_the_storm()
+  play.sit_out_the_storm(tab)
   expect_room_to_play(tab)
   play.tap_in(tab, exact_map)
   tab.click("Compare with the truth")
@@ -74,7 +75,7 @@ test "each screen has room for its picture and its controls, in every window tha
   expect_to_fit_every_window(tab, main_button)
   tab.click("Climb the lookout")
   expect_to_fit_every_window(tab, role(:timer))
-  wait(13s)
+  play.sit_out_the_storm(tab)
   for (width, height) in allowed_windows() {
     tab.resize(width, height)
     question = tab.bounding_box(role(:status))
@@ -110,13 +111,6 @@ fn expect_step_in_view(tab: BrowserTab, step: Step, width: Int, height: Int) {
   expect [canvas(), css(".onward")].all(target => is_in_window(tab, target, width, height))
 }
 
-fn open_report(width: Int, height: Int, address: Str, map: [Point]) -> BrowserTab {
-  tab = play.open_phone(width, height, address: address)
-  play.tap_in(tab, map)
-  tab.tap("Compare with the truth")
-  tab
-}
-
 test "on a short phone, the report opens with its marks, and Next shows each step's explanation" {
   set_time_limit(120s)
   (width, height) = each((390, 664), (844, 390))
@@ -125,7 +119,7 @@ test "on a short phone, the report opens with its marks, and Next shows each ste
     ("/?plain=42", towers_swapped, "90", "You swapped the red tower with the white tower"),
     ("/?plain=151", maps.misread_map, "81", "may be mere chance"),
   )
-  tab = open_report(width, height, address, map)
+  tab = open_results(map, address: address, on: Device { ..phone, width, height })
   expect is_in_view(tab, tab.bounding_box(css(".marks", text: marks)))
   for step in Step.all {
     if step != :drawn { tab.tap("Next: {step.label}") }
@@ -140,7 +134,7 @@ test "choosing any step brings all of it into view, wherever the panel was scrol
   // Four pairs and the warning make the longest explanation, and nine legs the longest logbook.
   truth = true_map(Plain(2, :navigator))
   map = [1, 0, 3, 2, 5, 4, 8, 7, 6].map(i => truth[i].turned(100.0.to_radians()))
-  tab = open_report(390, 664, "/?plain=2&level=navigator", map)
+  tab = open_results(map, address: "/?plain=2&level=navigator", on: short_phone)
   expect tab.is_visible("4 pairs") and tab.is_visible("An uncertain match")
   var rng = random.new(1)
   for (width, height) in [(390, 664), (844, 390), (360, 640), (412, 780), (667, 375), (932, 430)] {
@@ -159,7 +153,7 @@ test "choosing any step brings all of it into view, wherever the panel was scrol
 
 test "on a short phone, the keys bring a step into view too, and Next keeps the focus" {
   set_time_limit(120s)
-  tab = open_report(390, 664, "/?plain=151", maps.misread_map)
+  tab = open_results(maps.misread_map, address: "/?plain=151", on: short_phone)
   tab.press("enter")
   expect_step_in_view(tab, :shift, 390, 664)
   expect tab.is_focused("Next: Turn")

@@ -1,4 +1,4 @@
-import test_tabs { css, role, wait }
+import test_tabs { css, role }
 import ../play { mark, open_game, open_results }
 import ../rules/maps { rough_map }
 import ../rules/point { Point }
@@ -31,7 +31,7 @@ test "a line that is already in the journal keeps its count" {
   set_time_limit(120s)
   tab = play.open_map()
   tab.store(:local, "journal", `{"entries":[{"number":42,"level":"scout","marks":82,"found":4}]}`)
-  for place in maps.with_well_at(Point(800.0, 315.0)) { mark(tab, place) }
+  play.click_in(tab, maps.with_well_at(Point(800.0, 315.0)))
   tab.click("Compare with the truth")
   tab.click("Journal")
   expect tab.texts(css("tbody tr", showing: "Scout"))
@@ -110,7 +110,7 @@ test "Share copies a link to the plain that was just played" {
 
 test "a link to a Guide plain shows the places that it always has, and is shared as it came" {
   set_time_limit(120s)
-  play_from_link("/?plain=99999&level=guide", [
+  expect_link_to_show("/?plain=99999&level=guide", [
     Point(282, 495), Point(67, -293), Point(-180, 790), Point(-551, 198), Point(-737, -391),
     Point(677, 360), Point(807, -159),
   ])
@@ -118,18 +118,14 @@ test "a link to a Guide plain shows the places that it always has, and is shared
 
 test "a link to a Navigator plain shows the places that it always has, and is shared as it came" {
   set_time_limit(120s)
-  play_from_link("/?plain=43&level=navigator", [
+  expect_link_to_show("/?plain=43&level=navigator", [
     Point(-364, -573), Point(-677, 301), Point(-251, 302), Point(724, -247), Point(264, 442),
     Point(-799, -116), Point(313, -491), Point(-166, 710), Point(424, -46),
   ])
 }
 
-fn play_from_link(link: Str, places: [Point]) {
-  tab = open_game(address: link)
-  tab.click("Climb the lookout")
-  wait(13s)
-  for place in places { mark(tab, place) }
-  tab.click("Compare with the truth")
+fn expect_link_to_show(link: Str, places: [Point]) {
+  tab = open_results(places, address: link)
   expect tab.texts(css(".marks")) == ["100"]
   expect tab.texts(css(".figure"))[0] == "0 m out"
   tab.click("Share")
