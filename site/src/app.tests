@@ -1,4 +1,4 @@
-import test_tabs { BrowserTab, css, role, wait }
+import test_tabs { role, wait }
 import ./play { color_at, open_game, slanted }
 import ./rules/point { Point }
 
@@ -57,18 +57,4 @@ test "a mangled link starts an ordinary round" {
   expect not tab.screen().contains("You've been sent")
   tab.click("Climb the lookout")
   expect tab.is_visible("Learn where all 5 landmarks stand.")
-}
-
-test "on a phone, the whole picture and the main button are in view together" {
-  tab = open_game(address: "/?level=navigator", on: play.Device { width: 360, height: 640 })
-  expect is_in_view(tab, "Climb the lookout") and is_in_view(tab, play.canvas())
-  tab.click("Climb the lookout")
-  play.sit_out_the_storm(tab)
-  expect is_in_view(tab, "9 still to place") and is_in_view(tab, play.canvas())
-  expect not tab.overflows_horizontally(css("html, #panel"))
-}
-
-fn is_in_view(tab: BrowserTab, target: Str) -> Bool {
-  box = tab.bounding_box(target)
-  box.y >= 0.0 and box.y + box.height <= 640.0
 }

@@ -1,8 +1,7 @@
 import random
 import test_tabs { BrowserTab, css, role, wait }
-import ./play { above, canvas, is_marked, mark, open_map, phone, point_at }
+import ./play { above, canvas, compare, is_marked, mark, open_map, phone, point_at }
 import ./rules/maps { exact_map }
-import ./rules/plain { Plain }
 
 with test_tabs
 
@@ -96,13 +95,6 @@ test "the keys reach past the ring as a pointer does, and stop at the canvas's e
   for _ in 0..6 { tab.press("up") }
   wait(1s)
   expect play.has_token(tab, Point(1164.0, 0.0))
-}
-
-// Compares the map, and returns each step's figure by its name.
-fn compare(tab: BrowserTab) -> Map<Text, Text> {
-  tab.click("Compare with the truth")
-  (names, figures) = (tab.texts(css(".name")), tab.texts(css(".figure")))
-  Map.of_pairs(List.filled_by(names.size, i => (names[i], figures[i])))
 }
 
 test "once all are placed, an arrow key slides them 50 meters, or 10 with Shift" {
@@ -257,28 +249,6 @@ test "while a landmark is missing or chosen, only that one moves" {
   expect not shows(tab, [exact_map[2]])
   tab.click("Turn right")
   expect shows(tab, [exact_map[2]])
-}
-
-test "on a phone, the buttons are in view, and a finger slides the map and not the page" {
-  set_time_limit(120s)
-  map = maps.true_map(Plain(42, :navigator))
-  tab = open_map(map, address: "/?plain=42&level=navigator", on: phone)
-  above_on_phone = Camera { width: 390.0, height: 390.0 }
-
-  // The main button sticks to the bottom of the window, where it could cover the others.
-  main = tab.bounding_box("Compare with the truth")
-  expect main.y + main.height <= 844.0
-  for box in turns.map(button => tab.bounding_box(button)) {
-    expect above_on_phone.height <= box.y and box.y + box.height <= main.y
-  }
-
-  (from, to) =
-    (above_on_phone.show(Point(1000.0, -1000.0)), above_on_phone.show(Point(1000.0, -800.0)))
-  tab.finger_down(canvas(), from.x, from.y)
-  tab.finger_move(canvas(), to.x, to.y)
-  tab.finger_up()
-  expect tab.bounding_box(canvas()).y == 0.0 and tab.bounding_box("Compare with the truth") == main
-  expect compare(tab)["Shift"] == "200 m north"
 }
 
 test "a second finger abandons a drag of the paper or of a landmark" {

@@ -111,3 +111,10 @@ pub fn has_red_tower(tab: BrowserTab, place: Point) -> Bool {
   color_at(tab, above.show(place) + Point(0.0, 6.0))
     == TestColor { r: 0xc4, g: 0x43, b: 0x2b, a: 255 }
 }
+
+// Compares the map, and returns each step's figure by its name.
+pub fn compare(tab: BrowserTab) -> Map<Text, Text> {
+  tab.click("Compare with the truth")
+  (names, figures) = (tab.texts(css(".name")), tab.texts(css(".figure")))
+  Map.of_pairs(List.filled_by(names.size, i => (names[i], figures[i])))
+}

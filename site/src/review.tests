@@ -135,22 +135,6 @@ test "a pair is doubted from a turn of 46°, and a turn alone isn't" {
   expect (tab.stored(:local, "journal") else "").contains(`"is_recognizable":false`) == is_doubtful
 }
 
-test "on a phone, the nine steps fill three rows of three" {
-  set_time_limit(120s)
-  tab = open_results(rough_map)
-  for (width, height) in [(390, 844), (320, 568)] {
-    tab.resize(width, height)
-    steps = tab.bounding_boxes(role(:tab))
-    expect steps.size == 9
-    for step in steps {
-      expect steps.count(other => other.x == step.x) == 3
-      expect steps.count(other => other.y == step.y) == 3
-    }
-
-    expect not tab.overflows_horizontally(css("html, #panel, [role=tab]"))
-  }
-}
-
 test "a map that is only turned and shifted gets full marks" {
   tab = open_results(exact_map.map(place => place.turned(30.0.to_radians()) + Point(0.0, 150.0)))
   expect tab.texts(css(".marks")) == ["100"]

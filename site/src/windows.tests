@@ -11,6 +11,20 @@ with test_tabs
 
 const short_phone = Device { ..phone, height: 664 }
 
+fn is_in_window(tab: BrowserTab, target: Str, window: Device) -> Bool {
+  box = tab.bounding_box(target)
+  0.0 <= box.x
+    and box.x + box.width <= F64(window.width)
+    and 0.0 <= box.y
+    and box.y + box.height <= F64(window.height)
+}
+
+// Whether it's all in the part of the panel that the buttons don't cover.
+fn is_above_the_buttons(tab: BrowserTab, box: BoundingBox) -> Bool {
+  top = tab.bounding_box(css("#panel")).y
+  top <= box.y and box.y + box.height <= tab.bounding_box(css(".onward")).y
+}
+
 fn expect_room_to_play(tab: BrowserTab) {
   picture = tab.bounding_box(canvas())
   expect picture.width >= 160.0 and picture.height >= 160.0
@@ -52,19 +66,11 @@ fn allowed_windows() -> List<(Int, Int)> {
   windows
 }
 
-fn is_in_window(tab: BrowserTab, target: Str, width: Int, height: Int) -> Bool {
-  box = tab.bounding_box(target)
-  0.0 <= box.x
-    and box.x + box.width <= F64(width)
-    and 0.0 <= box.y
-    and box.y + box.height <= F64(height)
-}
-
 fn expect_to_fit_every_window(tab: BrowserTab, must_show: Str) {
   for (width, height) in allowed_windows() {
     tab.resize(width, height)
     expect_room_to_play(tab)
-    expect [canvas(), must_show].all(target => is_in_window(tab, target, width, height))
+    expect [canvas(), must_show].all(target => is_in_window(tab, target, Device { width, height }))
   }
 }
 
@@ -98,32 +104,74 @@ test "each screen has room for its picture and its controls, in every window tha
   }
 }
 
-// Whether it's all in the part of the panel that the buttons don't cover.
-fn is_in_view(tab: BrowserTab, box: BoundingBox) -> Bool {
-  top = tab.bounding_box(css("#panel")).y
-  top <= box.y and box.y + box.height <= tab.bounding_box(css(".onward")).y
+test "on a phone, the whole picture and the main button are in view together" {
+  window = Device { width: 360, height: 640 }
+  tab = play.open_game(address: "/?level=navigator", on: window)
+  expect [canvas(), "Climb the lookout"].all(target => is_in_window(tab, target, window))
+  tab.click("Climb the lookout")
+  play.sit_out_the_storm(tab)
+  expect [canvas(), "9 still to place"].all(target => is_in_window(tab, target, window))
+  expect not tab.overflows_horizontally(css("html, #panel"))
 }
 
-fn expect_step_in_view(tab: BrowserTab, step: Step, width: Int, height: Int) {
-  expect tab.bounding_boxes(css("#panel *", text: step.label)).any(name => is_in_view(tab, name))
+test "on a phone, the buttons are in view, and a finger slides the map and not the page" {
+  set_time_limit(120s)
+  map = true_map(Plain(42, :navigator))
+  tab = play.open_map(map, address: "/?plain=42&level=navigator", on: phone)
+
+  // The main button sticks to the bottom of the window, where it could cover the others.
+  main = tab.bounding_box("Compare with the truth")
+  expect is_in_window(tab, "Compare with the truth", phone)
+  for box in ["Turn left", "Turn right"].map(button => tab.bounding_box(button)) {
+    expect 390.0 <= box.y and box.y + box.height <= main.y
+  }
+
+  (from, to) = (play.pixel_of(tab, Point(1000, -1000)), play.pixel_of(tab, Point(1000, -800)))
+  tab.finger_down(canvas(), from.x, from.y)
+  tab.finger_move(canvas(), to.x, to.y)
+  tab.finger_up()
+  expect tab.bounding_box(canvas()) == BoundingBox { x: 0, y: 0, width: 390, height: 390 }
+  expect tab.bounding_box("Compare with the truth") == main
+  expect play.compare(tab)["Shift"] == "200 m north"
+}
+
+test "on a phone, the nine steps fill three rows of three" {
+  set_time_limit(120s)
+  tab = open_results(maps.rough_map)
+  for (width, height) in [(390, 844), (320, 568)] {
+    tab.resize(width, height)
+    steps = tab.bounding_boxes(role(:tab))
+    expect steps.size == 9
+    for step in steps {
+      expect steps.count(other => other.x == step.x) == 3
+      expect steps.count(other => other.y == step.y) == 3
+    }
+
+    expect not tab.overflows_horizontally(css("html, #panel, [role=tab]"))
+  }
+}
+
+fn expect_step_in_view(tab: BrowserTab, step: Step, window: Device) {
+  expect tab.bounding_boxes(css("#panel *", text: step.label))
+    .any(name => is_above_the_buttons(tab, name))
   parts = css("[role=tabpanel] > :not(.logbook), .logbook li:first-child")
-  expect tab.bounding_boxes(parts).all(part => is_in_view(tab, part))
-  expect [canvas(), css(".onward")].all(target => is_in_window(tab, target, width, height))
+  expect tab.bounding_boxes(parts).all(part => is_above_the_buttons(tab, part))
+  expect [canvas(), css(".onward")].all(target => is_in_window(tab, target, window))
 }
 
 test "on a short phone, the report opens with its marks, and Next shows each step's explanation" {
   set_time_limit(120s)
-  (width, height) = each((390, 664), (844, 390))
+  window = each(short_phone, Device { ..phone, width: 844, height: 390 })
   towers_swapped = [0, 2, 1, 3, 4].map(i => exact_map[i])
   (address, map, marks, words) = each(
     ("/?plain=42", towers_swapped, "90", "You swapped the red tower with the white tower"),
     ("/?plain=151", maps.misread_map, "81", "may be mere chance"),
   )
-  tab = open_results(map, address: address, on: Device { ..phone, width, height })
-  expect is_in_view(tab, tab.bounding_box(css(".marks", text: marks)))
+  tab = open_results(map, address: address, on: window)
+  expect is_above_the_buttons(tab, tab.bounding_box(css(".marks", text: marks)))
   for step in Step.all {
     if step != :drawn { tab.tap("Next: {step.label}") }
-    expect_step_in_view(tab, step, width, height)
+    expect_step_in_view(tab, step, window)
     if step == :swaps { expect tab.has_text(role(:tabpanel), words) }
   }
 }
@@ -146,7 +194,7 @@ test "choosing any step brings all of it into view, wherever the panel was scrol
     for step in steps + [steps[8]] {
       tab.scroll_by(css(".onward"), 0.0, F64(rng.below(800) - 400))
       play.show_step(tab, step.label)
-      expect_step_in_view(tab, step, width, height)
+      expect_step_in_view(tab, step, Device { width, height })
     }
   }
 }
@@ -155,8 +203,8 @@ test "on a short phone, the keys bring a step into view too, and Next keeps the 
   set_time_limit(120s)
   tab = open_results(maps.misread_map, address: "/?plain=151", on: short_phone)
   tab.press("enter")
-  expect_step_in_view(tab, :shift, 390, 664)
+  expect_step_in_view(tab, :shift, short_phone)
   expect tab.is_focused("Next: Turn")
   tab.press_in(css("[aria-selected=true]"), "end")
-  expect_step_in_view(tab, :caravan, 390, 664)
+  expect_step_in_view(tab, :caravan, short_phone)
 }
