@@ -14,13 +14,11 @@ pub data Device { width: Int, height: Int, has_touch: Bool = false }
 pub const desktop = Device { width: 1280, height: 800 }
 pub const phone = Device { width: 390, height: 844, has_touch: true }
 
-pub fn resize(tab: BrowserTab, to: Device) { tab.resize(to.width, to.height) }
-
 // Opens the first screen. If it `is_still`, the player has asked for reduced motion.
 pub fn open_game(address: Str = "/", on: Device = desktop, is_still: Bool = false) -> BrowserTab {
   tab = open_blank_tab()
   if on.has_touch { tab.add_touch_screen() }
-  resize(tab, on)
+  tab.resize(on.width, on.height)
   tab.set_reduced_motion(is_still)
   tab.set_frame_rate(4)
   tab.visit(address)

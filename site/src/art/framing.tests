@@ -3,17 +3,7 @@ import ../rules/maps
 import ../rules/plain { Level, Plain, PlainNumber }
 import ../rules/spot { Coordinate, Spot }
 import ./camels
-
-pub table Canvas    | width: F64 | height: F64 {
-  desktop           | 880.0      | 800.0
-  wide              | 3040.0     | 760.0
-  tall              | 500.0      | 1400.0
-  phone             | 390.0      | 390.0
-  small_phone       | 320.0      | 295.0
-  phone_on_its_side | 267.0      | 375.0
-}
-
-fn Canvas.camera(self) -> Camera { Camera { width: @width, height: @height, is_slanted: true } }
+import ./pictures { Canvas, broad_width }
 
 type Blunder = rough | shifted(Spot) | heaped(Spot) | wild
 
@@ -35,14 +25,13 @@ fn Round.legs(self) -> List<Leg> {
 
 fn on_paper(x: Int, y: Int) -> Spot { Spot { x: x.clamp(-5000, 5000), y: y.clamp(-5000, 5000) } }
 
-// The letters are as wide as those of a broad font.
 fn framed(canvas: Canvas, legs: [Leg]) -> Framing {
-  Framing(canvas.camera(), legs, words => 0.62 * canvas.camera().text_size() * F64(words.size))
+  Framing(canvas.slanted(), legs, words => broad_width(words, canvas.slanted().text_size()))
 }
 
 fn is_on_the_sand(canvas: Canvas, drawn: Rect) -> Bool {
   0.0 <= drawn.left < drawn.right <= canvas.width
-    and canvas.camera().horizon() <= drawn.top < drawn.bottom <= canvas.height
+    and canvas.slanted().horizon() <= drawn.top < drawn.bottom <= canvas.height
 }
 
 test "the caravan is in the picture all night, and under the horizon" (
@@ -51,7 +40,7 @@ test "the caravan is in the picture all night, and under the horizon" (
 ) {
   legs = round.legs()
   camera = framed(canvas, legs).camera
-  expect camera.horizon() == canvas.camera().horizon()
+  expect camera.horizon() == canvas.slanted().horizon()
   for moment in 0..=10 * legs.size {
     trail = caravan.trail(legs, F64(moment) / 10.0)
     expect is_on_the_sand(canvas, camels.bounds(camera, trail[trail.size - 1]))
@@ -68,7 +57,7 @@ test "the caravan is in the picture in the smallest windows too" (round: Round) 
 }
 
 test "the view is drawn back only if the caravan would leave it" (round: Round, canvas: Canvas) {
-  (legs, usual) = (round.legs(), canvas.camera())
+  (legs, usual) = (round.legs(), canvas.slanted())
   trail = caravan.trail(legs, F64(legs.size))
   fits = trail.all(corner => is_on_the_sand(canvas, camels.bounds(usual, corner)))
   expect (framed(canvas, legs).camera == usual) == fits
@@ -77,7 +66,7 @@ test "the view is drawn back only if the caravan would leave it" (round: Round, 
 test "a caravan that is 10 km south, level with the usual camera or behind it, is in the picture" {
   (canvas, south) = (each(Canvas.desktop, :phone), each(10_000, 10_400))
   trail = [Point(0.0, -F64(south))]
-  expect is_on_the_sand(canvas, camels.bounds(drawn_back(canvas.camera(), trail), trail[0]))
+  expect is_on_the_sand(canvas, camels.bounds(drawn_back(canvas.slanted(), trail), trail[0]))
 }
 
 test "each sign is all on the sand, and covers neither another nor the rider at a stop" (
@@ -103,7 +92,7 @@ test "signs that are in nothing's way stay just under their stops" {
   canvas = each(Canvas.desktop, :phone)
   legs = caravan.journey(maps.pins_on_42(maps.with_well_at(Point(800.0, 680.0))))
   for i, sign in framed(canvas, legs).signs {
-    expect sign.at == canvas.camera().show(legs[i].stop().point()) + Point(0.0, sign.size)
+    expect sign.at == canvas.slanted().show(legs[i].stop().point()) + Point(0.0, sign.size)
     expect not sign.is_moved
     expect sign.label?.words == if i == 4 { "No roofed well" } else { none }
   }

@@ -1,39 +1,16 @@
-import test_tabs { BrowserTab, TestColor, css, wait }
+import test_tabs { BrowserTab, TestColor, css }
 import ../play
 import ../rules/maps
+import ./pictures { Screen, search, show_on }
 
 with test_tabs
 
 const cross_red = TestColor { r: 0xd8, g: 0x40, b: 0x2c, a: 255 }
 
-// A window, and its canvas.
-pub table Screen | width: Int | height: Int | camera: Camera {
-  desktop        | 1280       | 800         | play.slanted
-  phone          | 390        | 844         | Camera { width: 390.0, height: 390.0, is_slanted: true }
-}
-
 fn open_dawn(map: [Point]) -> BrowserTab {
   tab = play.open_results(map, is_still: true)
   play.show_step(tab, "Caravan")
   tab
-}
-
-pub fn show_on(tab: BrowserTab, screen: Screen) {
-  tab.resize(screen.width, screen.height)
-  wait(500ms)
-}
-
-// Tries a grid of pixels, whose top left is `corner`, and returns those that have the right color.
-pub fn search(
-  tab: BrowserTab,
-  corner: Point,
-  columns: Int,
-  rows: Int,
-  step: F64,
-  matches: fn(TestColor) -> Bool,
-) -> List<Point> {
-  grid = List.filled_by(columns * rows, i => corner + Point(F64(i / rows), F64(i % rows)) * step)
-  grid.filter(pixel => matches(play.color_at(tab, pixel)))
 }
 
 // The dark edge of a label's letters.
@@ -47,10 +24,10 @@ test "a caravan that is lost far to the west is in the picture, with its cross a
   expect tab.texts(css(".marks")) == ["74"] and tab.is_visible("Finds 4 of 5")
   for screen in Screen.all {
     show_on(tab, screen)
-    size = screen.camera.text_size()
+    size = screen.canvas.slanted().text_size()
     red = search(
       tab,
-      Point(0.0, screen.camera.middle().y),
+      Point(0.0, screen.canvas.slanted().middle().y),
       24,
       8,
       size / 2.0,
@@ -79,7 +56,7 @@ test "no label is covered by the tick of the next leg" {
   set_time_limit(180s)
   tab = open_dawn(maps.exact_map.map(place => place + Point(300.0, -300.0)))
   show_on(tab, :phone)
-  label = Screen.phone.camera.show(Point(474.0, -616.0)) + Point(-32.0, 22.0)
+  label = Screen.phone.canvas.slanted().show(Point(474.0, -616.0)) + Point(-32.0, 22.0)
   expect not search(tab, label, 32, 4, 2.0, is_lettering).is_empty()
   expect search(tab, label, 32, 4, 2.0, color => (color.r, color.g) == (0x1f, 0x9d)).is_empty()
 }

@@ -4,8 +4,7 @@ import ../play
 import ../rules/maps { halved_map, report_of, report_on_42 }
 import ../rules/plain { Level, Plain, PlainNumber }
 import ../rules/spot { Spot }
-import ./framing { Canvas }
-import ./night { Screen }
+import ./pictures { Canvas, Screen, broad_width, search, show_on }
 
 const dark = TestColor { r: 0x33, g: 0x30, b: 0x3d, a: 255 }
 
@@ -34,15 +33,10 @@ fn Round.report(self) -> Report {
   report_of(pins)
 }
 
-fn from_above(size: Canvas) -> Camera { Camera { width: size.width, height: size.height } }
-
-// The letters are as wide as those of a broad font.
-fn laid_out(camera: Camera, report: Report) -> List<Tether> {
-  lay_out(camera, report, (words, size) => 0.62 * size * F64(words.size))
-}
+fn laid_out(camera: Camera, report: Report) -> List<Tether> { lay_out(camera, report, broad_width) }
 
 test "each stray is in view, or has a sign in view that points to it" (round: Round, size: Canvas) {
-  (camera, report) = (from_above(size), round.report())
+  (camera, report) = (size.above(), round.report())
   tethers = laid_out(camera, report)
   for i, pin in report.stray_pins() {
     (token, stray) = (tethers[i].token, camera.show(report.alignment.apply(Point.at(pin.drawn))))
@@ -61,7 +55,7 @@ test "each label is whole, and covers no landmark, stray or other label" (
   round: Round,
   size: Canvas,
 ) {
-  (camera, report) = (from_above(size), round.report())
+  (camera, report) = (size.above(), round.report())
   tethers = laid_out(camera, report)
   var others =
     [key(camera)] + landmarks(camera, report) + tethers.map(tether => tether.token.bounds())
@@ -74,7 +68,7 @@ test "each label is whole, and covers no landmark, stray or other label" (
 
 test "where two strays' lines cross, each label is nearer to its own" {
   report = report_on_42(maps.two_strays_map)
-  tethers = laid_out(from_above(each(Canvas.desktop, :phone)), report)
+  tethers = laid_out(each(Canvas.desktop, :phone).above(), report)
   expect tethers.map(tether => tether.label.words) == ["1,426 m", "1,440 m"]
   for i, own in tethers {
     expect off_line(own.label.at, own) + own.label.size < off_line(own.label.at, tethers[1 - i])
@@ -89,7 +83,7 @@ fn off_line(at: Point, tether: Tether) -> F64 {
 test "two strays on one spot don't hide each other" {
   (x, y) = each((0, -900), (0, -5000))
   report = report_on_42(maps.exact_but(:guide, [(:roofed_well, x, y), (:sweep_well, x, y)]))
-  tethers = laid_out(from_above(each(Canvas.all)), report)
+  tethers = laid_out(each(Canvas.all).above(), report)
   expect not tethers[0].token.bounds().overlaps(tethers[1].token.bounds())
 }
 
@@ -99,8 +93,8 @@ test "a stray that the fit carries off the picture has a sign at the edge, and a
   tab = play.open_results(halved_map, is_still: true)
   play.show_step(tab, "Strays")
   for screen in Screen.all {
-    night.show_on(tab, screen)
-    camera = Camera { ..screen.camera, is_slanted: false }
+    show_on(tab, screen)
+    camera = screen.canvas.above()
     expect laid_out(camera, report_on_42(halved_map))[0].label.words == "2,371 m"
     (truth, stray) = (camera.show(Point(459.0, 373.0)), camera.show(Point(-1600.0, -800.0)))
     expect play.color_at(tab, truth) == dark
@@ -116,9 +110,9 @@ test "a stray that the fit carries off the picture has a sign at the edge, and a
       List.filled_by(40, i => truth.toward(pointer, 0.2 + 0.015 * F64(i)) + Point(0.0, size / 2.0))
     hits = under_line.filter(pixel => play.color_at(tab, pixel) == dark)
     start = hits[0] - Point(7.0 * size, -size / 2.0)
-    plate = night.search(tab, start, 48, 1, size / 4.0, shade => shade == dark)
+    plate = search(tab, start, 48, 1, size / 4.0, shade => shade == dark)
     expect plate[plate.size - 1].x - plate[0].x > 4.0 * size
-    expect night.search(tab, plate[0], 32, 1, size / 8.0, shade => shade.r > 160).size > 4
+    expect search(tab, plate[0], 32, 1, size / 8.0, shade => shade.r > 160).size > 4
   }
 }
 
