@@ -1,14 +1,12 @@
 #!/usr/bin/env node
 // Plays a round while zooming in and out. A page test can't, since its zoom ends with each pinch.
 import assert from "node:assert/strict";
-import { with_phone } from "./support/phone.mjs";
-
-const exact_map = [[459, 373], [-356, 512], [354, -693], [-546, -109], [174, -316]];
-const pixels_a_meter = 390 * 0.435 / 1000;
-const main_button = ".onward .primary";
+import { exact_map, main_button, with_phone } from "./support/phone.mjs";
 
 await with_phone("/?plain=42", async (phone) => {
-  const point_of = ([x, y]) => phone.point_in("#stage", x * pixels_a_meter, -y * pixels_a_meter);
+  async function drag(from, to) {
+    await phone.stroke([await phone.point_on_map(from), await phone.point_on_map(to)]);
+  }
 
   async function zoom_in(point) {
     await phone.pinch(point, 70, 260);
@@ -26,13 +24,13 @@ await with_phone("/?plain=42", async (phone) => {
   await phone.wait_for(".tray");
   await zoom_out([195, 422]);
   assert.equal(await phone.text(main_button), "5 still to place");
-  for (const place of exact_map) await phone.tap(await point_of(place));
+  for (const place of exact_map) await phone.tap(await phone.point_on_map(place));
 
   // At any zoom, one finger drags the dead tree where it's taken, and doesn't scroll the page.
   const aside = [0, -100];
-  await phone.stroke([await point_of(exact_map[4]), await point_of(aside)]);
+  await drag(exact_map[4], aside);
   await zoom_in([195, 195]);
-  await phone.stroke([await point_of(aside), await point_of(exact_map[4])]);
+  await drag(aside, exact_map[4]);
   await zoom_out([195, 422]);
 
   // Whatever fills the screen, the player can get back from it.

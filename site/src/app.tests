@@ -1,5 +1,6 @@
-import test_tabs { role, wait }
+import test_tabs { css, role, wait }
 import ./play { color_at, open_game, slanted }
+import ./rules/maps
 import ./rules/point { Point }
 
 with test_tabs
@@ -50,6 +51,21 @@ test "a link names the plain and the level" {
   expect tab.is_visible("You've been sent to plain 42.")
   tab.click("Climb the lookout")
   expect tab.is_visible("Plain 42 · Navigator")
+}
+
+test "a link's level can be changed, and its invitation is for one round" {
+  set_time_limit(120s)
+  tab = open_game(address: "/?plain=42&level=guide")
+  expect tab.screen().contains("You've been sent")
+  tab.click("Scout")
+  tab.click("Climb the lookout")
+  expect tab.is_visible("Plain 42 · Scout")
+  play.sit_out_the_storm(tab)
+  play.click_in(tab, maps.exact_map)
+  tab.click("Compare with the truth")
+  expect tab.texts(css(".marks")) == ["100"]
+  tab.click("Back to camp")
+  expect tab.is_visible("Climb the lookout") and not tab.screen().contains("You've been sent")
 }
 
 test "a mangled link starts an ordinary round" {

@@ -104,6 +104,21 @@ test "once all are placed, an arrow key slides them 50 meters, or 10 with Shift"
   expect compare(tab)["Shift"] == "110 m north"
 }
 
+test "a right click places nothing, and an arrow with Alt, Ctrl or Meta neither aims nor slides" {
+  set_time_limit(120s)
+  keys = ["alt+up", "ctrl+up", "meta+up"]
+  tab = open_map(exact_map[..4])
+  tab.right_click(canvas())
+  expect tab.is_disabled("1 still to place")
+  for key in keys { tab.press(key) }
+  tab.press("space")
+  for key in keys { tab.press(key) }
+  expect shows(tab, exact_map[..4] + [Point(0, 0)])
+  figures = compare(tab)
+  expect tab.texts(css(".marks")) == ["85"] and figures["As drawn"] == "72 m out"
+  expect figures["Shift"] == "None" and figures["Strays"] == "1 stray"
+}
+
 test "a stray slides with the rest, and is as far out as it was" {
   set_time_limit(120s)
   tab = open_map(maps.forgetful_map)
@@ -287,6 +302,18 @@ test "a pinch that starts on a tile and on the question about it leaves nothing 
   tab.finger_down(css("[role=status] b"), 10.0, 10.0, finger: 2)
   for finger in [1, 2] { tab.finger_up(finger: finger) }
   expect turns.all(button => tab.is_enabled(button))
+}
+
+test "a pinch on two tiles leaves chosen what was chosen before it" {
+  set_time_limit(120s)
+  tab = open_map(exact_map, on: phone)
+  tab.tap("Palm, placed")
+  tab.finger_down("Red tower, placed", 30.0, 30.0)
+  tab.finger_down("Dead tree, placed", 30.0, 30.0, finger: 2)
+  tab.finger_move("Dead tree, placed", 5.0, 30.0, finger: 2)
+  for finger in [1, 2] { tab.finger_up(finger: finger) }
+  expect tab.texts(role(:status)) == ["Where was the palm? Mark it on the map."]
+  expect compare(tab)["As drawn"] == "0 m out" and tab.texts(css(".marks")) == ["100"]
 }
 
 // Where a finger of a pinch may land: on paper, a landmark, a tile, or the rest of the panel.

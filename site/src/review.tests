@@ -154,6 +154,15 @@ test "a map that is shifted past the ring gets full marks" {
     == ["424 m southeast", "None", "True", "None", "None", "None", "Even"]
 }
 
+test "a shift of 9 meters isn't named, and one of 11 is" {
+  set_time_limit(120s)
+  (east, drawn, shift) = each((9.0, "9 m out", "None"), (11.0, "11 m out", "11 m east"))
+  tab = open_map(exact_map.map(place => place + Point(east, 0)))
+  figures = play.compare(tab)
+  expect figures["As drawn"] == drawn and figures["Shift"] == shift
+  expect tab.texts(css(".marks")) == ["100"]
+}
+
 test "the next round starts with another plain and a blank map" {
   set_time_limit(120s)
   tab = open_results(rough_map)

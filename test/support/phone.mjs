@@ -7,6 +7,11 @@ import { tmpdir } from "node:os";
 import { extname, join } from "node:path";
 import { setTimeout as sleep } from "node:timers/promises";
 
+// Plain 42 at Scout, in meters east and north.
+export const exact_map = [[459, 373], [-356, 512], [354, -693], [-546, -109], [174, -316]];
+export const main_button = ".onward .primary";
+
+const pixels_a_meter = 390 * 0.435 / 1000;
 const time_limit_ms = 180_000;
 const content_types = { ".html": "text/html", ".css": "text/css", ".js": "text/javascript" };
 
@@ -88,6 +93,10 @@ class Phone {
     return result.value;
   }
 
+  refuse(name) {
+    return this.send("Browser.setPermission", { permission: { name }, setting: "denied" });
+  }
+
   zoom() { return this.evaluate("visualViewport.scale"); }
   text(selector) { return this.evaluate(`document.querySelector("${selector}")?.textContent`); }
 
@@ -105,6 +114,10 @@ class Phone {
         (box.y + box.height / 2 + ${below} - offsetTop) * scale,
       ]
     }`);
+  }
+
+  point_on_map([east, north]) {
+    return this.point_in("#stage", east * pixels_a_meter, -north * pixels_a_meter);
   }
 
   // Takes a start and an end for each finger. They all land, move together, and lift.

@@ -1,9 +1,14 @@
-import test_tabs { css, role }
+import test_tabs { BrowserTab, css, role }
 import ../play { mark, open_game, open_results }
 import ../rules/maps { rough_map }
 import ../rules/point { Point }
 
 with test_tabs
+
+// Saves a journal that has this line three times, as another tab would.
+fn store_three(tab: BrowserTab, entry: Str) {
+  tab.store(:local, "journal", "\{\"entries\":[{entry},{entry},{entry}]}")
+}
 
 test "a finished map is in the journal once, even after a reload" {
   set_time_limit(120s)
@@ -52,7 +57,7 @@ test "a damaged journal opens as an empty one" {
 test "a journal that was edited to have absurd sizes still opens" {
   tab = open_game()
   entry = `{"number":7,"level":"guide","marks":80,"found":6,"percent_size":-9223372036854775808}`
-  tab.store(:local, "journal", "\{\"entries\":[{entry},{entry},{entry}]}")
+  store_three(tab, entry)
   tab.click("Journal")
   expect tab.count(css("tbody tr", showing: "Guide")) == 3
 }
@@ -60,9 +65,29 @@ test "a journal that was edited to have absurd sizes still opens" {
 test "the journal shows habits, including those from another tab" {
   tab = open_game()
   entry = `{"number":7,"level":"guide","marks":80,"found":6,"percent_size":88}`
-  tab.store(:local, "journal", "\{\"entries\":[{entry},{entry},{entry}]}")
+  store_three(tab, entry)
   tab.click("Journal")
   expect tab.texts(css(".habit")) == ["You shrink the country by 12%."]
+}
+
+test "a lean is a habit from 4% of size, 40 meters or 4°" {
+  (percent, meters, degrees, habits) = each(
+    (97, 39, 3, "Your recent maps don't lean any one way."),
+    (
+      96,
+      40,
+      4,
+      "You shrink the country by 4%. You shift the country 40 m east. You turn the country 4° clockwise.",
+    ),
+  )
+  tab = open_game()
+  store_three(
+    tab,
+    `{"number":42,"level":"scout","marks":100,"found":5,`
+      + "\"percent_size\":{percent},\"meters_east\":{meters},\"degrees_clockwise\":{degrees}}",
+  )
+  tab.click("Journal")
+  expect tab.texts(css("dialog p")).join(" ") == habits
 }
 
 test "the journal counts strays from the third map on, even after a reload" {
@@ -89,7 +114,7 @@ test "a journal from before there were strays has the same lines and habits, and
   tab = open_game()
   entry = `{"number":42,"level":"scout","marks":82,"found":5,"is_recognizable":true,`
     + `"meters_east":68,"meters_north":-12,"degrees_clockwise":6,"percent_size":108}`
-  tab.store(:local, "journal", "\{\"entries\":[{entry},{entry},{entry}]}")
+  store_three(tab, entry)
   tab.reload()
   tab.click("Journal")
   expect tab.count(css("tbody tr", text: "42 Scout 82 5 of 5")) == 3

@@ -26,6 +26,21 @@ test "the figures say what the player did, and not what undoes it" {
   expect explanation(large, :size).contains("reduced by 20%, which costs no marks")
 }
 
+test "the heading changes at 88, 75, 60 and 35 marks" {
+  (flatness, marks, words) = each(
+    (0.77, 88, "A master's map"),
+    (0.76, 87, "A map to trust"),
+    (0.58, 75, "A map to trust"),
+    (0.56, 74, "A rough likeness"),
+    (0.38, 60, "A rough likeness"),
+    (0.37, 59, "Half remembered"),
+    (0.08, 35, "Half remembered"),
+    (0.07, 34, "A mirage"),
+  )
+  report = report_on_42(maps.exact_map.map(place => Point(place.x, place.y * flatness)))
+  expect report.marks == marks and heading(report) == words
+}
+
 test "a small map isn't called large because the fit shrinks its mistakes" {
   report = of([Point(0, 0), Point(500, 0), Point(0, -100), Point(-500, 0), Point(0, 100)])
   expect figure(report, :size) == "28% too small"
