@@ -1,29 +1,31 @@
 // Which part of a report is being looked at.
 import ./game
 import ./rules/caravan { Leg }
-import ./rules/report { Cause }
+import ./rules/cause { Cause, Progress }
 import ./rules/warp { Cell }
 
 const warp_seconds = 2.5
 const leg_seconds = 2.8
 
-pub table Step | label: Str | cause: Cause? {
-  drawn        | "As drawn" | none
-  shift        | "Shift"    | Cause.shift
-  turn         | "Turn"     | Cause.turn
-  size         | "Size"     | Cause.size
-  swaps        | "Swaps"    | Cause.swaps
-  strays       | "Strays"   | Cause.strays
-  mistakes     | "Mistakes" | Cause.mistakes
-  warp         | "Warp"     | none
-  caravan      | "Caravan"  | none
+// `progress` is how far the step's picture has put the map right. Warp and Caravan have pictures of
+// their own, behind which that one waits at its end.
+pub table Step | label: Str | cause: Cause?  | progress: Progress {
+  drawn        | "As drawn" | none           | Progress {}
+  shift        | "Shift"    | Cause.shift    | Progress.after(:shift)
+  turn         | "Turn"     | Cause.turn     | Progress.after(:turn)
+  size         | "Size"     | Cause.size     | Progress.after(:size)
+  swaps        | "Swaps"    | Cause.swaps    | Progress.after(:swaps)
+  strays       | "Strays"   | Cause.strays   | Progress.after(:strays)
+  mistakes     | "Mistakes" | Cause.mistakes | Progress.after(:mistakes)
+  warp         | "Warp"     | none           | Progress.after(:mistakes)
+  caravan      | "Caravan"  | none           | Progress.after(:mistakes)
 }
 
 pub var step = Step.drawn
 pub live next_step: Step? = Step.all.get(Int(@step) + 1)
 
-// The picture's position among the steps, which glides toward the chosen one.
-pub var progress = 0.0
+// How far the map has been put right in the picture, which glides to what the step shows.
+pub var progress = Progress {}
 
 // How much of the step's own animation has played, from 0 to 1.
 pub var playhead = 0.0
@@ -44,7 +46,7 @@ pub live legs: List<Leg> = if game.phase is :reviewing(scored) {
 pub live journey_time = @playhead * F64(@legs.size)
 
 pub fn begin() {
-  @progress = 0.0
+  @progress = Progress {}
   show(:drawn)
 }
 
@@ -66,14 +68,14 @@ pub fn advance(seconds: F64) {
 }
 
 fn glide(seconds: F64) {
-  target = F64(min(Int(@step), Int(Step.mistakes)))
-  gap = target - @progress
+  target = @step.progress
+  gap = target.causes - @progress.causes
 
   // A jump over several steps plays them faster.
   stride = seconds * max(gap.abs(), 0.9)
   if game.prefers_stillness or gap.abs() <= stride {
     @progress = target
   } else {
-    @progress += stride * gap.sign()
+    @progress.causes += stride * gap.sign()
   }
 }

@@ -288,3 +288,10 @@ test "a map with everything on one spot can be taken through every step" {
 
   expect tab.is_visible("Finds 0 of 5") and tab.count(css(".logbook b")) == 5
 }
+
+test "each step's picture has just dealt with its cause, and Next never goes back" {
+  for i, step in Step.all {
+    if step.cause is some(cause) { expect step.progress == Progress.after(cause) }
+    expect Step.all[..i].all(earlier => earlier.progress.causes <= step.progress.causes)
+  }
+}

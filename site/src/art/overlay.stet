@@ -1,7 +1,6 @@
 // The player's map as a sheet of tracing paper, which is slid, turned and scaled over the truth.
-// Its `progress` is 3 once those are done, 4 once swaps are put right, 5 with strays set aside,
-// and 6 with mistakes measured.
 import math { pi }
+import ../rules/cause { Progress }
 import ../rules/findings
 import ../rules/point { Point }
 import ../rules/report { Alignment, Report }
@@ -9,76 +8,102 @@ import ../rules/sketch { Pin }
 import ./brush { Pen }
 import ./camera { Camera, rim }
 import ./chart { KeyEntry }
-import ./strays
+import ./strays { Tether }
 
 const truth_color: Literal = "#1f7391"
 const error_color: Literal = "#cf3a24"
 const swap_color: Literal = "#8b3fb5"
 
-pub fn paint(pen: Pen, camera: Camera, report: Report, progress: F64) {
+// One of the player's landmarks, and the place on the plain that it has been moved to so far.
+data Marker { pin: Pin, place: Point, edge: Literal = chart.ink }
+
+pub fn paint(pen: Pen, camera: Camera, report: Report, progress: Progress) {
+  (kept, astray) = (kept_markers(report, progress), stray_markers(report, progress))
+  tethers = strays.lay_out(camera, report, (words, size) => brush.caption_width(pen, words, size))
+  aside = progress.through(:strays)
+
   chart.draw_paper(pen, camera)
   draw_sheet(pen, camera, report.alignment.up_to(progress))
   for pin in report.pins { draw_truth(pen, camera, pin) }
-
-  // A stray looks like any other landmark until it's set aside.
-  (stray_pins, aside) = (report.stray_pins(), (progress - 4.0).clamp(0.0, 1.0))
-  stray_places = stray_pins.map(pin => token_place(report, pin, pin, progress))
-  places = List.filled_by(
-    report.kept.size,
-    i => token_place(report, report.kept[i], report.mended[i], progress),
-  )
-  tethers = strays.lay_out(camera, report, (words, size) => brush.caption_width(pen, words, size))
-
-  brush.faded(pen, 1.0 - aside, () => draw_errors(pen, camera, stray_pins, stray_places))
-  brush.faded(pen, aside, () => for tether in tethers { tether.draw_line(pen) })
-  draw_errors(pen, camera, report.kept, places)
-  for i, pin in report.kept {
-    is_swapped = progress > 3.0 and report.swaps.any(swap => swap.has(i))
-    edge = if is_swapped { swap_color } else { chart.ink }
-    chart.draw_token(pen, camera, pin.landmark, places[i], edge: edge)
-  }
-
-  for i, pin in stray_pins {
-    brush.faded(
-      pen,
-      1.0 - aside,
-      () => chart.draw_token(pen, camera, pin.landmark, stray_places[i]),
-    )
-    brush.faded(pen, aside, () => tethers[i].draw_token(pen))
-  }
-
-  brush.faded(
-    pen,
-    min(aside, 6.0 - progress),
-    () => for tether in tethers { tether.label.draw(pen) },
-  )
-  brush.faded(pen, progress - 5.0, () => draw_distances(pen, camera, report, places))
-  var key: List<KeyEntry> = [
-    KeyEntry { meaning: "Your map", color: chart.token_color, edge: chart.ink },
-    KeyEntry { meaning: "Truth", color: truth_color },
-  ]
-  if aside > 0.0 and not tethers.is_empty() {
-    key.push(KeyEntry { meaning: "Stray", color: strays.color })
-  }
-
-  chart.draw_key(pen, camera, key)
+  draw_stray_lines(pen, camera, astray, tethers, aside)
+  draw_errors(pen, camera, kept)
+  for marker in kept { marker.draw(pen, camera) }
+  draw_stray_markers(pen, camera, astray, tethers, aside)
+  draw_labels(pen, camera, report, kept, tethers, progress)
+  chart.draw_key(pen, camera, key(shows_strays: aside > 0.0 and not astray.is_empty()))
 }
 
-fn draw_errors(pen: Pen, camera: Camera, pins: [Pin], places: [Point]) {
-  for i, pin in pins {
-    truth = camera.show(Point.at(pin.truth))
-    brush.polyline(pen, [truth, camera.show(places[i])], error_color, 2.5)
+fn kept_markers(report: Report, progress: Progress) -> List<Marker> {
+  (alignment, exchanged) = (report.alignment.up_to(progress), progress.through(:swaps))
+  List.filled_by(report.kept.size, i => {
+    (from, to) = (Point.at(report.kept[i].drawn), Point.at(report.mended[i].drawn))
+    is_swapped = exchanged > 0.0 and report.swaps.any(swap => swap.has(i))
+
+    // Each of a swapped pair swings out to its own left, so that they pass one another.
+    swing = (to - from).turned(pi / 2.0) * exchanged * (1.0 - exchanged)
+    Marker {
+      pin: report.kept[i],
+      place: alignment.apply(from.toward(to, exchanged) + swing),
+      edge: if is_swapped { swap_color } else { chart.ink },
+    }
+  })
+}
+
+fn stray_markers(report: Report, progress: Progress) -> List<Marker> {
+  alignment = report.alignment.up_to(progress)
+  report.stray_pins().map(pin => Marker { pin, place: alignment.apply(Point.at(pin.drawn)) })
+}
+
+fn Marker.draw(self, pen: Pen, camera: Camera) {
+  chart.draw_token(pen, camera, @pin.landmark, @place, edge: @edge)
+}
+
+fn draw_errors(pen: Pen, camera: Camera, markers: [Marker]) {
+  for marker in markers {
+    truth = camera.show(Point.at(marker.pin.truth))
+    brush.polyline(pen, [truth, camera.show(marker.place)], error_color, 2.5)
     brush.disc(pen, truth, 3.5, error_color)
   }
 }
 
-fn token_place(report: Report, pin: Pin, mended: Pin, progress: F64) -> Point {
-  (from, to) = (Point.at(pin.drawn), Point.at(mended.drawn))
-  exchanged = (progress - 3.0).clamp(0.0, 1.0)
+// A stray looks like any other landmark until it's set aside, and `aside` goes from 0 to 1.
+fn draw_stray_lines(pen: Pen, camera: Camera, markers: [Marker], tethers: [Tether], aside: F64) {
+  brush.faded(pen, 1.0 - aside, () => draw_errors(pen, camera, markers))
+  brush.faded(pen, aside, () => for tether in tethers { tether.draw_line(pen) })
+}
 
-  // Each of a swapped pair swings out to its own left, so that they pass one another.
-  swing = (to - from).turned(pi / 2.0) * exchanged * (1.0 - exchanged)
-  report.alignment.up_to(progress).apply(from.toward(to, exchanged) + swing)
+fn draw_stray_markers(pen: Pen, camera: Camera, markers: [Marker], tethers: [Tether], aside: F64) {
+  for i, marker in markers {
+    brush.faded(pen, 1.0 - aside, () => marker.draw(pen, camera))
+    brush.faded(pen, aside, () => tethers[i].draw_token(pen))
+  }
+}
+
+// The strays' distances appear as they're set aside, and then give way to the kept landmarks'.
+fn draw_labels(
+  pen: Pen,
+  camera: Camera,
+  report: Report,
+  kept: [Marker],
+  tethers: [Tether],
+  progress: Progress,
+) {
+  measured = progress.through(:mistakes)
+  strays_opacity = progress.through(:strays) - measured
+  brush.faded(pen, strays_opacity, () => for tether in tethers { tether.label.draw(pen) })
+  brush.faded(pen, measured, () => draw_distances(pen, camera, report, kept))
+}
+
+fn key(shows_strays: Bool = true) -> List<KeyEntry> {
+  var entries: List<KeyEntry> = [
+    KeyEntry { meaning: "Your map", color: chart.token_color, edge: chart.ink },
+    KeyEntry { meaning: "Truth", color: truth_color },
+  ]
+  if shows_strays {
+    entries.push(KeyEntry { meaning: "Stray", color: strays.color })
+  }
+
+  entries
 }
 
 fn draw_sheet(pen: Pen, camera: Camera, alignment: Alignment) {
@@ -101,12 +126,12 @@ pub fn draw_truth(pen: Pen, camera: Camera, pin: Pin) {
   chart.draw_emblem(pen, pin.landmark, at, radius, tint: "#5b9db2")
 }
 
-fn draw_distances(pen: Pen, camera: Camera, report: Report, places: [Point]) {
+fn draw_distances(pen: Pen, camera: Camera, report: Report, kept: [Marker]) {
   for i, words in distances(report) {
-    pin = report.kept[i]
+    Marker { pin, place, .. } = kept[i]
 
     // The true places are never crowded, so the words go there, on the side away from the token.
-    side = if places[i].y > F64(pin.truth.y) { 1.0 } else { -1.0 }
+    side = if place.y > F64(pin.truth.y) { 1.0 } else { -1.0 }
     clearance = 1.2 * camera.token_radius() + camera.text_size()
     at = camera.show(Point.at(pin.truth)) + Point(0.0, side * clearance)
     brush.caption(pen, words, at, camera.text_size() * 1.15, color: "#b02a17", edge: "#fbf3e1")

@@ -1,6 +1,7 @@
 // Everything that the canvas can show, as a plain value.
 import math { tau }
 import ../rules/caravan { Leg }
+import ../rules/cause { Progress }
 import ../rules/desk { Desk }
 import ../rules/landmark { Landmark }
 import ../rules/plain { Plain }
@@ -22,7 +23,7 @@ pub type Scene =
   | field_guide(seconds: F64)
   | lookout(plain: Plain, advance: F64, seconds: F64)
   | map(desk: Desk, aim: (Landmark, Spot)?, haze: F64)
-  | comparison(report: Report, progress: F64)
+  | comparison(report: Report, progress: Progress)
   | warp(pins: List<Pin>, cells: List<Cell>, blend: F64)
   | journey(pins: List<Pin>, legs: List<Leg>, time: F64)
 
@@ -38,7 +39,8 @@ pub fn paint(pen: Pen, above: Camera, scene: Scene) {
       paint_map(pen, above, desk, aim)
       storm.draw_haze(pen, above, haze)
     }
-    :comparison(report, progress) => overlay.paint(pen, above, report, eased(progress))
+    :comparison(report, progress) =>
+      overlay.paint(pen, above, report, Progress { causes: eased(progress.causes) })
     :warp(pins, cells, blend) => grid.paint(pen, above, pins, cells, eased(blend))
     :journey(pins, legs, time) => night.paint(pen, slanted, pins, legs, time)
   }

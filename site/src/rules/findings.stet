@@ -1,11 +1,12 @@
 // Puts a report into words. An alignment says how to mend the map, so what the player did is its
 // opposite.
 import math
+import ./cause { Cause }
 import ./fit
 import ./landmark { Landmark }
 import ./point { Point }
 import ./reading { stray_cost }
-import ./report { Cause, Report }
+import ./report { Report }
 import ./swaps { recognizable_marks, swap_cost }
 import ./warp { Cell }
 

@@ -1,5 +1,6 @@
 // Takes a finished map's error apart, into shift, turn, size, swaps, strays and real mistakes.
 import math
+import ./cause { Cause, Progress }
 import ./fit { Move, deserved_marks }
 import ./plain { Plain }
 import ./point { Point }
@@ -26,13 +27,13 @@ fn Alignment.new(pins: [Pin]) -> Alignment {
   }
 }
 
-// The moves in order: at 1 the slide is done, at 2 the turn too, and at 3 the scaling.
-pub fn Alignment.up_to(self, progress: F64) -> Alignment {
+// As much of each move as has been made by then.
+pub fn Alignment.up_to(self, progress: Progress) -> Alignment {
   Alignment {
     middle: @middle,
-    slide: @slide * progress.clamp(0.0, 1.0),
-    turn: @turn * (progress - 1.0).clamp(0.0, 1.0),
-    scale: 1.0 + (@scale - 1.0) * (progress - 2.0).clamp(0.0, 1.0),
+    slide: @slide * progress.through(:shift),
+    turn: @turn * progress.through(:turn),
+    scale: 1.0 + (@scale - 1.0) * progress.through(:size),
   }
 }
 
@@ -148,8 +149,6 @@ pub fn Report.stray_pins(self) -> List<Pin> { @strays.map(at => @pins[at]) }
 // How many meters a mended pin or a stray is still out by, after the best fit.
 pub fn Report.mistake(self, pin: Pin) -> F64 { miss(pin, @alignment) }
 
-pub type Cause = shift | turn | size | swaps | strays | mistakes
-
 // The fraction of the map's squared error that a cause accounts for.
 pub fn Report.share(self, cause: Cause) -> F64 {
   // A map that is right to within about ten meters has no error worth sharing out in full.
@@ -158,17 +157,18 @@ pub fn Report.share(self, cause: Cause) -> F64 {
 }
 
 fn Report.error_from(self, cause: Cause) -> F64 {
+  (before, after) = (Progress.before(cause), Progress.after(cause))
   match cause {
-    :shift => @error_after(0.0) - @error_after(1.0)
-    :turn => @error_after(1.0) - @error_after(2.0)
-    :size => @error_after(2.0) - @error_after(3.0)
-    :swaps => squared_error(@kept, @alignment) - @error_after(3.0)
+    :shift | :turn | :size => @mended_error(before) - @mended_error(after)
+    :swaps => squared_error(@kept, @alignment) - @mended_error(after)
     :strays => squared_error(@stray_pins(), @alignment)
-    :mistakes => @error_after(3.0)
+    :mistakes => @mended_error(before)
   }
 }
 
-fn Report.error_after(self, moves: F64) -> F64 { squared_error(@mended, @alignment.up_to(moves)) }
+fn Report.mended_error(self, progress: Progress) -> F64 {
+  squared_error(@mended, @alignment.up_to(progress))
+}
 
 fn squared_error(pins: [Pin], alignment: Alignment) -> F64 {
   math.sum_of(pins, pin => miss(pin, alignment).powi(2))
