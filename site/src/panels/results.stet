@@ -3,8 +3,11 @@ import icons { Icon }
 import widgets/tabs
 import ../game
 import ../review { Step }
+import ../rules/caravan
 import ../rules/findings
+import ../rules/measures
 import ../rules/report { Report }
+import ../rules/trust
 import ./logbook { Logbook }
 
 pub view Results(report: Report) {
@@ -51,7 +54,7 @@ view Entry(report: Report, step: Step) {
   <span class="name">{step.label}</span>
   <span class="share">
     if step.cause is some(cause) {
-      <span style.width="{findings.whole(100.0 * report.share(cause))}%"></span>
+      <span style.width="{measures.whole(100.0 * report.share(cause))}%"></span>
     }
   </span>
   <span class="figure">{figure(report, step)}</span>
@@ -61,7 +64,7 @@ fn figure(report: Report, step: Step) -> Text {
   if step.cause is some(cause) { return findings.figure(report, cause) }
   match step {
     :warp => findings.warp_figure(review.cells)
-    :caravan => "Finds {review.legs.count(leg => leg.outcome == :found)} of {review.legs.size}"
+    :caravan => "Finds {caravan.found_count(review.legs)} of {review.legs.size}"
     else => "{findings.first_error(report)} out"
   }
 }
@@ -69,7 +72,7 @@ fn figure(report: Report, step: Step) -> Text {
 view Explanation(report: Report) {
   if review.step.cause is some(cause) {
     <p>{findings.explanation(report, cause)}</p>
-    if not findings.is_recognizable(report) {
+    if not trust.is_recognizable(report) {
       <p class="hint">"This map is so unlike the plain that its best match may be mere chance."</p>
     }
   } else if review.step == :warp {

@@ -79,6 +79,8 @@ pub fn journey(pins: [Pin]) -> List<Leg> {
   legs
 }
 
+pub fn found_count(legs: [Leg]) -> Size { legs.count(leg => leg.outcome == :found) }
+
 // Each leg starts where the last one stopped, and is the step between their marks on the map.
 pub spec fn follows_the_map(legs: [Leg]) -> Bool {
   every i, leg in legs {

@@ -1,20 +1,17 @@
-// Puts a report into words. An alignment says how to mend the map, so what the player did is its
-// opposite.
-import math
+// Puts a report into words.
 import ./cause { Cause }
 import ./fit
 import ./landmark { Landmark }
+import ./measures { whole }
 import ./point { Point }
 import ./reading { stray_cost }
 import ./report { Report }
-import ./swaps { recognizable_marks, swap_cost }
+import ./swaps { swap_cost }
+import ./trust { is_doubtful }
 import ./warp { Cell }
 
 // This is a few pixels, so less than it is a slip of the hand and not of the memory.
 const negligible_meters = 10.0
-
-// A pair that's found only by turning the map farther than this may be a chance of the fit.
-const most_trusted_degrees = 45
 
 pub fn heading(report: Report) -> Str {
   if is_doubtful(report) { "An uncertain match" } else { verdict(report.marks) }
@@ -40,7 +37,7 @@ pub fn figure(report: Report, cause: Cause) -> Text {
     :strays if report.strays.is_empty() => "None"
     :strays => report.strays.size.with_noun("stray", "strays")
     :mistakes if is_flawless(report) => "None"
-    :mistakes => "{meters(mean_mistake(report))} out"
+    :mistakes => "{meters(measures.mean_mistake(report))} out"
   }
 }
 
@@ -56,20 +53,18 @@ pub fn explanation(report: Report, cause: Cause) -> Text {
 }
 
 fn shift(report: Report) -> Text? {
-  drift = -report.alignment.slide
+  drift = measures.shift(report)
   if drift.length() < negligible_meters { none } else { direction(drift) }
 }
 
 fn turn(report: Report) -> Text? {
-  degrees = degrees_clockwise(report)
+  degrees = measures.degrees_clockwise(report)
   if degrees == 0 { return none }
   if degrees > 0 { "{degrees}° clockwise" } else { "{-degrees}° counterclockwise" }
 }
 
-pub fn degrees_clockwise(report: Report) -> Int { whole(report.alignment.turn.to_degrees()) }
-
 fn size(report: Report) -> Text? {
-  percent = whole(100.0 * report.drawn_size()) - 100
+  percent = measures.percent_size(report) - 100
   if percent == 0 { return none }
   if percent > 0 { "{percent}% too large" } else { "{-percent}% too small" }
 }
@@ -98,7 +93,7 @@ fn explain_size(report: Report) -> Text {
 
 // A fit also pulls misplaced landmarks inward, which mustn't be taken for a map that is too large.
 fn reason_to_reduce(report: Report) -> Str {
-  if whole(100.0 * report.drawn_size()) <= 100 {
+  if measures.percent_size(report) <= 100 {
     "but only since that lessens its mistakes"
   } else if report.drawn_size() * report.alignment.scale < 0.9 {
     "partly since that lessens its mistakes"
@@ -139,7 +134,7 @@ fn explain_mistakes(report: Report) -> Text {
   }
 
   ranked = report.mended.sorted_by(pin => -report.mistake(pin))
-  "No slide, turn or scaling can mend what's left: {meters(mean_mistake(report))} on average, "
+  "No slide, turn or scaling can mend what's left: {meters(measures.mean_mistake(report))} on average, "
     + "and {meters(report.mistake(ranked[0]))} for {the(ranked[0].landmark)}. "
     + "That costs {(fit.full_marks - fit.shape_marks(report.mended)).with_noun("mark", "marks")}."
 }
@@ -163,26 +158,9 @@ fn notable_warp(cells: [Cell]) -> (warp.Quarter?, Int)? {
   if stretch.is_near(1.0, 0.05) { none } else { (quarter, whole(100.0 * stretch)) }
 }
 
-// Even a map of random guesses has a best fit, which says nothing of the player's memory.
-pub fn is_recognizable(report: Report) -> Bool {
-  fit.shape_marks(report.mended) >= recognizable_marks and not is_doubtful(report)
-}
-
-fn is_doubtful(report: Report) -> Bool {
-  not report.swaps.is_empty() and degrees_clockwise(report).abs() > most_trusted_degrees
-}
-
 fn is_flawless(report: Report) -> Bool { fit.shape_marks(report.mended) == fit.full_marks }
 
-fn mean_mistake(report: Report) -> F64 {
-  math.sum_of(report.mended, pin => report.mistake(pin)) / F64(report.mended.size)
-}
-
-// How far out the landmarks were on average, before anything was mended.
-pub fn first_error(report: Report) -> Text {
-  total = math.sum_of(report.pins, pin => Point.at(pin.drawn).distance_to(Point.at(pin.truth)))
-  meters(total / F64(report.pins.size))
-}
+pub fn first_error(report: Report) -> Text { meters(measures.mean_error(report)) }
 
 pub fn direction(step: Point) -> Text {
   names = ["east", "northeast", "north", "northwest", "west", "southwest", "south", "southeast"]
@@ -191,4 +169,3 @@ pub fn direction(step: Point) -> Text {
 
 pub fn the(landmark: Landmark) -> Text { "the {landmark.label.lower_ascii()}" }
 pub fn meters(distance: F64) -> Text { "{whole(distance).with_commas()} m" }
-pub fn whole(number: F64) -> Int { number.round().to_int_clamped() }

@@ -1,6 +1,7 @@
 import ./journal { Entry, Journal }
 import ./maps { cross, exact_but, pins_of, quincunx, report_of, report_on_42 }
 import ./plain { Level, Plain, PlainNumber }
+import ./trust { is_recognizable }
 
 type Degrees = Int where -180 <= it <= 180
 

@@ -2,11 +2,13 @@
 import json { Json }
 import math
 import ./caravan
-import ./findings { whole }
+import ./findings
 import ./landmark { Kind, Landmark }
+import ./measures { whole }
 import ./plain { Level, Plain, PlainNumber }
 import ./point { Point }
 import ./report { Report }
+import ./trust
 
 const most_entries = 50
 
@@ -35,16 +37,17 @@ pub fn Entry.new(plain: Plain, report: Report) -> Entry {
     -45 <= result.degrees_clockwise <= 45
   }
 
+  shift = measures.shift(report)
   Entry {
     number: plain.number,
     level: plain.level,
     marks: report.marks,
-    found: caravan.journey(report.pins).count(leg => leg.outcome == :found),
-    is_recognizable: findings.is_recognizable(report),
-    meters_east: whole(-report.alignment.slide.x),
-    meters_north: whole(-report.alignment.slide.y),
-    degrees_clockwise: findings.degrees_clockwise(report),
-    percent_size: whole(100.0 * report.drawn_size()),
+    found: caravan.found_count(caravan.journey(report.pins)),
+    is_recognizable: trust.is_recognizable(report),
+    meters_east: whole(shift.x),
+    meters_north: whole(shift.y),
+    degrees_clockwise: measures.degrees_clockwise(report),
+    percent_size: measures.percent_size(report),
     strays: report.stray_pins().map(pin => pin.landmark),
   }
 }
