@@ -1,5 +1,4 @@
 import ../review
-import ../rules/caravan
 import ../rules/findings
 
 // The directions that the map gives, and how each turns out as the caravan gets there.
@@ -7,24 +6,12 @@ pub view Logbook() {
   <ol class="logbook" aria-live="off">
     for i, leg in review.legs key i {
       <li class.ahead={review.journey_time < F64(i)}>
-        <span>
-          "{findings.direction(leg.heading.point())} to {findings.the(leg.goal.landmark)}"
-        </span>
+        <span>{findings.directions(leg)}</span>
         if leg.is_decided(i, review.journey_time) {
-          <b class.found={leg.outcome == :found}>
-            match leg.outcome {
-              :found => "Found"
-              :other(landmark) => "{landmark.label}?"
-              :nothing => "Only sand"
-            }
-          </b>
+          <b class.found={leg.outcome == :found}>{findings.ending(leg)}</b>
         }
       </li>
     }
   </ol>
-  <p class="hint">
-    "The caravan follows your map as you drew it. "
-    "As soon as the landmark that it's making for is within {caravan.sight} m, it goes straight there. "
-    "Each landmark that it finds puts it back on course, but passing another doesn't."
-  </p>
+  <p class="hint">{findings.explain_caravan()}</p>
 }

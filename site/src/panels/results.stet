@@ -3,11 +3,9 @@ import icons { Icon }
 import widgets/tabs
 import ../game
 import ../review { Step }
-import ../rules/caravan
 import ../rules/findings
 import ../rules/measures
 import ../rules/report { Report }
-import ../rules/trust
 import ./logbook { Logbook }
 
 pub view Results(report: Report) {
@@ -15,7 +13,7 @@ pub view Results(report: Report) {
     <p class="marks">{report.marks}</p>
     <div>
       <h2>{findings.heading(report)}</h2>
-      <p class="hint">"out of 100 marks for shape"</p>
+      <p class="hint">{findings.marks_caption}</p>
     </div>
   </div>
   <div class="ledger">
@@ -64,32 +62,24 @@ fn figure(report: Report, step: Step) -> Text {
   if step.cause is some(cause) { return findings.figure(report, cause) }
   match step {
     :warp => findings.warp_figure(review.cells)
-    :caravan => "Finds {caravan.found_count(review.legs)} of {review.legs.size}"
-    else => "{findings.first_error(report)} out"
+    :caravan => findings.caravan_figure(review.legs)
+    else => findings.drawn_figure(report)
   }
 }
 
 view Explanation(report: Report) {
   if review.step.cause is some(cause) {
     <p>{findings.explanation(report, cause)}</p>
-    if not trust.is_recognizable(report) {
-      <p class="hint">"This map is so unlike the plain that its best match may be mere chance."</p>
-    }
+    if findings.warning(report) is some(warning) { <p class="hint">{warning}</p> }
   } else if review.step == :warp {
     <Scrubber label="From the truth to your memory" from="Truth" to="Memory"/>
     <p>{findings.explain_warp(review.cells)}</p>
-    if not report.swaps.is_empty() {
-      <p class="hint">"Swapped pairs have been put right first."</p>
-    }
-    if not report.strays.is_empty() { <p class="hint">"Strays have been left out."</p> }
+    for note in findings.warp_notes(report) { <p class="hint">{note}</p> }
   } else if review.step == :caravan {
     <Scrubber label="The caravan's journey" from="Dusk" to="Dawn"/>
     <Logbook/>
   } else {
-    <p>
-      "The blue rings are the truth, and you were {findings.first_error(report)} out on average. "
-      "The bars show which causes mattered most."
-    </p>
+    <p>{findings.explain_drawn(report)}</p>
   }
 }
 

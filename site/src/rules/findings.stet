@@ -1,4 +1,6 @@
-// Puts a report into words.
+// Puts a report into words, step by step. Its numbers come from measures.stet, and trust.stet says
+// whether to believe them.
+import ./caravan { Leg }
 import ./cause { Cause }
 import ./fit
 import ./landmark { Landmark }
@@ -13,6 +15,8 @@ import ./warp { Cell }
 // This is a few pixels, so less than it is a slip of the hand and not of the memory.
 const negligible_meters = 10.0
 
+pub const marks_caption = "out of 100 marks for shape"
+
 pub fn heading(report: Report) -> Str {
   if is_doubtful(report) { "An uncertain match" } else { verdict(report.marks) }
 }
@@ -24,6 +28,13 @@ table verdict(marks: Int) -> Str {
   60..=74 => "A rough likeness"
   35..=59 => "Half remembered"
   else    => "A mirage"
+}
+
+pub fn drawn_figure(report: Report) -> Text { "{meters(measures.mean_error(report))} out" }
+
+pub fn explain_drawn(report: Report) -> Text {
+  "The blue rings are the truth, and you were {drawn_figure(report)} on average. "
+    + "The bars show which causes mattered most."
 }
 
 // A few words that say how large the error from this cause was.
@@ -50,6 +61,12 @@ pub fn explanation(report: Report, cause: Cause) -> Text {
     :strays => explain_strays(report)
     :mistakes => explain_mistakes(report)
   }
+}
+
+// This goes under each cause's explanation.
+pub fn warning(report: Report) -> Str? {
+  if trust.is_recognizable(report) { return none }
+  "This map is so unlike the plain that its best match may be mere chance."
 }
 
 fn shift(report: Report) -> Text? {
@@ -139,6 +156,8 @@ fn explain_mistakes(report: Report) -> Text {
     + "That costs {(fit.full_marks - fit.shape_marks(report.mended)).with_noun("mark", "marks")}."
 }
 
+fn is_flawless(report: Report) -> Bool { fit.shape_marks(report.mended) == fit.full_marks }
+
 pub fn warp_figure(cells: [Cell]) -> Text {
   (quarter, percent) = notable_warp(cells) else return "Even"
   change = if percent < 100 { "Squeezed" } else { "Stretched" }
@@ -153,19 +172,43 @@ pub fn explain_warp(cells: [Cell]) -> Text {
   "{grid} The {worst.name} changed most, to {percent}% of its true area."
 }
 
+// What was done to the map before the grid was drawn from it.
+pub fn warp_notes(report: Report) -> List<Text> {
+  var notes = List<Text>()
+  if not report.swaps.is_empty() { notes.push("Swapped pairs have been put right first.") }
+  if not report.strays.is_empty() { notes.push("Strays have been left out.") }
+  notes
+}
+
 fn notable_warp(cells: [Cell]) -> (warp.Quarter?, Int)? {
   (quarter, stretch) = warp.most_warped(cells)
   if stretch.is_near(1.0, 0.05) { none } else { (quarter, whole(100.0 * stretch)) }
 }
 
-fn is_flawless(report: Report) -> Bool { fit.shape_marks(report.mended) == fit.full_marks }
+pub fn caravan_figure(legs: [Leg]) -> Text { "Finds {caravan.found_count(legs)} of {legs.size}" }
 
-pub fn first_error(report: Report) -> Text { meters(measures.mean_error(report)) }
+pub fn explain_caravan() -> Text {
+  "The caravan follows your map as you drew it. "
+    + "As soon as the landmark that it's making for is within {caravan.sight} m, it goes straight there. "
+    + "Each landmark that it finds puts it back on course, but passing another doesn't."
+}
+
+pub fn directions(leg: Leg) -> Text {
+  "{direction(leg.heading.point())} to {the(leg.goal.landmark)}"
+}
+
+pub fn ending(leg: Leg) -> Text {
+  match leg.outcome {
+    :found => "Found"
+    :other(landmark) => "{landmark.label}?"
+    :nothing => "Only sand"
+  }
+}
 
 pub fn direction(step: Point) -> Text {
   names = ["east", "northeast", "north", "northwest", "west", "southwest", "south", "southeast"]
   "{meters(step.length())} {names[whole(step.angle().to_degrees() / 45.0).floor_mod(8)]}"
 }
 
-pub fn the(landmark: Landmark) -> Text { "the {landmark.label.lower_ascii()}" }
+fn the(landmark: Landmark) -> Text { "the {landmark.label.lower_ascii()}" }
 pub fn meters(distance: F64) -> Text { "{whole(distance).with_commas()} m" }
