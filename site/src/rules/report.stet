@@ -122,9 +122,9 @@ pub proof fn a_clear_swap_is_reported(report: Report, swap: Swap) {
 
 // If all the kept landmarks but one make a perfect shape, none is called swapped, unless exchanging
 // makes a nearly perfect shape of them all.
-pub proof fn a_stray_is_not_taken_for_swaps(report: Report, stray: Int) {
-  require 0 <= stray < report.kept.size
-  require deserved_marks(report.kept[..stray] + report.kept[stray + 1..]) == 100
+pub proof fn one_mistake_is_not_taken_for_swaps(report: Report, misplaced: Int) {
+  require 0 <= misplaced < report.kept.size
+  require deserved_marks(report.kept[..misplaced] + report.kept[misplaced + 1..]) == 100
 
   claim report.swaps.is_empty() or deserved_marks(report.mended) >= 90
 }

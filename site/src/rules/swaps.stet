@@ -10,10 +10,10 @@ pub const swap_cost = 10
 // Below this a map hardly resembles the plain, and some exchange will improve it by luck.
 pub const recognizable_marks = 60
 
-// One stray landmark can spoil a fit so much that exchanging others improves it. So if leaving one
-// out beats the exchanges by more than these marks, the fault is that one's, and nothing is
+// One misplaced landmark can spoil a fit so much that exchanging others improves it. So if leaving
+// one out beats the exchanges by more than these marks, the fault is that one's, and nothing is
 // swapped.
-const stray_margin = 10
+const leave_one_out_margin = 10
 
 // Two positions in a list of pins.
 pub data Swap { first: Size, second: Size } where first < second
@@ -128,7 +128,7 @@ fn mends_enough(pins: [Pin], after: Marks) -> Bool {
   claim result == is_good_enough(pins, after)
 
   for i in 0..pins.size {
-    if shape_marks(pins[..i] + pins[i + 1..]) > after + stray_margin { return false }
+    if shape_marks(pins[..i] + pins[i + 1..]) > after + leave_one_out_margin { return false }
   }
 
   after >= recognizable_marks

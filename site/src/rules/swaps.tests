@@ -52,13 +52,13 @@ test "a map that is merely rough has no swaps" {
   expect find_swaps(blurred(Plain(each(1..=30), each(Level.scout, Level.guide)), 80.0)) == []
 }
 
-test "a moved map with one landmark astray has no swaps" {
+test "a moved map with one landmark misplaced has no swaps" {
   set_time_limit(120s)
   level = each(Level.all)
   for number in 1..=60 {
     var pins = moved(Plain(number, level), F64(7 * number), east: 100.0)
-    stray = number % pins.size
-    pins[stray].drawn = blurred(Plain(number, level), 700.0)[stray].drawn
+    misplaced = number % pins.size
+    pins[misplaced].drawn = blurred(Plain(number, level), 700.0)[misplaced].drawn
     expect find_swaps(pins) == []
   }
 }
