@@ -51,7 +51,7 @@ pub fn start() {
 }
 
 pub fn finish() {
-  scored = report.score(@country, drafting.work.sketch) else return
+  scored = report.score(@country, drafting.work.desk.sketch) else return
   entry = Entry(@country, scored)
   @saved.change(it => it.add(entry))
   review.begin()

@@ -12,7 +12,7 @@ live wind_seconds = if game.prefers_stillness { 0.0 } else { game.seconds }
 live current_scene: Scene = match game.phase {
   :welcome => :field_guide(@wind_seconds)
   :studying => :lookout(game.country, game.storm_advance, @wind_seconds)
-  :mapping => :map(drafting.work, drafting.aim, max(1.0 - game.seconds / 0.7, 0.0))
+  :mapping => :map(drafting.work.desk, drafting.aim, max(1.0 - game.seconds / 0.7, 0.0))
   :reviewing(report) => match review.step {
     :warp => :warp(report.mended, review.cells, review.playhead)
     :caravan => :journey(report.pins, review.legs, review.journey_time)

@@ -15,6 +15,8 @@ pub view Tray() {
       "That's all of them. Drag any that look wrong."
     }
   </p>
+
+  // The tray is on the page just while a map is being drawn, so the window's listeners hang on it.
   <div class="tray" role="group" aria-label="Landmarks" on.mount={drafting.watch_fingers()}>
     for landmark in game.country.sites.keys() { <Tile landmark={landmark}/> }
   </div>
@@ -57,7 +59,7 @@ pub view Tray() {
 }
 
 view Tile(landmark: Landmark) {
-  live is_placed = drafting.work.sketch.spots.has(landmark)
+  live is_placed = drafting.work.desk.sketch.spots.has(landmark)
 
   <button
     class="plain tile"

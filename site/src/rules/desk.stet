@@ -21,11 +21,7 @@ pub type Desk {
   pub sketch: Sketch = Sketch {},
   pub chosen: Landmark? = none,
   pub readonly grip: Grip? = none,
-  // This is true from when a second finger lands until they have all lifted.
-  pub readonly is_pinched: Bool = false,
 }
-  // Nothing is held during a pinch, so letting go has nothing to put down.
-  claim not @is_pinched or @grip is none
 
 pub fn Desk.new() -> Desk { Desk {} }
 
@@ -55,24 +51,22 @@ pub fn Desk.press(edit self, plain: Plain, pointer: Int, place: Point, reach: F6
   }
 }
 
-// Another pointer, such as a mouse beside a finger, is ignored while the first has something.
-pub fn Desk.hold(edit self, grip: Grip) {
+// Chooses a landmark in the tray, and takes hold of it there.
+pub fn Desk.press_tile(edit self, pointer: Int, landmark: Landmark) {
   claim identical(@sketch, old @sketch)
 
-  if @is_pinched { return }
+  @chosen = landmark
+  @hold(Grip { pointer, load: :one(landmark, Point {}, none) })
+}
+
+// Another pointer, such as a mouse beside a finger, is ignored while the first has something.
+fn Desk.hold(edit self, grip: Grip) {
+  claim identical(@sketch, old @sketch)
+
   if @grip is none or @grip?.pointer == grip.pointer { @grip = grip }
 }
 
 pub fn Desk.cancel_drag(edit self) { @grip = none }
-
-pub fn Desk.begin_pinch(edit self) {
-  claim @is_pinched and identical(@sketch, old @sketch)
-
-  @grip = none
-  @is_pinched = true
-}
-
-pub fn Desk.end_pinch(edit self) { @is_pinched = false }
 
 pub fn Desk.is_holding(self, landmark: Landmark) -> Bool {
   @grip?.load is some(:one(held, _, _)) and held == landmark
