@@ -16,6 +16,9 @@ pub fn Camera.radius(self) -> F64 {
 
 pub fn Camera.text_size(self) -> F64 { (@radius() * 0.034).clamp(10.0, 16.0) }
 
+// The size of letter for how far out a landmark is.
+pub fn Camera.distance_size(self) -> F64 { @text_size() * 1.15 }
+
 pub fn Camera.token_radius(self) -> F64 { max(@radius() * 0.085, 18.0) }
 
 pub fn Camera.middle(self) -> Point {

@@ -9,6 +9,7 @@ import ./figures
 import ./rect { Rect }
 
 pub const ink: Literal = "#6b4630"
+pub const pale: Literal = "#fbf3e1"
 pub const token_color: Literal = "#fde9bd"
 
 pub data KeyEntry { meaning: Literal, color: Literal, edge: Literal? = none }
@@ -85,15 +86,17 @@ pub fn draw_emblem(pen: Pen, landmark: Landmark, at: Point, radius: F64, tint: L
   )
 }
 
-// The corner that a key covers, if it has this many entries of a word or two.
-pub fn key_bounds(camera: Camera, entries: Int) -> Rect {
-  size = camera.text_size() * 1.1
-  Rect { left: 0.0, top: 0.0, right: size * 7.5, bottom: size * (0.7 + 1.6 * F64(entries)) }
+fn key_size(camera: Camera) -> F64 { camera.text_size() * 1.1 }
+
+// The corner that a key covers, if each entry is a word or two.
+pub fn key_bounds(camera: Camera, entries: [KeyEntry]) -> Rect {
+  size = key_size(camera)
+  Rect { left: 0.0, top: 0.0, right: size * 7.5, bottom: size * (0.7 + 1.6 * F64(entries.size)) }
 }
 
 // Says in the top corner what each color means.
 pub fn draw_key(pen: Pen, camera: Camera, entries: [KeyEntry]) {
-  size = camera.text_size() * 1.1
+  size = key_size(camera)
   for i, entry in entries {
     at = Point(size * 1.4, size * (1.5 + 1.6 * F64(i)))
     disc(pen, at, size * 0.42, entry.color)

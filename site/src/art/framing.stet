@@ -4,20 +4,21 @@ import ../rules/caravan { Leg }
 import ../rules/point { Point }
 import ./camels
 import ./camera { Camera }
+import ./label { Label, Room }
 import ./rect { Rect }
 
 // There's a sign for each leg.
 pub data Framing { camera: Camera, signs: List<Sign> }
 
-// `measure` gives the width of a label in pixels.
-pub fn Framing.new(usual: Camera, legs: [Leg], measure: fn(Str) -> F64) -> Framing {
+// `measure` gives the width of some words, at a size of letter.
+pub fn Framing.new(usual: Camera, legs: [Leg], measure: fn(Str, F64) -> F64) -> Framing {
   camera = drawn_back(usual, caravan.trail(legs, F64(legs.size)))
   var signs = List<Sign>()
   for i, leg in legs {
     // A sign stays up once it's there, so it has to leave room for the rider at each later stop.
     riders = legs[i..].map(later => camels.bounds(camera, later.stop().point()))
-    taken = riders + signs.flat_map(sign => sign.bounds())
-    signs.push(Sign(camera, leg, measure).moved_clear(taken, sand(camera)))
+    room = Room { area: sand(camera), taken: riders + signs.flat_map(sign => sign.bounds()) }
+    signs.push(Sign(camera, leg, measure).moved_clear(room))
   }
 
   Framing { camera, signs }
@@ -46,35 +47,32 @@ fn sand(camera: Camera) -> Rect {
 
 // How a leg ended: a tick, or a cross with a label under it. All of its measures are in pixels.
 pub data Sign { at: Point, size: F64, label: Label?, is_moved: Bool = false }
-pub data Label { words: Text, width: F64 }
 
 // A sign's usual place is just under the leg's end.
-fn Sign.new(camera: Camera, leg: Leg, measure: fn(Str) -> F64) -> Sign {
-  (size, words) = (camera.text_size(), "No {leg.goal.landmark.label.lower_ascii()}")
-  label: Label? = if leg.outcome == :found { none } else { Label { words, width: measure(words) } }
-  Sign { at: camera.show(leg.stop().point()) + Point(0.0, size), size, label }
+fn Sign.new(camera: Camera, leg: Leg, measure: fn(Str, F64) -> F64) -> Sign {
+  size = camera.text_size()
+  sign = Sign { at: camera.show(leg.stop().point()) + Point(0.0, size), size, label: none }
+  if leg.outcome == :found { return sign }
+  words = "No {leg.goal.landmark.label.lower_ascii()}"
+  Sign { ..sign, label: Label(words, sign.label_place(sign.at), size, :bare, measure) }
 }
 
 pub fn Sign.radius(self) -> F64 { @size * 0.8 }
-pub fn Sign.label_middle(self) -> Point { @at + Point(0.0, @size * 1.6) }
 
-fn Sign.bounds(self) -> List<Rect> {
-  badge = Rect.around(@at, 2.0 * @radius(), 2.0 * @radius())
+// Where its label goes if the sign is there.
+fn Sign.label_place(self, at: Point) -> Point { at + Point(0.0, @size * 1.6) }
+
+fn Sign.bounds(self) -> List<Rect> { @bounds_at(@at) }
+
+fn Sign.bounds_at(self, at: Point) -> List<Rect> {
+  badge = Rect.around(at, 2.0 * @radius(), 2.0 * @radius())
   label = @label else return [badge]
-  [badge, Rect.around(@label_middle(), label.width, @size * 1.4)]
+  [badge, label.bounds_at(@label_place(at))]
 }
 
-// Looks in widening circles for a free place. If the canvas has none, the sign stays put.
-fn Sign.moved_clear(self, taken: [Rect], room: Rect) -> Sign {
-  if @is_clear(taken, room) { return self }
-  at = room.search_around(
-    @at,
-    @size / 2.0,
-    place => Sign { ..self, at: place }.is_clear(taken, room),
-  ) else return self
-  Sign { ..self, at, is_moved: true }
-}
-
-fn Sign.is_clear(self, taken: [Rect], room: Rect) -> Bool {
-  @bounds().all(part => room.holds(part) and not taken.any(other => other.overlaps(part)))
+// If the canvas has no free place, the sign stays put.
+fn Sign.moved_clear(self, room: Room) -> Sign {
+  at = room.find_place([@at], @size / 2.0, place => @bounds_at(place)) else @at
+  label = @label.map(usual => Label { ..usual, at: @label_place(at) })
+  Sign { at, size: @size, label, is_moved: at != @at }
 }

@@ -25,9 +25,7 @@ fn Round.legs(self) -> List<Leg> {
 
 fn on_paper(x: Int, y: Int) -> Spot { Spot { x: x.clamp(-5000, 5000), y: y.clamp(-5000, 5000) } }
 
-fn framed(canvas: Canvas, legs: [Leg]) -> Framing {
-  Framing(canvas.slanted(), legs, words => broad_width(words, canvas.slanted().text_size()))
-}
+fn framed(canvas: Canvas, legs: [Leg]) -> Framing { Framing(canvas.slanted(), legs, broad_width) }
 
 fn is_on_the_sand(canvas: Canvas, drawn: Rect) -> Bool {
   0.0 <= drawn.left < drawn.right <= canvas.width
@@ -78,6 +76,7 @@ test "each sign is all on the sand, and covers neither another nor the rider at 
   expect signs.map(sign => sign.label is none) == legs.map(leg => leg.outcome == :found)
   var others = List<Rect>()
   for i, sign in signs {
+    if sign.label is some(label) { expect sign.bounds().has(label.bounds()) }
     for part in sign.bounds() {
       expect is_on_the_sand(canvas, part)
       expect not others.any(other => other.overlaps(part))

@@ -16,7 +16,7 @@ const cross: List<Shape> = [line("white", 2.5, "M-4-4l8 8M4-4l-8 8")]
 
 pub fn paint(pen: Pen, usual: Camera, pins: [Pin], legs: [Leg], time: F64) {
   Framing { camera, signs } =
-    Framing(usual, legs, words => brush.caption_width(pen, words, usual.text_size()))
+    Framing(usual, legs, (words, size) => brush.caption_width(pen, words, size))
   trail = caravan.trail(legs, time)
   pen.fill_style = brush.wash(pen, 0.0, camera.horizon(), ["#2a2c44", "#6a6488", "#ffc0b0"])
   pen.fill_rect(0, 0, camera.width, camera.height)
@@ -100,5 +100,5 @@ fn draw_sign(pen: Pen, sign: Sign) {
   badge = if sign.label is none { tick } else { cross }
   placed(pen, sign.at, sign.size / 14.0, () => figures.draw(pen, badge))
   label = sign.label else return
-  brush.caption(pen, label.words, sign.label_middle(), sign.size, color: "#ffe9dc", edge: "#3a2c50")
+  brush.caption(pen, label.words, label.at, label.size, color: "#ffe9dc", edge: "#3a2c50")
 }

@@ -8,6 +8,7 @@ import ../rules/sketch { Pin }
 import ./brush { Pen }
 import ./camera { Camera, rim }
 import ./chart { KeyEntry }
+import ./rect { Rect }
 import ./strays { Tether }
 
 const truth_color: Literal = "#1f7391"
@@ -19,7 +20,12 @@ data Marker { pin: Pin, place: Point, edge: Literal = chart.ink }
 
 pub fn paint(pen: Pen, camera: Camera, report: Report, progress: Progress) {
   (kept, astray) = (kept_markers(report, progress), stray_markers(report, progress))
-  tethers = strays.lay_out(camera, report, (words, size) => brush.caption_width(pen, words, size))
+  tethers = strays.lay_out(
+    camera,
+    report,
+    key_bounds(camera),
+    (words, size) => brush.caption_width(pen, words, size),
+  )
   aside = progress.through(:strays)
 
   chart.draw_paper(pen, camera)
@@ -30,7 +36,7 @@ pub fn paint(pen: Pen, camera: Camera, report: Report, progress: Progress) {
   for marker in kept { marker.draw(pen, camera) }
   draw_stray_markers(pen, camera, astray, tethers, aside)
   draw_labels(pen, camera, report, kept, tethers, progress)
-  chart.draw_key(pen, camera, key(shows_strays: aside > 0.0 and not astray.is_empty()))
+  chart.draw_key(pen, camera, key(aside > 0.0 and not astray.is_empty()))
 }
 
 fn kept_markers(report: Report, progress: Progress) -> List<Marker> {
@@ -90,11 +96,14 @@ fn draw_labels(
 ) {
   measured = progress.through(:mistakes)
   strays_opacity = progress.through(:strays) - measured
-  brush.faded(pen, strays_opacity, () => for tether in tethers { tether.label.draw(pen) })
+  brush.faded(pen, strays_opacity, () => for tether in tethers { tether.draw_label(pen) })
   brush.faded(pen, measured, () => draw_distances(pen, camera, report, kept))
 }
 
-fn key(shows_strays: Bool = true) -> List<KeyEntry> {
+// The corner that the key covers once it has its entry for strays.
+pub fn key_bounds(camera: Camera) -> Rect { chart.key_bounds(camera, key(true)) }
+
+fn key(shows_strays: Bool) -> List<KeyEntry> {
   var entries: List<KeyEntry> = [
     KeyEntry { meaning: "Your map", color: chart.token_color, edge: chart.ink },
     KeyEntry { meaning: "Truth", color: truth_color },
@@ -116,7 +125,7 @@ fn draw_sheet(pen: Pen, camera: Camera, alignment: Alignment) {
   }
 
   north = camera.show(alignment.apply(Point(0.0, rim * 0.93)))
-  brush.caption(pen, "your north", north, camera.text_size(), color: "#96591f", edge: "#fbf3e1")
+  brush.caption(pen, "your north", north, camera.text_size(), color: "#96591f", edge: chart.pale)
 }
 
 pub fn draw_truth(pen: Pen, camera: Camera, pin: Pin) {
@@ -134,7 +143,7 @@ fn draw_distances(pen: Pen, camera: Camera, report: Report, kept: [Marker]) {
     side = if place.y > F64(pin.truth.y) { 1.0 } else { -1.0 }
     clearance = 1.2 * camera.token_radius() + camera.text_size()
     at = camera.show(Point.at(pin.truth)) + Point(0.0, side * clearance)
-    brush.caption(pen, words, at, camera.text_size() * 1.15, color: "#b02a17", edge: "#fbf3e1")
+    brush.caption(pen, words, at, camera.distance_size(), color: "#b02a17", edge: chart.pale)
   }
 }
 

@@ -1,4 +1,3 @@
-import math { tau }
 import ../rules/point { Point }
 
 // An upright rectangle on the canvas, in pixels.
@@ -15,20 +14,6 @@ pub fn Rect.holds(self, other: Rect) -> Bool {
 
 pub fn Rect.overlaps(self, other: Rect) -> Bool {
   @left < other.right and other.left < @right and @top < other.bottom and other.top < @bottom
-}
-
-// Looks in widening circles around a point, until they're too large for this rectangle.
-pub fn Rect.search_around(self, from: Point, step: F64, is_free: fn(Point) -> Bool) -> Point? {
-  var reach = 0.0
-  while reach < Point(@right - @left, @bottom - @top).length() {
-    reach += step
-    for turn in 0..32 {
-      at = from + Point(0.0, reach).turned(tau * F64(turn) / 32.0)
-      if is_free(at) { return at }
-    }
-  }
-
-  none
 }
 
 test "a rectangle that slides out of another is held, then overlaps, and then is clear" {

@@ -8,38 +8,41 @@ import ../rules/sketch { Pin }
 import ./brush { Pen }
 import ./camera { Camera }
 import ./chart
+import ./label { Label, Room }
 import ./rect { Rect }
 
 pub const color: Literal = "#33303d"
-const pale: Literal = "#fbf3e1"
 
 // Where the parts of a stray's picture go. All of its measures are in pixels.
 pub data Tether { landmark: Landmark, truth: Point, token: Token, label: Label }
 
 // A token that has a tip is a sign, which points to a stray that can't be shown.
 pub data Token { at: Point, radius: F64, tip: Point? = none }
-pub data Label { words: Text, at: Point, size: F64, width: F64 }
 
-// `measure` gives the width of some words, at a size of letter.
-pub fn lay_out(camera: Camera, report: Report, measure: fn(Str, F64) -> F64) -> List<Tether> {
-  var tethers = List<Tether>()
+// Nothing goes on the `key`. `measure` gives the width of some words, at a size of letter.
+pub fn lay_out(
+  camera: Camera,
+  report: Report,
+  key: Rect,
+  measure: fn(Str, F64) -> F64,
+) -> List<Tether> {
+  var tethers = List<Tether>(), room = Room { area: canvas(camera), taken: [key] }
   for pin in report.stray_pins() {
     truth = true_place(camera, pin)
-    token =
-      Token(camera, truth, fitted(camera, report, pin), tethers.map(other => other.token.bounds()))
-    (words, size) = (findings.meters(report.mistake(pin)), camera.text_size() * 1.15)
-    label = Label { words, at: truth, size, width: measure(words, size) }
+    token = Token(truth, fitted(camera, report, pin), camera.token_radius(), room)
+    words = findings.meters(report.mistake(pin))
+    label = Label(words, truth, camera.distance_size(), :plate, measure)
+    room.taken.push(token.bounds())
     tethers.push(Tether { landmark: pin.landmark, truth, token, label })
   }
 
-  var taken =
-    [key(camera)] + tethers.map(tether => tether.token.bounds()) + landmarks(camera, report)
+  room.taken.extend(landmarks(camera, report))
   for i in 0..tethers.size {
     // A label on the other stray's line could be read as that one's.
     var in_the_way = (tethers[..i] + tethers[i + 1..]).flat_map(other => other.line_bounds())
-    in_the_way.extend(taken)
-    tethers[i].place_label(in_the_way, canvas(camera))
-    taken.push(tethers[i].label.bounds())
+    in_the_way.extend(room.taken)
+    tethers[i].place_label(Room { area: room.area, taken: in_the_way })
+    room.taken.push(tethers[i].label.bounds())
   }
 
   tethers
@@ -63,27 +66,19 @@ fn canvas(camera: Camera) -> Rect {
   Rect { left: 0.0, top: 0.0, right: camera.width, bottom: camera.height }
 }
 
-fn key(camera: Camera) -> Rect { chart.key_bounds(camera, 3) }
-
-fn is_clear(bounds: Rect, taken: [Rect], room: Rect) -> Bool {
-  room.holds(bounds) and not taken.any(other => other.overlaps(bounds))
-}
-
 // A stray gets a sign if it would be cut off, or its middle would be on the key or another stray.
 // The sign goes as far out along its line as it's whole, and clear of those.
-fn Token.new(camera: Camera, truth: Point, stray: Point, others: [Rect]) -> Token {
-  (token, taken) = (Token { at: stray, radius: camera.token_radius() }, others + [key(camera)])
+fn Token.new(truth: Point, stray: Point, full_radius: F64, room: Room) -> Token {
+  token = Token { at: stray, radius: full_radius }
   middle = Rect.around(stray, token.radius, token.radius)
-  if canvas(camera).holds(token.bounds()) and is_clear(middle, taken, canvas(camera)) {
-    return token
-  }
+  if room.area.holds(token.bounds()) and room.is_clear(middle) { return token }
 
   (way, radius) = ((stray - truth) / truth.distance_to(stray), 0.7 * token.radius)
-  var reach = min(truth.distance_to(stray) - 2.0 * radius, camera.width + camera.height)
+  var reach = min(truth.distance_to(stray) - 2.0 * radius, room.area.right + room.area.bottom)
   loop {
     at = truth + way * reach
     sign = Token { at, radius, tip: at + way * (2.0 * radius) }
-    if reach <= 0.0 or is_clear(sign.bounds(), taken, canvas(camera)) { return sign }
+    if reach <= 0.0 or room.is_clear(sign.bounds()) { return sign }
     reach -= 1.0
   }
 }
@@ -106,18 +101,10 @@ fn Tether.line_bounds(self) -> List<Rect> {
 
 // Moves the label to a free place on the line, or else beside it. If the canvas has none, the label
 // stays on the true place.
-fn Tether.place_label(edit self, taken: [Rect], room: Rect) {
+fn Tether.place_label(edit self, room: Room) {
   on_line = [0.5, 0.4, 0.6, 0.3, 0.7, 0.2, 0.8].map(fraction => @truth.toward(@token.at, fraction))
-  @label.at = on_line.first_where(at => @label.fits_at(at, taken, room))
-    else room.search_around(on_line[0], @label.size / 2.0, at => @label.fits_at(at, taken, room))
-    else @truth
+  @label.at = room.find_place(on_line, @label.size / 2.0, at => [@label.bounds_at(at)]) else @truth
 }
-
-fn Label.fits_at(self, at: Point, taken: [Rect], room: Rect) -> Bool {
-  is_clear(Label { ..self, at }.bounds(), taken, room)
-}
-
-fn Label.bounds(self) -> Rect { Rect.around(@at, @width + 0.5 * @size, 1.5 * @size) }
 
 pub fn Tether.draw_line(self, pen: Pen) {
   pen.set_line_dash([6, 7])
@@ -137,12 +124,12 @@ pub fn Tether.draw_token(self, pen: Pen) {
   }
 
   brush.disc(pen, at, radius, color)
-  chart.draw_emblem(pen, @landmark, at, 0.9 * radius, tint: pale)
+  chart.draw_emblem(pen, @landmark, at, 0.9 * radius, tint: chart.pale)
 }
 
-pub fn Label.draw(self, pen: Pen) {
-  Rect { left, top, right, bottom } = @bounds()
+pub fn Tether.draw_label(self, pen: Pen) {
+  Rect { left, top, right, bottom } = @label.bounds()
   pen.fill_style = color
   pen.fill_rect(left, top, right - left, bottom - top)
-  brush.caption(pen, @words, @at, @size, color: pale, edge: "transparent")
+  brush.caption(pen, @label.words, @label.at, @label.size, color: chart.pale, edge: "transparent")
 }

@@ -4,6 +4,7 @@ import ../play
 import ../rules/maps { halved_map, report_of, report_on_42 }
 import ../rules/plain { Level, Plain, PlainNumber }
 import ../rules/spot { Spot }
+import ./overlay
 import ./pictures { Canvas, Screen, broad_width, search, show_on }
 
 const dark = TestColor { r: 0x33, g: 0x30, b: 0x3d, a: 255 }
@@ -33,7 +34,9 @@ fn Round.report(self) -> Report {
   report_of(pins)
 }
 
-fn laid_out(camera: Camera, report: Report) -> List<Tether> { lay_out(camera, report, broad_width) }
+fn laid_out(camera: Camera, report: Report) -> List<Tether> {
+  lay_out(camera, report, overlay.key_bounds(camera), broad_width)
+}
 
 test "each stray is in view, or has a sign in view that points to it" (round: Round, size: Canvas) {
   (camera, report) = (size.above(), round.report())
@@ -57,8 +60,9 @@ test "each label is whole, and covers no landmark, stray or other label" (
 ) {
   (camera, report) = (size.above(), round.report())
   tethers = laid_out(camera, report)
-  var others =
-    [key(camera)] + landmarks(camera, report) + tethers.map(tether => tether.token.bounds())
+  var others = [overlay.key_bounds(camera)]
+    + landmarks(camera, report)
+    + tethers.map(tether => tether.token.bounds())
   for tether in tethers {
     expect canvas(camera).holds(tether.label.bounds())
     expect not others.any(other => other.overlaps(tether.label.bounds()))
