@@ -104,6 +104,44 @@ test "each screen has room for its picture and its controls, in every window tha
   }
 }
 
+// The layouts that the report's screen shows, each told by one thing that it changes.
+fn layouts_in_use(tab: BrowserTab) -> Text {
+  (picture, steps) = (tab.bounding_box(canvas()), tab.bounding_boxes(role(:tab)))
+  panel = tab.bounding_box(css("#panel"))
+  [
+    ("stacked", panel.y > picture.y),
+    ("small", steps[0].y == steps[1].y),
+    ("short", tab.bounding_box(role(:tabpanel)).y < steps[0].y),
+    ("tiny", tab.bounding_box(css(".masthead")).x - panel.x < 12.0),
+  ]
+    .filter(((_, is_used)) => is_used)
+    .map(((name, _)) => name)
+    .join(" ")
+}
+
+test "each layout starts and ends at its own size of window" {
+  set_time_limit(120s)
+  tab = open_results(exact_map, is_still: true)
+  for (width, height, layouts) in [
+    (861, 1200, ""),
+    (860, 1200, "stacked small"),
+    (860, 859, ""),
+    (390, 801, "stacked small"),
+    (390, 800, "stacked small short"),
+    (667, 601, ""),
+    (666, 601, "small"),
+    (667, 600, "small short"),
+    (667, 480, "small short"),
+    (666, 481, "small short"),
+    (666, 480, "small short tiny"),
+    (420, 320, "small short tiny"),
+    (419, 320, "stacked small short tiny"),
+  ] {
+    tab.resize(width, height)
+    expect layouts_in_use(tab) == layouts
+  }
+}
+
 test "on a phone, the whole picture and the main button are in view together" {
   window = Device { width: 360, height: 640 }
   tab = play.open_game(address: "/?level=navigator", on: window)
