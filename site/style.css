@@ -1,4 +1,5 @@
 @import "stet/look";
+@import "./layouts.css";
 
 @palette { color: #f0ad4e; gray: warm }
 
@@ -14,6 +15,7 @@
 
 body { background: var(--night) }
 
+/* How this changes with the size of the window is in layouts.css. */
 .game { display: grid; grid-template-columns: minmax(0, 1fr) min(400px, 60%); height: 100dvh }
 .stage { position: relative; min-height: 0 }
 .stage canvas { position: absolute; inset: 0; width: 100%; height: 100%; outline-offset: -3px }
@@ -75,25 +77,4 @@ button.tile[aria-pressed="true"] { border-color: var(--gold) }
   border-radius: 50%;
   background: #f5d9a3;
   overflow: visible;
-}
-
-/* With no room beside it, the picture stays in view, and the panel scrolls below it. */
-@media (max-width: 860px) and (orientation: portrait), (width < 420px) {
-  .game { grid-template: min(100vw, 52dvh) minmax(0, 1fr) / minmax(0, 1fr) }
-}
-
-/* The panel is small when it's below the picture, or is narrow or short beside it. */
-@media (max-width: 860px) and (orientation: portrait), (max-width: 666px), (max-height: 600px) {
-  .panel { --panel-padding: 0.75rem; gap: 0.6rem; padding-inline: 1rem }
-  .panel h2 { font-size: 1.35rem }
-  button.large { min-height: 2.75rem }
-  .onward button { flex-shrink: 1; padding-inline: 0.5rem; line-height: 1.1; white-space: normal }
-}
-
-/* In the smallest windows, the question about a landmark still has to show above the buttons. */
-@media (max-width: 666px) and (max-height: 480px) {
-  .panel { --panel-padding: 0.5rem; gap: 0.3rem; padding-inline: 0.6rem; font-size: 0.875rem }
-  .panel h2 { font-size: 1.05rem }
-  .onward { margin-block: -0.2rem; padding-block: 0.35rem }
-  button.large { min-height: 2.25rem; font-size: 0.9rem }
 }

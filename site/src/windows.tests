@@ -104,7 +104,7 @@ test "each screen has room for its picture and its controls, in every window tha
   }
 }
 
-// The layouts that the report's screen shows, each told by one thing that it changes.
+// The layouts of layouts.css that a report is in, each told by one thing that it changes.
 fn layouts_in_use(tab: BrowserTab) -> Text {
   (picture, steps) = (tab.bounding_box(canvas()), tab.bounding_boxes(role(:tab)))
   panel = tab.bounding_box(css("#panel"))

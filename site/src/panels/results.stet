@@ -40,7 +40,7 @@ fn reach(step: Step) {
   scroll_to_step()
 }
 
-// The step's name is only there in a short window, so nothing scrolls in any other.
+// The step's name is only there in the Short layout, so nothing scrolls in any other.
 action scroll_to_step() {
   restart if running
 

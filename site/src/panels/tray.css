@@ -9,8 +9,3 @@ b { color: var(--gold) }
 
 /* Quick taps turn the map, and don't zoom the page. */
 .turns button { flex: 1; background: var(--raised); touch-action: manipulation }
-
-@media (max-width: 860px) {
-  .tray { grid-template-columns: repeat(auto-fill, minmax(max(3.2rem, 17%), 1fr)); gap: 0.3rem; --emblem-size: 2.5rem }
-  .tile { font-size: 0.7rem; align-content: start }
-}

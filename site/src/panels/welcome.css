@@ -3,9 +3,3 @@ h1 { font-size: clamp(2rem, 4vw, 3.1rem); line-height: 1; margin-top: auto }
 ol { display: grid; gap: 0.6rem; margin: 0; padding-left: 1.2rem }
 .levels { display: grid; grid-template-columns: repeat(auto-fit, minmax(5.5rem, 1fr)); gap: 0.5rem }
 .hint { margin-bottom: auto }
-
-/* On a phone the button comes before the instructions, so that it's on the first screen. */
-@media (max-width: 860px) {
-  ol, .hint { order: 1 }
-  .lead { font-size: 1.05rem }
-}
