@@ -1,21 +1,33 @@
 # Before the Dust Arrives
 
-A memory game on a 2D canvas. From a lookout, you have a few seconds to learn where a desert's wells, towers and lone trees stand. A sandstorm covers them, and you put each on a blank map. The page then takes your errors apart into shift, turn, size, swapped pairs, strays and real mistakes, bends a grid as your memory bent the country, and sends a caravan out by night on your directions.
+This game shows you how your memory bends a map. You have a few seconds to learn where a desert's wells, towers and lone trees stand. A sandstorm covers them, and you put each on a blank map. The page then takes your errors apart, so that you can tell a map that's only shifted or shrunk from one with real mistakes.
 
-It's written in Stet, whose pages are experimental.
+## Running it
 
-    stet run --watch    # serves the page, and needs Node 22.15 or later
-    stet prove
-    stet test --scripts # the page's tests and test/ need Chromium
+It's a web page, written in Stet, whose pages are experimental. You need Node 22.15 or later, and the tests need Chromium.
 
-## Playing
+    stet run --watch     # serves the page at http://127.0.0.1:8080
+    stet prove           # proves the claims
+    stet test --scripts  # runs all the tests
 
-- Choose 5, 7 or 9 landmarks, and climb the lookout. The storm waits while the tab is hidden.
-- Click or tap the map to place the landmark that's asked for, or choose or drag another from the tray. Drag a placed one to move it, and press Escape to abandon a drag. On the map, the arrow keys aim, Shift makes them finer, and Enter places.
-- Pinch anywhere to zoom the page in or out.
-- Once they're all down, you can move the whole map. Drag bare paper or press the arrow keys to slide it, and press "Turn left" or "Turn right" to turn it.
-- Step through the report. The grid and the caravan have sliders to wind them back.
-- Share copies a link to the same plain and level. Journal has your last 50 maps, which stay in this browser, and says how the latest ten that resembled their plains tend to lean, and which kinds of landmark strayed in them.
+## Playing a round
+
+1. Choose Scout, Guide or Navigator, which have 5, 7 and 9 landmarks, and climb the lookout. The storm waits while the tab is hidden.
+2. Click or tap the map to place the landmark that's asked for, or choose or drag another from the tray. Drag a placed one to move it, and press Escape to abandon a drag. On the map, the arrow keys aim, Shift makes them finer, and Enter places. Once they're all down, you can slide the whole map by its paper, or press "Turn left" or "Turn right".
+3. Press "Compare with the truth", and step through the report. It ends with a grid that's bent as your memory bent the country, and a caravan that tries your directions. Each has a slider to wind it back.
+4. Press Share to copy a link to the same plain, or Journal to see your past maps and your habits.
+
+For example, open <http://127.0.0.1:8080/?plain=42>, climb the lookout, and wait for the blank map. Keep the mouse off it, and press these keys:
+
+| For the | Press | Which puts it at |
+|-|-|-|
+| roofed well | → 5 times, ↑ 4 times, Enter | 250 m east, 200 m north |
+| red tower | ← 2 times, ↓ 11 times, Enter | 150 m east, 350 m south |
+| white tower | ← 7 times, ↑ 12 times, Enter | 200 m west, 250 m north |
+| palm | ← once, ↓ 6 times, Enter | 250 m west, 50 m south |
+| dead tree | → 7 times, ↓ 2 times, Enter | 100 m east, 150 m south |
+
+Compare it with the truth, and you get 83 marks, "A map to trust". The map is "50% too small", which costs nothing. You swapped the two towers, which costs 10 marks, and the mistakes that are left cost 7. The caravan finds only 1 of the 5.
 
 ## Rules
 
@@ -28,7 +40,7 @@ It's written in Stet, whose pages are experimental.
 - **No reading that passes has more marks than the one that's reported,** so looking for swaps and strays never lowers a score.
 - **A doubtful report says so, and never counts toward habits.**
 - **The caravan tries every landmark exactly once,** and finds it if and only if it comes within 250 m of it while making for it.
-- **Sliding or turning never carries a landmark's center off the canvas.**
+- **Sliding or turning never bends the map,** or carries a landmark's center off the canvas.
 - **A pinch never changes the map,** or leaves you unable to finish the round.
 - **A shared link always shows the same plain.** A plain is its number and its level together, so choosing another level gives another plain.
 
@@ -45,12 +57,12 @@ It's written in Stet, whose pages are experimental.
 
 The *fit* is the slide, turn and scaling that best take your map to the truth, by least squares. A map's *shape* is 100 marks, less one for each whole percent that the remaining error is of the true landmarks' distance from their middle, both by root mean square.
 
-A *reading* explains a map as some *strays*, which were forgotten, and some swapped pairs among the other landmarks, which are *kept*. It may have neither. Its shape is what the kept ones earn with the pairs exchanged, as if the plain had no others. Its marks are that shape, less 15 for each stray and 10 for each pair. A reading passes if its pairs and its strays do.
+A *reading* explains a map as some *strays*, which were forgotten, and some swapped pairs among the other landmarks, which are *kept*. It may have neither. Its shape is what the kept ones earn with the pairs exchanged, as if the plain had no others. Its marks are that shape, less 15 for each stray and 10 for each pair. A reading passes if any pairs and strays that it has do.
 
 - **Pairs pass** when all of these hold among the kept landmarks:
   - Each pair wins back at least 10 marks, and at least a third of those that were lost, with the other pairs already exchanged.
   - The shape reaches 60, since some exchange would improve any wild guess.
-  - Leaving one landmark off, with nothing exchanged, wouldn't beat that shape by more than 10.
+  - Leaving any one landmark off, with nothing exchanged, wouldn't beat that shape by more than 10.
 - **Strays pass** when all of these hold:
   - There's at most one at Scout, and two at the other levels.
   - More than half of the plain's landmarks are neither strays nor swapped.
@@ -86,7 +98,7 @@ A *reading* explains a map as some *strays*, which were forgotten, and some swap
 ### Windows
 
 - **A whole round can be played in any window of at least 320 by 320, or at least 420 by 260.** The picture is then at least 160 pixels each way. The panel may scroll up and down, but never sideways.
-- **In a short window, reaching a step puts it in view,** by "Next" or by choosing it. That's any window up to 600 pixels high, or an upright phone's up to 800. The marks are in view when the report opens, and the steps to choose from are below the explanation. At 390 by 664 and 844 by 390, you see the step's name, its whole explanation, any warning and its slider, along with the picture and the buttons that lead on. Only the logbook's later lines may need a scroll.
+- **In a short window, reaching a step puts it in view,** by "Next" or by choosing it. That's any window up to 600 pixels high, or an upright one up to 800 high and 860 wide. The marks are in view when the report opens, and the steps to choose from are below the explanation. At 390 by 664 and 844 by 390, you see the step's name, its whole explanation, any warning and its slider, along with the picture and the buttons that lead on. Only the logbook's later lines may need a scroll.
 
 ## Limits
 
@@ -117,44 +129,41 @@ It has been tried only in Chromium, and never on a real phone.
 
 ## What's proved
 
-These hold for every plain and every map. They're about the rules' own sums, in whole numbers. What the page passes to them is only tested: where the pointer is, which landmark it holds, whether it's over the canvas, and where the canvas's edges are. So is all that the page shows. Scoring is proved to finish, and never to overflow or crash. The other rules hold whenever their code gives an answer.
+These hold for every plain and every map. They're about the rules' own sums, in whole numbers. What the page passes to those, such as where the pointer and the canvas's edges are, is only tested, and so is all that it shows.
 
-- **Plains.** Each has its level's number of landmarks, all over 360 m apart and within 850 m of the middle (plain.stet).
-- **Placing.** Putting a landmark down moves it and no other. A drag doesn't change the map until it's let go (desk.stet, sketch.stet).
-- **Pinching.** A pinch drops what's held without changing the map, and no pointer can take hold of anything until it ends. Telling when one begins and ends, and that the keys and buttons wait for it, are only tested (desk.stet).
-- **Sliding.** A slide moves every landmark by the same step. It's cut short only where a landmark reaches an edge (sketch.stet, desk.stet).
-- **Sliding and turning keep to the canvas.** Neither takes a landmark's center past an edge, or farther past it, even in the middle of a drag. A turn is checked for this on every call, and one that's refused changes nothing. Dragging a single landmark can still leave its center just off the canvas (sketch.stet, desk.stet).
-- **Scoring.** A map is scored if and only if it has all of the plain's landmarks. Each is scored once, where it stands (sketch.stet, report.stet).
-- **The fit.** No slide, turn and scaling fits the map better than the one that's found, by least squares. The marks for shape are just those that the rules give (fit.stet).
-- **Full marks.** If any slide, turn and scaling brings every landmark within 2 m of the truth, the map scores 100 and has no strays or swaps. The 2 m allow for rounding (report.stet).
-- **Strays.** A landmark is called a stray only when every condition for strays holds (reading.stet, report.stet).
-- **Swaps.** Each reported pair wins back at least 10 marks, and a third of those lost, with any other pairs already exchanged. With all of them exchanged, the shape reaches 60. No landmark is in two pairs (swaps.stet, report.stet).
-- **The score.** The fit and the shape come from the landmarks that aren't strays, with the reported pairs exchanged. The score is that shape's marks, less 15 for each stray and 10 for each pair. It's never below what the map gets as drawn (reading.stet, report.stet).
-- **No better score is missed.** No choice of strays and pairs that the rules allow gets more marks, or would win a tie (reading.stet, swaps.stet, report.stet).
-- **One clear swap.** If one exchange takes a map from under 90 to a perfect shape, one pair is reported and the score is 90. Which pair is named is only tested (report.stet).
-- **One misplaced landmark.** Say that all the others make a perfect shape. If that one is over 300 m out and lowers the shape by over 15, you get at least 85. If no stray is named, a swap is named only when exchanging lifts the shape to 90 or more (report.stet).
-- **The caravan.** It has exactly one leg for each landmark, and finds that landmark if and only if it's within 250 m of some point of the leg. Each leg starts where the last one stopped, with the distance and bearing that your map gives. The legs' order, where each turns off and stops, and when its outcome is shown are only tested (caravan.stet).
-- **Habits.** No numbers in the stored journal can crash the working out of habits or the count of strays. What they say is only tested (journal.stet).
-- **Doubtful reports.** A map that names a pair, and whose line has a turn of over 45°, is never saved as resembling its plain. That the habits then leave it out, that other maps do count, and that the report says it's doubtful are only tested (journal.stet).
+- **Each plain has its level's number of landmarks,** all over 360 m apart and within 850 m of the middle.
+- **Putting a landmark down moves it and no other.** A drag doesn't change the map until it's let go.
+- **A pinch drops what's held, and nothing can be held, placed or moved until it ends.** Telling when one begins and ends, and putting back the tray's choice, are only tested.
+- **A slide moves every landmark by the same step,** and is cut short only where one reaches an edge.
+- **No slide or turn takes a landmark's center past an edge,** or farther past it, even in the middle of a drag. A turn is checked for this on every call, and one that's refused changes nothing. Dragging a single landmark can still leave its center just off the canvas.
+- **A map is scored if and only if it has all of the plain's landmarks.** Each is scored once, where it stands.
+- **No slide, turn and scaling fits better than the one that's found,** and the shape gets just the marks that the rules give.
+- **A map that's only shifted, turned or scaled gets 100,** with no strays or swaps, even if rounding leaves each landmark up to 2 m from the truth.
+- **The reported reading passes,** and no landmark is in two pairs. None that passes has more marks, or would win a tie.
+- **The fit and the marks come from the kept landmarks,** with the pairs exchanged and the costs taken off. The marks are never below what the map gets as drawn.
+- **One clear swap costs just 10.** If one exchange takes a map from under 90 to a perfect shape, one pair is reported and the score is 90. Which pair is named is only tested.
+- **One misplaced landmark doesn't spoil a map** whose others make a perfect shape. If it's over 300 m out and lowers the shape by over 15, you get at least 85. If no stray is named, a swap is named only when exchanging lifts the shape to 90 or more.
+- **The caravan has exactly one leg for each landmark,** and finds it if and only if it's within 250 m of some point of that leg. Each leg starts where the last one stopped, with your map's distance and bearing. The legs' order, where each turns off and stops, and when its outcome is shown are only tested.
+- **No numbers in the stored journal can crash its habits** or its count of strays. What those say is only tested.
+- **A map with a pair and a saved turn of over 45° is never saved as resembling its plain.** That the habits then leave it out, that other maps do count, and that the report says it's doubtful are only tested.
 
-The claims are in site/src/rules, and their lemmas are in its proofs/. They have their own definitions of the marks, an exchange, a reading that passes and coming into sight (`deserved_marks`, `put_right`, `passes` and `passes_within_250`), so a slip in the code can't change their meaning too. `passes` does use the code's fit, which has its own proof.
+Scoring is also proved to finish, and never to overflow or crash. The other rules hold whenever their code gives an answer, and an index or a sum that the compiler can't prove safe is checked at run time.
+
+The claims are in site/src/rules. They have their own definitions (`deserved_marks`, `put_right`, `passes` and `passes_within_250`), so a slip in the code can't change their meaning too. `passes` does use the code's fit, which has its own proof.
 
 ## What's only tested
 
-- **Links.** Plain 42's places are written out at each level, and a hash fixes those of all 299,997 plains. That also shows that making a plain always ends. Those tests run natively, and page tests check one plain of each level in the browser.
-- **Mirror images.** On every plain, the east-west mirror image gets under 100 for shape.
-- **Real maps.** That a landmark lands where it's pressed, that a turned map is still near enough for full marks once it's rounded, that the pair which is named is the one that was swapped, and that merely rough maps aren't accused of swaps, are tried on samples.
-- **Moving the whole map.** When it's allowed, a turn's angle and middle, and that a turn which has room is made, are tried on samples. So is turning a map back, with up to 400 turns.
-- **Pinching.** Page tests try random gestures of two and three fingers, and test/zoom.mjs plays a round while zooming in and out on each part of the screen. Both use Chromium's emulated touch, and not a real phone.
-- **Windows.** Page tests play a round in five of the smallest, and measure each screen in 25 sizes. They check that each step comes into view in six short windows, with the longest explanation.
-- **The caravan's picture.** The view and the signs are tried on rough, shifted, heaped and wild maps, on six sizes of canvas, and the view on the two smallest as well. Page tests read the pixels of two such journeys.
-- **The strays' picture.** Their signs and labels are tried on maps with near, far and heaped guesses, on the same six canvases. Page tests read the pixels of a stray, a sign and a label.
-- **All that uses floating point or the browser:** the shift, turn, size, mistakes and strays' distances that are shown, the bars, the wording and the costs that it gives, the grid, the caravan's trail, the journal, which landmark a press takes and where a drag carries it, the other controls and the drawings. Page tests play whole rounds, and read back the figures and sample pixels.
-
-Outside scoring, an index, a sum or a range that the compiler can't prove safe is checked at run time.
+- **Links keep their plains.** A hash fixes the places of all 299,997, which also shows that making one always ends. If that test fails, mend the generator and not the test.
+- **A mirror image loses marks.** The east-west one is tried on every plain.
+- **Real maps are read rightly.** Samples check that a landmark lands where it's pressed, that a turned and rounded map gets 100, that the pair which is named is the one that was swapped, and that merely rough maps aren't accused of swaps.
+- **The whole map moves when it should.** Samples check a turn's angle and middle, that a turn which has room is made, and that up to 400 can be turned back.
+- **A pinch zooms.** The tests make random gestures of two and three fingers, and play a round while zooming, with Chromium's emulated touch.
+- **The page fits its window.** The tests play a round in five of the smallest, measure each screen in 25 sizes, and reach each step in six short ones.
+- **The caravan and the strays stay in the picture,** with their signs and labels. Their layouts are tried on many maps, on six sizes of canvas.
+- **Everything that uses floating point or the browser is only tested.** That includes the figures, the bars, the wording, the grid, the journal, the controls and the drawings. Page tests play whole rounds, such as the example above, and read back the figures and sample pixels.
 
 ## The code
 
-In site/src, rules/ has no state or views, art/ paints a scene that is a plain value, and panels/ has the views beside the canvas. The state is in game.stet, drafting.stet and review.stet.
+In site/src, rules/ has no state or views, art/ paints a scene that is a plain value, and panels/ has the views beside the canvas. The state is in game.stet, drafting.stet and review.stet. The layouts for different windows are all in site/layouts.css. The tests share their maps in rules/maps.tests, the steps of a round in play.tests, and the pictures' helpers in art/pictures.tests.
 
 It uses Stet's look, icons, tabs, dialog, toasts and data table. It leaves out extra/sortable, since landmarks go to free positions and not into an order; extra/zoomable and extra/gestures, since the canvas always holds the whole plain, and a pinch is left to the browser; and widgets/shortcuts, since its keys steer the map and aren't commands. A refused turn doesn't use a toast, since on a phone that would cover the turn buttons.

@@ -74,3 +74,29 @@ test "a mangled link starts an ordinary round" {
   tab.click("Climb the lookout")
   expect tab.is_visible("Learn where all 5 landmarks stand.")
 }
+
+test "the round in README.md goes as it says" {
+  set_time_limit(120s)
+  tab = play.open_map()
+  for (across, columns, along, rows) in [
+    ("right", 5, "up", 4),
+    ("left", 2, "down", 11),
+    ("left", 7, "up", 12),
+    ("left", 1, "down", 6),
+    ("right", 7, "down", 2),
+  ] {
+    for key in List.filled(columns, across) + List.filled(rows, along) { tab.press(key) }
+    tab.press("enter")
+  }
+
+  places = [Point(250, 200), Point(150, -350), Point(-200, 250), Point(-250, -50), Point(100, -150)]
+  wait(250ms)
+  expect places.all(place => play.has_token(tab, place))
+  figures = play.compare(tab)
+  expect tab.texts(css(".marks, .score h2")) == ["83", "A map to trust"]
+  expect figures["Size"] == "50% too small" and figures["Caravan"] == "Finds 1 of 5"
+  play.show_step(tab, "Swaps")
+  expect tab.has_text(role(:tabpanel), "You swapped the red tower with the white tower.")
+  play.show_step(tab, "Mistakes")
+  expect tab.has_text(role(:tabpanel), "That costs 7 marks.")
+}
